@@ -1,0 +1,98 @@
+// Finds the cheapest chain of files from each edition to the newest.
+import ./index { File }
+
+// Whether some chain of these files leads from `at` to the newest edition in `budget` bytes or
+// less.
+pub spec fn has_chain(files: [File], at: Int, newest: Int, budget: Int) -> Bool {
+  decreases newest - at
+
+  if at >= newest { return at == newest and budget >= 0 }
+  any file in files {
+    file.start() == at and has_chain(files, file.to, newest, budget - file.size)
+  }
+}
+
+// The first file of a chain, and the bytes in the whole chain.
+pub data Hop { file: File, cost: i128 }
+
+pub type Routes { pub readonly newest: Int, pub readonly hops: Map<Int, Hop> }
+
+// The bytes in the cheapest chain from this edition, or none if there's no chain.
+pub fn Routes.cost(self, at: Int) -> i128? {
+  if at == @newest { 0 } else { @hops.get(at)?.cost }
+}
+
+// Each hop is one of these files, and leads to a chain that costs the rest.
+pub spec fn Routes.is_made_of(self, files: [File]) -> Bool {
+  every at, hop in @hops {
+    files.has(hop.file)
+      and hop.file.start() == at
+      and at < @newest
+      and @cost(hop.file.to) is some(rest)
+      and hop.cost == hop.file.size + rest
+  }
+}
+
+// Starting with this file is no cheaper than the chain that was found.
+pub spec fn Routes.is_no_worse_than(self, file: File) -> Bool {
+  if @cost(file.to) is some(rest) {
+    @cost(file.start()) is some(cost) and cost <= file.size + rest
+  }
+}
+
+pub fn cheapest(files: [File], newest: Int) -> Routes {
+  claim result.newest == newest and result.is_made_of(files)
+  claim every file in files { result.is_no_worse_than(file) }
+
+  // Files only lead forward, so in this order an edition's cost is final before it's needed. Names
+  // settle ties, so that runs agree however the index is ordered.
+  var ordered = files.sorted_by(file => file.name[..])
+  ordered.sort_by(file => -file.start())
+
+  var routes = Routes { newest, hops: Map() }
+  for done, file in ordered {
+    invariant routes.newest == newest and routes.is_made_of(files)
+    invariant every i in 0..done { routes.is_no_worse_than(ordered[i]) }
+    invariant every at, _ in routes.hops { done > 0 and at >= ordered[done - 1].start() }
+
+    rest = routes.cost(file.to) else continue
+    cost = rest + file.size
+    if routes.cost(file.start()) is some(best) and best <= cost { continue }
+    routes.hops[file.start()] = Hop { file, cost }
+  }
+
+  routes
+}
+
+// The files on the cheapest chains from these editions. Each is visited once, however many chains
+// share it.
+pub fn Routes.files_from(self, starts: [Int]) -> Set<File> {
+  var files = Set<File>()
+  for start in starts {
+    var at = start
+    while @hops.get(at) is some(hop) and not files.has(hop.file) {
+      files.add(hop.file)
+      at = hop.file.to
+    }
+  }
+
+  files
+}
+
+// No chain is cheaper than the one that was found.
+pub proof fn none_is_cheaper(routes: Routes, files: [File], at: Int, budget: Int) {
+  require every file in files { routes.is_no_worse_than(file) }
+  require has_chain(files, at, routes.newest, budget)
+  claim routes.cost(at) is some(cost) and cost <= budget
+  decreases routes.newest - at
+
+  if at < routes.newest {
+    prove every file in files {
+      if file.start() == at and has_chain(files, file.to, routes.newest, budget - file.size) {
+        routes.cost(at) is some(cost) and cost <= budget
+      }
+    } by {
+      none_is_cheaper(routes, files, file.to, budget - file.size)
+    }
+  }
+}

@@ -1,0 +1,18 @@
+// Files for tests. Each is named for its editions and size, and holds that many x's.
+import codec
+import sha256
+import ./index { Edition, File }
+
+pub fn catalog(to: Edition, size: Size) -> File {
+  File { name: "full-{to}", kind: :catalog, from: none, to, size, sha256: checksum(size) }
+}
+
+pub fn update(from: Edition, to: Edition, size: Size) -> File {
+  File { name: "{from}-{to}", kind: :update, from, to, size, sha256: checksum(size) }
+}
+
+pub fn contents(size: Size) -> Text { "x".repeat(size) }
+
+fn checksum(size: Size) -> Text { codec.hex(sha256.sha256(contents(size))) }
+
+pub fn names(files: [File]) -> List<Text> { files.map(file => Text(file.name)).sorted() }
