@@ -64,13 +64,28 @@ pub fn cheapest(files: [File], newest: Int) -> Routes {
   routes
 }
 
+// The chain from this edition, if there is one, begins with one of these files.
+pub spec fn Routes.begins_in(self, files: Set<File>, at: Int) -> Bool {
+  if @hops.get(at) is some(hop) { files.has(hop.file) }
+}
+
 // The files on the cheapest chains from these editions. Each is visited once, however many chains
 // share it.
 pub fn Routes.files_from(self, starts: [Int]) -> Set<File> {
+  claim every start in starts { @begins_in(result, start) }
+  claim every file in result { @begins_in(result, file.to) }
+
   var files = Set<File>()
-  for start in starts {
+  for done, start in starts {
+    invariant every i in 0..done { @begins_in(files, starts[i]) }
+    invariant every file in files { @begins_in(files, file.to) }
+
     var at = start
     while @hops.get(at) is some(hop) and not files.has(hop.file) {
+      invariant every i in 0..done { @begins_in(files, starts[i]) }
+      invariant at == start or @begins_in(files, start)
+      invariant every file in files { file.to == at or @begins_in(files, file.to) }
+
       files.add(hop.file)
       at = hop.file.to
     }
@@ -94,5 +109,29 @@ pub proof fn none_is_cheaper(routes: Routes, files: [File], at: Int, budget: Int
     } by {
       none_is_cheaper(routes, files, file.to, budget - file.size)
     }
+  }
+}
+
+// A list that has all of `files_from` has the whole chain from each start.
+pub proof fn chain_is_kept(
+  routes: Routes,
+  files: [File],
+  found: Set<File>,
+  kept: [File],
+  at: Int,
+  budget: Int,
+) {
+  require routes.is_made_of(files), routes.begins_in(found, at)
+  require every file in found { routes.begins_in(found, file.to) }
+  require every file in files {
+    if found.has(file) { kept.has(file) }
+  }
+
+  require routes.cost(at) is some(cost) and cost <= budget
+  claim has_chain(kept, at, routes.newest, budget)
+  decreases routes.newest - at
+
+  if routes.hops.get(at) is some(hop) {
+    chain_is_kept(routes, files, found, kept, hop.file.to, budget - hop.file.size)
   }
 }

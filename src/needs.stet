@@ -1,0 +1,111 @@
+// Decides which files the tablets need.
+//
+// A tablet's route is a chain of updates from its own edition, or a full catalog and the updates
+// after it. The second kind is called a fresh start.
+import ./index { File, no_edition }
+import ./routes { Routes, has_chain }
+import ./tablets { Tablet }
+
+// Which route a tablet keeps if it can afford a fresh start: that one, which is kept anyway for new
+// tablets, or its own cheapest.
+pub type Preference = fewest_files | cheapest_routes
+
+// A tablet that can't afford any route, with the cost of its cheapest if it has one.
+pub data Stranded { tablet: Tablet, cost: i128? }
+
+pub spec fn has_route(files: [File], edition: Int, newest: Int, budget: Int) -> Bool {
+  has_chain(files, edition, newest, budget) or has_chain(files, no_edition, newest, budget)
+}
+
+// Where the cheapest route from this edition begins. A fresh start wins a tie, as it's kept anyway.
+fn cheapest_start(found: Routes, edition: Int) -> Int {
+  own = found.cost(edition) else return no_edition
+  if found.cost(no_edition) is some(fresh) and fresh <= own { no_edition } else { edition }
+}
+
+fn is_affordable(found: Routes, start: Int, tablet: Tablet) -> Bool {
+  found.cost(start) is some(cost) and cost <= tablet.limit
+}
+
+fn chosen_start(found: Routes, tablet: Tablet, preference: Preference) -> Int {
+  if preference is :fewest_files and is_affordable(found, no_edition, tablet) { return no_edition }
+  cheapest_start(found, tablet.edition)
+}
+
+// The files to keep, in the order that they were given.
+pub fn needed(files: [File], newest: Int, tablets: [Tablet], preference: Preference) -> List<File> {
+  claim every file in result { files.has(file) }
+  claim every tablet in tablets {
+    if has_route(files, tablet.edition, newest, tablet.limit) {
+      has_route(result, tablet.edition, newest, tablet.limit)
+    }
+  }
+
+  // A new or wiped tablet can start as cheaply as before.
+  claim every budget: Int {
+    if has_chain(files, no_edition, newest, budget) {
+      has_chain(result, no_edition, newest, budget)
+    }
+  }
+
+  // Even a tablet that can't afford its route isn't cut off, and the route costs no more.
+  claim every tablet in tablets {
+    every budget: Int {
+      if budget >= tablet.limit and has_route(files, tablet.edition, newest, budget) {
+        has_route(result, tablet.edition, newest, budget)
+      }
+    }
+  }
+
+  found = routes.cheapest(files, newest)
+  starts = tablets.map(tablet => chosen_start(found, tablet, preference)) + [no_edition]
+  on_route = found.files_from(starts)
+  kept = files.filter(file => on_route.has(file))
+
+  prove every budget: Int {
+    if has_chain(files, no_edition, newest, budget) { has_chain(kept, no_edition, newest, budget) }
+  } by {
+    routes.none_is_cheaper(found, files, no_edition, budget)
+    prove starts[tablets.size] == no_edition
+    routes.chain_is_kept(found, files, on_route, kept, no_edition, budget)
+  }
+
+  prove every i, tablet in tablets {
+    every budget: Int {
+      if budget >= tablet.limit and has_route(files, tablet.edition, newest, budget) {
+        has_route(kept, tablet.edition, newest, budget)
+      }
+    }
+  } by {
+    cheapest_start_fits(found, files, tablet.edition, budget)
+    routes.chain_is_kept(found, files, on_route, kept, starts[i], budget)
+  }
+
+  kept
+}
+
+pub fn stranded(files: [File], newest: Int, tablets: [Tablet]) -> List<Stranded> {
+  found = routes.cheapest(files, newest)
+  tablets.filter_map(tablet => {
+    start = cheapest_start(found, tablet.edition)
+    if is_affordable(found, start, tablet) { return none }
+    Stranded { tablet, cost: found.cost(start) }
+  })
+}
+
+proof fn cheapest_start_fits(
+  found: Routes,
+  files: [File],
+  edition: tablets.NonNegative,
+  budget: Int,
+) {
+  require every file in files { found.is_no_worse_than(file) }
+  require has_route(files, edition, found.newest, budget)
+  claim found.cost(cheapest_start(found, edition)) is some(cost) and cost <= budget
+
+  if has_chain(files, edition, found.newest, budget) {
+    routes.none_is_cheaper(found, files, edition, budget)
+  } else {
+    routes.none_is_cheaper(found, files, no_edition, budget)
+  }
+}

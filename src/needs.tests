@@ -1,0 +1,109 @@
+import ./samples { catalog, names, update }
+
+fn tablet(edition: Size, limit: Size) -> Tablet { Tablet { id: "t", edition, limit } }
+
+fn history() -> List<File> {
+  [
+    catalog(1, 90),
+    catalog(4, 100),
+    update(1, 2, 5),
+    update(2, 3, 5),
+    update(3, 4, 9),
+    update(2, 4, 10),
+  ]
+}
+
+test "a tablet that can afford the catalog needs no updates, unless its cheapest route is asked for" {
+  expect names(needed(history(), 4, [tablet(1, 100)], :fewest_files)) == ["full-4"]
+  expect names(needed(history(), 4, [tablet(1, 99)], :fewest_files)) == ["1-2", "2-4", "full-4"]
+  expect names(needed(history(), 4, [tablet(1, 100)], :cheapest_routes)) == ["1-2", "2-4", "full-4"]
+}
+
+test "a catalog stays for new tablets when every tablet is up to date" {
+  expect names(needed(history(), 4, [tablet(4, 0)], each(Preference.all))) == ["full-4"]
+}
+
+test "a tablet that can't afford its route keeps it, and is reported" {
+  expect names(needed(history(), 4, [tablet(3, 8)], :fewest_files)) == ["3-4", "full-4"]
+  expect stranded(history(), 4, [tablet(3, 8), tablet(3, 9)])
+    == [Stranded { tablet: tablet(3, 8), cost: 9 }]
+}
+
+test "an update that saves nothing over the catalog isn't kept" {
+  files: List<File> = [catalog(5, 1), update(1, 5, 1)]
+  expect names(needed(files, 5, [tablet(1, 0)], each(Preference.all))) == ["full-5"]
+}
+
+test "a tablet that claims an edition from the future can only start afresh" {
+  expect stranded(history(), 4, [tablet(9999, 99)]).map(each_one => each_one.cost) == [some(100)]
+}
+
+type SmallEdition = Int where 0 <= it <= 6
+type SmallSize = Int where 0 <= it <= 12
+data Link { one: SmallEdition, other: SmallEdition, size: SmallSize }
+data Report { edition: SmallEdition, limit: SmallSize }
+
+const model_newest = 5
+
+fn files_of(links: [Link]) -> List<File> {
+  var files = List<File>()
+  for number, link in links.first_items(14) {
+    (from, to) = (min(link.one, link.other), max(link.one, link.other))
+    if from == to { continue }
+    file = if from == 0 { catalog(to, link.size) } else { update(from, to, link.size) }
+    files.push(File { ..file, name: "file-{number}" })
+  }
+
+  files
+}
+
+// Tries every sequence of downloads that moves a tablet forward.
+fn model_cost(files: [File], edition: Int, is_first: Bool = true) -> Int? {
+  if edition == model_newest { return 0 }
+  files
+    .filter(file => file.from == edition or (is_first and file.kind is :catalog))
+    .filter_map(file => model_cost(files, file.to, false).map(rest => rest + file.size))
+    .min()
+}
+
+// Whether the tablet can still afford a route, or else pays no more than it would have.
+fn is_served(all: [File], kept: [File], edition: Int, limit: Int) -> Bool {
+  before = model_cost(all, edition) else return true
+  model_cost(kept, edition) is some(after) and after <= max(before, limit)
+}
+
+test "every tablet is served, and no file that's kept could be spared" (
+  links: List<Link>,
+  reports: List<Report>,
+) {
+  files = files_of(links)
+  fleet = reports.map(report => tablet(report.edition, report.limit))
+  with_new = fleet + [tablet(0, 0)]
+  kept = needed(files, model_newest, fleet, :fewest_files)
+
+  expect with_new.all(t => is_served(files, kept, t.edition, t.limit))
+  for spared in kept {
+    rest = kept.filter(file => file != spared)
+    expect not with_new.all(t => is_served(files, rest, t.edition, t.limit))
+  }
+}
+
+test "each tablet's cheapest route can be kept" (links: List<Link>, reports: List<Report>) {
+  files = files_of(links)
+  fleet = reports.map(report => tablet(report.edition, report.limit))
+  kept = needed(files, model_newest, fleet, :cheapest_routes)
+  for t in fleet {
+    expect model_cost(kept, t.edition) == model_cost(files, t.edition)
+  }
+}
+
+test "just the tablets that can't afford a route are stranded" (links: List<Link>, report: Report) {
+  files = files_of(links)
+  cost = model_cost(files, report.edition)
+  found = stranded(files, model_newest, [tablet(report.edition, report.limit)])
+  if cost is some(bytes) and bytes <= report.limit {
+    expect found.is_empty()
+  } else {
+    expect found.size == 1 and found[0].cost == cost.map(bytes => i128(bytes))
+  }
+}
