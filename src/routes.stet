@@ -44,9 +44,10 @@ pub fn cheapest(files: [File], newest: Int) -> Routes {
   claim result.newest == newest and result.is_made_of(files)
   claim every file in files { result.is_no_worse_than(file) }
 
-  // Files only lead forward, so in this order an edition's cost is final before it's needed. Names
-  // settle ties, so that runs agree however the index is ordered.
-  var ordered = files.sorted_by(file => file.name[..])
+  // Files only lead forward, so in this order an edition's cost is final before it's needed. A tie
+  // goes to the file that leads furthest, and then by name, so that the index's order never
+  // matters.
+  var ordered = files.sorted_by(file => (-file.to, file.name[..]))
   ordered.sort_by(file => -file.start())
 
   var routes = Routes { newest, hops: Map() }

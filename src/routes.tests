@@ -17,8 +17,9 @@ test "a dead end is no route" {
   expect routes.cost(4) == 0
 }
 
-test "a tie is settled the same way in any order" {
+test "a tie goes to the file that leads furthest, in any order" {
   files: List<File> = [update(1, 2, 5), update(2, 3, 5), update(1, 3, 10)]
+  expect names(cheapest(files, 3).files_from([1]).keys()) == ["1-3"]
   expect cheapest(files, 3).files_from([1]) == cheapest(files.reversed(), 3).files_from([1])
 }
 
