@@ -50,6 +50,12 @@ fn is_plain_name(name: Str) -> Bool {
 // The edition that this file leads on from.
 pub fn File.start(self) -> Int { @from else no_edition }
 
+pub fn Index.names(self) -> Set<Text> {
+  claim every file in @files { result.has(file.name) }
+
+  Set.of(@files.map(file => Text(file.name)))
+}
+
 // Refuses a field that it doesn't know, because saving the index would drop it.
 pub fn parse(source: [u8]) -> Index {
   index = json.decode_strict<Index>(source) catch e { fail Invalid.malformed(e) }

@@ -1,0 +1,59 @@
+// Compares the files on the disk with what the index says of them.
+import codec
+import cores
+import io
+import sha256
+import system { FileTime }
+import ./index { File }
+
+pub table Damage | reason: Str {
+  missing        | "it's missing"
+  wrong_size     | "its size is wrong"
+  wrong_checksum | "its checksum is wrong"
+}
+
+// `modified` is none if the file is missing.
+pub data Inspected { file: File, damage: Damage?, modified: FileTime? }
+
+// Fails if a file can't be read, or is a link or anything else but a regular file. Tablets may
+// still be able to download that, so it can't be called either sound or damaged.
+pub fn inspect_all(folder: io.Folder, files: [File]) -> List<Inspected> {
+  cores.map(files, file => inspect(folder, file))
+}
+
+fn inspect(folder: io.Folder, file: File) -> Inspected {
+  opened = folder.open(file.name) catch io.Error { reason: :missing, .. } {
+    return Inspected { file, damage: :missing, modified: none }
+  }
+
+  opened.fail_if_changed(() => {
+    stat = opened.stat()
+    damage: Damage? = if stat.size != file.size {
+      :wrong_size
+    } else if not checksum(opened).equals_no_case_ascii(file.sha256) {
+      :wrong_checksum
+    } else {
+      none
+    }
+
+    Inspected { file, damage, modified: stat.modified }
+  })
+}
+
+fn checksum(opened: io.File) -> Text {
+  var hash = sha256.Sha256.new()
+  opened.read_with(chunk => hash.add(chunk))
+  codec.hex(hash.digest())
+}
+
+pub fn sound_files(inspected: [Inspected]) -> List<File> {
+  claim every file in result {
+    any found in inspected { found.file == file and found.damage is none }
+  }
+
+  claim every found in inspected {
+    if found.damage is none { result.has(found.file) }
+  }
+
+  inspected.filter(found => found.damage is none).map(found => found.file)
+}
