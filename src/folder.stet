@@ -1,23 +1,47 @@
 // The server's folder, locked for the length of a run.
 import error
+import file_changes { Snapshot }
 import io
-import ./index
+import ./index { Index }
 import ./inspection
+import ./ledger { Ledger }
 import ./plan { Survey }
 
-pub type Folder { files: io.Folder, lock: io.Lock }
+// `index_seen` is the index as it was when the lock was taken.
+pub type Folder { path: Path, files: io.Folder, lock: io.Lock, index_seen: List<u8> }
 
 // Waits for the publisher, or another run, to let go of the folder. Dry runs can share it.
-pub fn Folder.open(path: Path) -> Folder {
-  files = io.Folder.open_to_read(path)
-  lock = files.lock(shared: true)
-  Folder { files, lock }
+pub fn Folder.open(path: Path, is_dry_run: Bool) -> Folder {
+  files = if is_dry_run { io.Folder.open_to_read(path) } else { io.Folder.open_to_edit(path) }
+  lock = files.lock(shared: is_dry_run)
+  index_seen = files.read(index.file_name)
+  Folder { path, files, lock, index_seen }
 }
 
 pub fn Folder.survey(self) -> Survey {
-  listed = index.parse(@files.read(index.file_name)) catch index.Invalid(cause) {
-    fail error.other("{@files.name_of(index.file_name)}: {cause}")
+  listed = index.parse(@index_seen) catch cause { fail @invalid(index.file_name, cause) }
+  Survey {
+    index: listed,
+    ledger: @read_ledger(),
+    inspected: inspection.inspect_all(@files, listed.files),
+  }
+}
+
+fn Folder.read_ledger(self) -> Ledger {
+  source = @files.read(ledger.file_name) catch io.Error { reason: :missing, .. } {
+    return Ledger { entries: [] }
   }
 
-  Survey { index: listed, inspected: inspection.inspect_all(@files, listed.files) }
+  ledger.parse(source) catch cause { fail @invalid(ledger.file_name, cause) }
+}
+
+fn Folder.invalid(self, name: Str, cause: index.Invalid) -> error.Error {
+  error.other("{@files.name_of(name)}: {cause}")
+}
+
+pub fn Folder.save_ledger(self, saved: Ledger) { @files.save(ledger.file_name, saved.encode()) }
+
+// Fails if a publisher that ignores the lock has changed the index, rather than lose its change.
+pub fn Folder.save_index(self, saved: Index) {
+  Snapshot { bytes: @index_seen }.replace_if_unchanged("{@path}/{index.file_name}", saved.encode())
 }

@@ -50,6 +50,10 @@ fn is_plain_name(name: Str) -> Bool {
 // The edition that this file leads on from.
 pub fn File.start(self) -> Int { @from else no_edition }
 
+pub spec fn Index.lists(self, name: Str) -> Bool {
+  any file in @files { file.name == name }
+}
+
 pub fn Index.names(self) -> Set<Text> {
   claim every file in @files { result.has(file.name) }
 
@@ -59,14 +63,20 @@ pub fn Index.names(self) -> Set<Text> {
 // Refuses a field that it doesn't know, because saving the index would drop it.
 pub fn parse(source: [u8]) -> Index {
   index = json.decode_strict<Index>(source) catch e { fail Invalid.malformed(e) }
-  var names = Set<Text>()
+  check_names_differ(index.files)
   for file in index.files {
-    if names.has(file.name) { fail Invalid.repeated(file.name) }
     if file.to > index.newest { fail Invalid.past_newest(file.name) }
-    names.add(file.name)
   }
 
   index
+}
+
+pub fn check_names_differ(files: [File]) {
+  var names = Set<Text>()
+  for file in files {
+    if names.has(file.name) { fail Invalid.repeated(file.name) }
+    names.add(file.name)
+  }
 }
 
 pub fn Index.encode(self) -> Text { json.pretty(json.encode(self)) + "\n" }

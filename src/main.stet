@@ -6,17 +6,21 @@ import json
 import ./folder { Folder }
 import ./needs { Preference }
 import ./plan
+import ./prune
 import ./report
 import ./tablets { Tablet }
 
-// Lists the catalogs and updates that no tablet needs.
+// Withdraws the catalogs and updates that no tablet needs.
 data Options {
   folder: cli.File,   // the folder that has index.json and the files that it lists
   tablets: cli.File,  // a JSON file with each tablet's edition and download limit
+  dry_run: Bool,      // print what would be done, and change nothing
   cheapest: Bool,     // keep each tablet's cheapest route, even if it can afford a full catalog
 }
 
-Options is cli.Cli { folder as "FOLDER", tablets as "TABLETS" }
+Options is cli.Cli {
+  folder as "FOLDER", tablets as "TABLETS", dry_run as "-n --dry-run"
+}
 
 table Outcome     | exit_code: u8 {
   done            | 0
@@ -29,14 +33,18 @@ fn read_tablets(path: Path) -> List<Tablet> {
 }
 
 fn run(options: Options) -> Outcome {
-  folder = Folder.open(options.folder.path())
+  claim if options.dry_run {
+    Folder.save_index never called and Folder.save_ledger never called
+  }
+
+  folder = Folder.open(options.folder.path(), options.dry_run)
   fleet = read_tablets(options.tablets.path())
   preference: Preference = if options.cheapest { :cheapest_routes } else { :fewest_files }
-  planned = plan.make(folder.survey(), fleet, preference)
+  survey = folder.survey()
+  planned = plan.make(survey, fleet, preference)
 
   report.findings(planned)
-  report.actions(:withdraw, planned.to_withdraw)
-  report.summary(planned.index.files, planned.to_withdraw)
+  if options.dry_run { prune.preview(planned) } else { prune.carry_out(folder, survey, planned) }
   if planned.needs_attention() { :needs_attention } else { :done }
 }
 

@@ -4,9 +4,10 @@ import server/scenarios {
 }
 import ./index { File, Index }
 import ./inspection
-import ./samples { catalog, contents, update }
+import ./ledger
+import ./samples { catalog, contents, names, update }
 
-const prune = "srv tablets.json"
+const command = "srv tablets.json"
 
 // The tablet at edition 1 needs 1-2 and 2-4, and new tablets need full-4.
 fn history() -> List<File> {
@@ -40,6 +41,19 @@ fn with_server(scene: fn()) {
   })
 }
 
+fn listed() -> List<Text> {
+  names(index.parse(read_file("srv/index.json") else panic("there's always an index")).files)
+}
+
+fn waiting() -> List<Text> {
+  names(ledger.parse(read_file("srv/.withdrawn.json") else return []).files())
+}
+
+// The names of the catalogs and updates on the disk.
+fn stored() -> List<Text> {
+  names(history().filter(file => read_file("srv/{file.name}") is not none))
+}
+
 fn lines(texts: [Str]) -> Text { texts.map(text => "{text}\n").join("") }
 
 fn refusal(message: Str) -> CommandResult {
@@ -48,7 +62,7 @@ fn refusal(message: Str) -> CommandResult {
 
 test "files that no tablet needs are withdrawn" with scenarios {
   with_server(() => {
-    expect run_command(prune) == CommandResult {
+    expect run_command(command) == CommandResult {
       stdout: lines([
         "withdraw full-1",
         "withdraw 2-3",
@@ -56,14 +70,18 @@ test "files that no tablet needs are withdrawn" with scenarios {
         "listed: 3 files, 115 bytes; waiting: 3 files, 104 bytes",
       ]),
     }
+
+    expect listed() == ["1-2", "2-4", "full-4"]
+    expect waiting() == ["2-3", "3-4", "full-1"]
+    expect stored() == names(history())
   })
 }
 
 test "--cheapest keeps updates for a tablet that can afford the catalog" with scenarios {
   with_server(() => {
     write_tablet(1, 100)
-    expect not run_command("{prune} --cheapest").stdout.contains("withdraw 1-2")
-    expect run_command(prune).stdout.contains("withdraw 1-2")
+    expect not run_command("{command} --cheapest").stdout.contains("withdraw 1-2")
+    expect run_command(command).stdout.contains("withdraw 1-2")
   })
 }
 
@@ -76,7 +94,7 @@ test "a route goes around a damaged file" with scenarios {
       :wrong_checksum => write_file("srv/2-4", contents(9) + "y")
     }
 
-    expect run_command(prune) == CommandResult {
+    expect run_command(command) == CommandResult {
       exit_code: 1,
       stdout: lines([
         "damaged 2-4: {damage.reason}",
@@ -91,7 +109,7 @@ test "a route goes around a damaged file" with scenarios {
 test "a tablet that can't afford a route is reported" with scenarios {
   with_server(() => {
     write_tablet(1, 14)
-    result = run_command(prune)
+    result = run_command(command)
     expect result.exit_code == 1
     expect result.stdout.lines()[0]
       == "stranded recife at edition 1: its cheapest route is 15 bytes, and its limit is 14"
@@ -101,7 +119,7 @@ test "a tablet that can't afford a route is reported" with scenarios {
 test "a folder with no catalog is reported" with scenarios {
   with_server(() => {
     write_index(4, [update(3, 4, 9)])
-    result = run_command(prune)
+    result = run_command(command)
     expect result.exit_code == 1
     expect result.stdout.starts_with(lines([
       "stranded recife at edition 1: it has no route",
@@ -113,7 +131,7 @@ test "a folder with no catalog is reported" with scenarios {
 test "a newest edition that no file leads to stops the run" with scenarios {
   with_server(() => {
     write_index(40, history())
-    expect run_command(prune)
+    expect run_command(command)
       == refusal("no sound file leads to edition 40, so nothing was changed")
   })
 }
@@ -121,7 +139,7 @@ test "a newest edition that no file leads to stops the run" with scenarios {
 test "a file that can't be read stops the run, and isn't taken for damaged" with scenarios {
   with_server(() => {
     main_host().edit_disk(disk => disk.denied = ["srv/2-4"])
-    expect run_command(prune) == refusal(`"srv/2-4": access is denied`)
+    expect run_command(command) == refusal(`"srv/2-4": access is denied`)
   })
 }
 
@@ -129,8 +147,44 @@ test "input that can't be used stops the run" with scenarios {
   with_server(() => {
     expect run_command("nowhere tablets.json") == refusal(`"nowhere": no such file or folder`)
     write_index(3, history())
-    expect run_command(prune) == refusal(`"srv/index.json": "full-4" leads past the newest edition`)
+    expect run_command(command)
+      == refusal(`"srv/index.json": "full-4" leads past the newest edition`)
     write_file("tablets.json", `{"tablets":[]}`)
-    expect run_command(prune) == refusal(`"tablets.json": no tablets are listed`)
+    expect run_command(command) == refusal(`"tablets.json": no tablets are listed`)
+  })
+}
+
+test "a second run has nothing to do, and writes nothing" with scenarios {
+  with_server(() => {
+    _ = run_command(command)
+    changes = main_host().edit_disk(disk => disk.changes_tried)
+    expect run_command(command).stdout
+      == "listed: 3 files, 115 bytes; waiting: 3 files, 104 bytes\n"
+    expect main_host().edit_disk(disk => disk.changes_tried) == changes
+  })
+}
+
+// Checks that a dry run leaves the disk alone and prints what a real run then does.
+fn preview_and_run() -> CommandResult {
+  before = main_host().edit_disk(disk => copy disk.files)
+  preview = run_command("{command} --dry-run")
+  expect main_host().edit_disk(disk => copy disk.files) == before
+
+  result = run_command(command)
+  expect preview
+    == CommandResult { ..result, stdout: result.stdout + "dry run: nothing was changed\n" }
+  result
+}
+
+test "a dry run shows the withdrawals" with scenarios {
+  with_server(() => { expect preview_and_run().stdout.contains("withdraw full-1") })
+}
+
+test "a damaged ledger stops the run, and isn't overwritten" with scenarios {
+  with_server(() => {
+    write_file("srv/.withdrawn.json", `{"entries":[`)
+    expect run_command(command).exit_code == 2
+    expect read_file("srv/.withdrawn.json") == `{"entries":[`
+    expect listed() == names(history())
   })
 }

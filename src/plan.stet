@@ -1,14 +1,16 @@
 // Works out all that a run will do, before it does any of it.
 import ./index { File, Index, no_edition }
 import ./inspection { Inspected, sound_files }
+import ./ledger { Ledger, Withdrawal }
 import ./needs { Preference, Stranded, has_route }
 import ./tablets { Tablet }
 
-// What a run finds: the index, and the state of each file that it lists.
-pub data Survey { index: Index, inspected: List<Inspected> }
+// What a run finds: the index, the ledger, and the state of each listed file.
+pub data Survey { index: Index, ledger: Ledger, inspected: List<Inspected> }
 
 pub data Plan {
   index: Index,
+  ledger: Ledger,  // safe to save beside either the old index or the new
   to_withdraw: List<File>,
   damaged: List<Inspected>,
   stranded: List<Stranded>,
@@ -55,9 +57,13 @@ pub fn make(survey: Survey, tablets: [Tablet], preference: Preference) -> Plan {
 
   kept = Index { newest, files: needs.needed(sound, newest, tablets, preference) }
   kept_names = kept.names()
+  to_withdraw = survey.index.files.filter(file => not kept_names.has(file.name))
+  entries = survey.ledger.outside(survey.index).entries
+    + to_withdraw.map(file => Withdrawal { file, since: none })
   Plan {
     index: kept,
-    to_withdraw: survey.index.files.filter(file => not kept_names.has(file.name)),
+    ledger: Ledger { entries },
+    to_withdraw,
     damaged: survey.inspected.filter(found => found.damage is not none),
     stranded: needs.stranded(sound, newest, tablets),
     has_fresh_start: kept.files.any(file => file.start() == no_edition),

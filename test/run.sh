@@ -21,3 +21,5 @@ echo '{"tablets":[{"id":"recife","edition":1,"limit":100}]}' > tablets.json
 
 "$PROGRAM" srv tablets.json > out
 grep -qx 'withdraw full-1' out
+test "$(grep -c full-1 srv/index.json)" = 0
+test -f srv/full-1

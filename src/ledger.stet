@@ -1,0 +1,40 @@
+// The record of the files that have been withdrawn and not yet deleted.
+//
+// It's saved before the index loses a file, so it may still have an entry for a file that's listed.
+// The index then has the last word.
+import json { Json }
+import ./index { File, Index }
+
+pub const file_name = ".withdrawn.json"
+
+// `since` is none until the file is known to be out of the index on the disk.
+pub data Withdrawal { file: File, since: Moment? }
+
+pub data Ledger { entries: List<Withdrawal> }
+
+pub Ledger is Json { is_saved = true }
+
+pub fn parse(source: [u8]) -> Ledger {
+  ledger = json.decode_saved<Ledger>(source) catch e { fail index.Invalid.malformed(e) }
+  index.check_names_differ(ledger.files())
+  ledger
+}
+
+pub fn Ledger.encode(self) -> Text { json.pretty(json.encode(self)) + "\n" }
+
+pub fn Ledger.files(self) -> List<File> { @entries.map(entry => entry.file) }
+
+// The entries for the files that this index doesn't list.
+pub fn Ledger.outside(self, listed: Index) -> Ledger {
+  claim every entry in result.entries { @entries.has(entry) and not listed.lists(entry.file.name) }
+
+  names = listed.names()
+  Ledger { entries: @entries.filter(entry => not names.has(entry.file.name)) }
+}
+
+pub fn Ledger.has_undated(self) -> Bool { @entries.any(entry => entry.since is none) }
+
+// Starts the grace period of each file whose own hasn't started.
+pub fn Ledger.dated(self, now: Moment) -> Ledger {
+  Ledger { entries: @entries.map(entry => Withdrawal { ..entry, since: entry.since else now }) }
+}
