@@ -2,7 +2,7 @@
 import error
 import file_changes { Snapshot }
 import io
-import ./index { Index }
+import ./index { File, Index }
 import ./inspection
 import ./ledger { Ledger }
 import ./plan { Survey }
@@ -20,11 +20,9 @@ pub fn Folder.open(path: Path, is_dry_run: Bool) -> Folder {
 
 pub fn Folder.survey(self) -> Survey {
   listed = index.parse(@index_seen) catch cause { fail @invalid(index.file_name, cause) }
-  Survey {
-    index: listed,
-    ledger: @read_ledger(),
-    inspected: inspection.inspect_all(@files, listed.files),
-  }
+  withdrawn = @read_ledger()
+  inspected = inspection.inspect_all(@files, listed.files + withdrawn.outside(listed).files())
+  Survey { index: listed, ledger: withdrawn, inspected }
 }
 
 fn Folder.read_ledger(self) -> Ledger {
@@ -37,6 +35,10 @@ fn Folder.read_ledger(self) -> Ledger {
 
 fn Folder.invalid(self, name: Str, cause: index.Invalid) -> error.Error {
   error.other("{@files.name_of(name)}: {cause}")
+}
+
+pub fn Folder.sync_contents(self, synced: [File]) {
+  @files.sync_all(synced.map(file => Text(file.name)))
 }
 
 pub fn Folder.save_ledger(self, saved: Ledger) { @files.save(ledger.file_name, saved.encode()) }

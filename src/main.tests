@@ -188,3 +188,45 @@ test "a damaged ledger stops the run, and isn't overwritten" with scenarios {
     expect listed() == names(history())
   })
 }
+
+test "a withdrawn file comes back when a tablet turns out to need it" with scenarios {
+  with_server(() => {
+    _ = run_command(command)
+    write_tablet(3, 20)
+    expect preview_and_run() == CommandResult {
+      stdout: lines([
+        "restore 3-4",
+        "withdraw 1-2",
+        "withdraw 2-4",
+        "listed: 2 files, 109 bytes; waiting: 4 files, 110 bytes",
+      ]),
+    }
+
+    expect listed() == ["3-4", "full-4"]
+    expect waiting() == ["1-2", "2-3", "2-4", "full-1"]
+  })
+}
+
+test "withdrawn files stand in for a damaged one, until it's repaired" with scenarios {
+  with_server(() => {
+    _ = run_command(command)
+    write_file("srv/2-4", "")
+    expect run_command(command).exit_code == 1
+    expect listed() == ["1-2", "2-3", "3-4", "full-4"]
+    expect run_command(command).exit_code == 0
+
+    write_file("srv/2-4", contents(10))
+    expect run_command(command).exit_code == 0
+    expect listed() == ["1-2", "2-4", "full-4"]
+  })
+}
+
+test "a withdrawn file that has been damaged doesn't come back" with scenarios {
+  with_server(() => {
+    _ = run_command(command)
+    write_file("srv/3-4", "y".repeat(9))
+    write_tablet(3, 20)
+    expect run_command(command).stdout.contains("stranded recife")
+    expect listed() == ["full-4"]
+  })
+}

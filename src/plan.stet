@@ -5,13 +5,14 @@ import ./ledger { Ledger, Withdrawal }
 import ./needs { Preference, Stranded, has_route }
 import ./tablets { Tablet }
 
-// What a run finds: the index, the ledger, and the state of each listed file.
+// What a run finds: the index, the ledger, and the state of each file that either names.
 pub data Survey { index: Index, ledger: Ledger, inspected: List<Inspected> }
 
 pub data Plan {
   index: Index,
   ledger: Ledger,  // safe to save beside either the old index or the new
   to_withdraw: List<File>,
+  to_restore: List<File>,  // withdrawn earlier, and needed again
   damaged: List<Inspected>,
   stranded: List<Stranded>,
   has_fresh_start: Bool,
@@ -56,18 +57,35 @@ pub fn make(survey: Survey, tablets: [Tablet], preference: Preference) -> Plan {
   if not sound.any(file => file.to == newest) { fail NewestIsUnreachable { newest } }
 
   kept = Index { newest, files: needs.needed(sound, newest, tablets, preference) }
-  kept_names = kept.names()
-  to_withdraw = survey.index.files.filter(file => not kept_names.has(file.name))
-  entries = survey.ledger.outside(survey.index).entries
-    + to_withdraw.map(file => Withdrawal { file, since: none })
+  (old_names, new_names) = (survey.index.names(), kept.names())
   Plan {
     index: kept,
-    ledger: Ledger { entries },
-    to_withdraw,
-    damaged: survey.inspected.filter(found => found.damage is not none),
+    ledger: next_ledger(survey, kept),
+    to_withdraw: survey.index.files.filter(file => not new_names.has(file.name)),
+    to_restore: kept.files.filter(file => not old_names.has(file.name)),
+    damaged: survey.inspected.filter(
+      found => found.damage is not none and old_names.has(found.file.name)
+    ),
     stranded: needs.stranded(sound, newest, tablets),
     has_fresh_start: kept.files.any(file => file.start() == no_edition),
   }
+}
+
+// Has an entry for each file that's out of the old index or the new. A file that's in either has no
+// date, so its grace period can't run while tablets may see it.
+fn next_ledger(survey: Survey, kept: Index) -> Ledger {
+  (old_names, new_names) = (survey.index.names(), kept.names())
+  earlier = Map.of(survey.ledger.entries, entry => (Text(entry.file.name), entry))
+  var entries = List<Withdrawal>()
+  for found in survey.inspected {
+    name = found.file.name
+    if old_names.has(name) and new_names.has(name) { continue }
+    is_listed = old_names.has(name) or new_names.has(name)
+    since = if is_listed { none } else { earlier.get(name)?.since }
+    entries.push(Withdrawal { file: found.file, since })
+  }
+
+  Ledger { entries }
 }
 
 pub fn Plan.needs_attention(self) -> Bool {

@@ -10,9 +10,10 @@ pub fn carry_out(folder: Folder, survey: Survey, plan: Plan) {
   }
 
   if plan.index != survey.index or plan.ledger.has_undated() {
+    folder.sync_contents(plan.to_restore)  // One may just have been copied from a backup.
     folder.save_ledger(plan.ledger)
     folder.save_index(plan.index)
-    report.actions(:withdraw, plan.to_withdraw)
+    report_index_changes(plan)
   }
 
   // The clock is read only now, when no tablet can get the old index.
@@ -23,7 +24,12 @@ pub fn carry_out(folder: Folder, survey: Survey, plan: Plan) {
 
 // Prints what `carry_out` would.
 pub fn preview(plan: Plan) {
-  report.actions(:withdraw, plan.to_withdraw)
+  report_index_changes(plan)
   report.summary(plan.index.files, plan.ledger.outside(plan.index).files())
   Console.print("dry run: nothing was changed")
+}
+
+fn report_index_changes(plan: Plan) {
+  report.actions(:restore, plan.to_restore)
+  report.actions(:withdraw, plan.to_withdraw)
 }

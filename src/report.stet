@@ -3,7 +3,7 @@ import printf
 import ./index { File }
 import ./plan { Plan }
 
-pub type Action = withdraw
+pub type Action = withdraw | restore
 
 pub fn findings(plan: Plan) {
   for found in plan.damaged {
