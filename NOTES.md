@@ -8,7 +8,7 @@
 - **Does a tablet need an update if it can afford a full catalog?** It's taken that it doesn't. That
   frees the most space, but the tablet downloads more, and has less room left under its limit when
   the next edition comes. `--cheapest` keeps every tablet's cheapest route instead.
-- **How long is the grace period?** 30 days unless `--grace` says otherwise, since tablets stay
+- **How long is the grace period?** 30 days unless `--grace-days` says otherwise, since tablets stay
   offline for weeks.
 
 ## Rules that must always hold

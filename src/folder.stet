@@ -4,7 +4,7 @@ import file_changes { Snapshot }
 import io
 import ./index { File, Index }
 import ./inspection
-import ./ledger { Ledger }
+import ./ledger { Ledger, Withdrawal }
 import ./plan { Survey }
 
 // `index_seen` is the index as it was when the lock was taken.
@@ -47,3 +47,24 @@ pub fn Folder.save_ledger(self, saved: Ledger) { @files.save(ledger.file_name, s
 pub fn Folder.save_index(self, saved: Index) {
   Snapshot { bytes: @index_seen }.replace_if_unchanged("{@path}/{index.file_name}", saved.encode())
 }
+
+// Makes sure that the index is still the one that was read, and that a power cut can't bring back
+// an older one.
+pub fn Folder.confirm_index(self) {
+  @files.sync(index.file_name)
+  @sync_names()
+  if @files.read(index.file_name) != @index_seen { fail @files.error(index.file_name, :changed) }
+}
+
+// The deletion isn't durable until `sync_names`.
+pub fn Folder.delete(self, entry: Withdrawal) {
+  claim before io.Folder.remove(_, name, _) { name == entry.file.name }
+
+  if entry.is_replaced(@files.stat(entry.file.name)?.modified) {
+    fail @files.error(entry.file.name, :changed)
+  }
+
+  @files.remove(entry.file.name, durable: false)
+}
+
+pub fn Folder.sync_names(self) { @files.sync() }

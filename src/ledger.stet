@@ -3,16 +3,28 @@
 // It's saved before the index loses a file, so it may still have an entry for a file that's listed.
 // The index then has the last word.
 import json { Json }
+import system { FileTime }
 import ./index { File, Index }
 
 pub const file_name = ".withdrawn.json"
 
-// `since` is none until the file is known to be out of the index on the disk.
-pub data Withdrawal { file: File, since: Moment? }
+// - `since`: none until the file is known to be out of the index on the disk.
+// - `modified`: the file's time when it was last seen, to notice if another takes its name.
+pub data Withdrawal { file: File, since: Moment?, modified: FileTime? }
 
 pub data Ledger { entries: List<Withdrawal> }
 
 pub Ledger is Json { is_saved = true }
+
+pub fn Withdrawal.is_due(self, now: Moment, grace: Duration) -> Bool {
+  @since is some(since) and now - since >= grace
+}
+
+// Whether someone has written the file since it was last seen, and may be about to list it. One
+// that has gone, as after a crash while it was being deleted, doesn't count.
+pub fn Withdrawal.is_replaced(self, modified: FileTime?) -> Bool {
+  modified is not none and modified != @modified
+}
 
 pub fn parse(source: [u8]) -> Ledger {
   ledger = json.decode_saved<Ledger>(source) catch e { fail index.Invalid.malformed(e) }
@@ -30,6 +42,11 @@ pub fn Ledger.outside(self, listed: Index) -> Ledger {
 
   names = listed.names()
   Ledger { entries: @entries.filter(entry => not names.has(entry.file.name)) }
+}
+
+pub fn Ledger.without(self, deleted: [File]) -> Ledger {
+  gone = Set.of(deleted)
+  Ledger { entries: @entries.filter(entry => not gone.has(entry.file)) }
 }
 
 pub fn Ledger.has_undated(self) -> Bool { @entries.any(entry => entry.since is none) }

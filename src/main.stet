@@ -5,17 +5,19 @@ import io
 import json
 import ./folder { Folder }
 import ./needs { Preference }
-import ./plan
+import ./plan { Policy }
 import ./prune
 import ./report
 import ./tablets { Tablet }
 
-// Withdraws the catalogs and updates that no tablet needs.
+// Withdraws the catalogs and updates that no tablet needs, and deletes those whose grace period is
+// over.
 data Options {
-  folder: cli.File,   // the folder that has index.json and the files that it lists
-  tablets: cli.File,  // a JSON file with each tablet's edition and download limit
-  dry_run: Bool,      // print what would be done, and change nothing
-  cheapest: Bool,     // keep each tablet's cheapest route, even if it can afford a full catalog
+  folder: cli.File,      // the folder that has index.json and the files that it lists
+  tablets: cli.File,     // a JSON file with each tablet's edition and download limit
+  grace_days: u16 = 30,  // delete a file once it has been out of the index for N days
+  dry_run: Bool,         // print what would be done, and change nothing
+  cheapest: Bool,        // keep each tablet's cheapest route, even if it can afford a full catalog
 }
 
 Options is cli.Cli {
@@ -34,14 +36,17 @@ fn read_tablets(path: Path) -> List<Tablet> {
 
 fn run(options: Options) -> Outcome {
   claim if options.dry_run {
-    Folder.save_index never called and Folder.save_ledger never called
+    Folder.delete never called
+      and Folder.save_index never called
+      and Folder.save_ledger never called
   }
 
   folder = Folder.open(options.folder.path(), options.dry_run)
   fleet = read_tablets(options.tablets.path())
   preference: Preference = if options.cheapest { :cheapest_routes } else { :fewest_files }
+  policy = Policy { preference, grace: 24h * options.grace_days }
   survey = folder.survey()
-  planned = plan.make(survey, fleet, preference)
+  planned = plan.make(survey, fleet, policy, Clock.now())
 
   report.findings(planned)
   if options.dry_run { prune.preview(planned) } else { prune.carry_out(folder, survey, planned) }

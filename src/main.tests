@@ -1,6 +1,6 @@
 // These tests run the real main on a simulated machine.
 import server/scenarios {
-  CommandResult, main_host, read_file, remove_file, run_command, write_file,
+  CommandResult, main_host, move_clock, read_file, remove_file, run_command, write_file,
 }
 import ./index { File, Index }
 import ./inspection
@@ -67,7 +67,7 @@ test "files that no tablet needs are withdrawn" with scenarios {
         "withdraw full-1",
         "withdraw 2-3",
         "withdraw 3-4",
-        "listed: 3 files, 115 bytes; waiting: 3 files, 104 bytes",
+        "listed: 3 files, 115 bytes; waiting: 3 files, 104 bytes; deleted: 0 files, 0 bytes",
       ]),
     }
 
@@ -100,7 +100,7 @@ test "a route goes around a damaged file" with scenarios {
         "damaged 2-4: {damage.reason}",
         "withdraw full-1",
         "withdraw 2-4",
-        "listed: 4 files, 119 bytes; waiting: 2 files, 100 bytes",
+        "listed: 4 files, 119 bytes; waiting: 2 files, 100 bytes; deleted: 0 files, 0 bytes",
       ]),
     }
   })
@@ -159,7 +159,7 @@ test "a second run has nothing to do, and writes nothing" with scenarios {
     _ = run_command(command)
     changes = main_host().edit_disk(disk => disk.changes_tried)
     expect run_command(command).stdout
-      == "listed: 3 files, 115 bytes; waiting: 3 files, 104 bytes\n"
+      == "listed: 3 files, 115 bytes; waiting: 3 files, 104 bytes; deleted: 0 files, 0 bytes\n"
     expect main_host().edit_disk(disk => disk.changes_tried) == changes
   })
 }
@@ -198,7 +198,7 @@ test "a withdrawn file comes back when a tablet turns out to need it" with scena
         "restore 3-4",
         "withdraw 1-2",
         "withdraw 2-4",
-        "listed: 2 files, 109 bytes; waiting: 4 files, 110 bytes",
+        "listed: 2 files, 109 bytes; waiting: 4 files, 110 bytes; deleted: 0 files, 0 bytes",
       ]),
     }
 
@@ -228,5 +228,93 @@ test "a withdrawn file that has been damaged doesn't come back" with scenarios {
     write_tablet(3, 20)
     expect run_command(command).stdout.contains("stranded recife")
     expect listed() == ["full-4"]
+  })
+}
+
+const day = 24h
+
+test "withdrawn files are deleted when the grace period is over, and no others" with scenarios {
+  with_server(() => {
+    write_file("srv/notes.txt", "never listed")
+    _ = run_command(command)
+    move_clock(day * 30 - 1s)
+    _ = run_command(command)
+    expect stored() == names(history())
+
+    move_clock(1s)
+    expect preview_and_run() == CommandResult {
+      stdout: lines([
+        "delete full-1",
+        "delete 2-3",
+        "delete 3-4",
+        "listed: 3 files, 115 bytes; waiting: 0 files, 0 bytes; deleted: 3 files, 104 bytes",
+      ]),
+    }
+
+    expect stored() == listed() and waiting().is_empty()
+    expect read_file("srv/notes.txt") == "never listed"
+  })
+}
+
+test "with no grace period, files are deleted by the next run" with scenarios {
+  with_server(() => {
+    _ = run_command("{command} --grace-days 0")
+    expect stored() == names(history())
+    _ = run_command("{command} --grace-days 0")
+    expect stored() == ["1-2", "2-4", "full-4"]
+  })
+}
+
+test "a clock that has gone back deletes nothing" with scenarios {
+  with_server(() => {
+    _ = run_command(command)
+    move_clock(day * -400)
+    expect run_command("{command} --grace-days 0").exit_code == 0
+    expect stored() == names(history())
+  })
+}
+
+// The scene begins when full-1, 2-3 and 3-4 are due to be deleted.
+fn with_files_due(scene: fn()) {
+  with_server(() => {
+    _ = run_command(command)
+    move_clock(day * 30)
+    scene()
+  })
+}
+
+test "a file that's needed on its last day is restored and not deleted" with scenarios {
+  with_files_due(() => {
+    write_tablet(3, 20)
+    _ = run_command(command)
+    expect stored() == ["1-2", "2-4", "3-4", "full-4"]
+  })
+}
+
+type Revival = listed_again | written_again
+
+test "a file that the publisher lists or writes again gets a new grace period" with scenarios {
+  revival = each(Revival.all)
+  with_files_due(() => {
+    match revival {
+      :listed_again => write_index(4, [history()[0], history()[1], history()[2], history()[5]])
+      :written_again => write_file("srv/full-1", "something new")
+    }
+
+    _ = run_command(command)
+    move_clock(day * 29)
+    _ = run_command(command)
+    expect stored() == ["1-2", "2-4", "full-1", "full-4"]
+    move_clock(day)
+    _ = run_command(command)
+    expect stored() == ["1-2", "2-4", "full-4"]
+  })
+}
+
+test "files are deleted even if the disk is full" with scenarios {
+  with_files_due(() => {
+    main_host().edit_disk(disk => disk.free_bytes = 0)
+    _ = run_command(command)
+    expect stored() == ["1-2", "2-4", "full-4"]
   })
 }

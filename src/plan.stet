@@ -8,11 +8,14 @@ import ./tablets { Tablet }
 // What a run finds: the index, the ledger, and the state of each file that either names.
 pub data Survey { index: Index, ledger: Ledger, inspected: List<Inspected> }
 
+pub data Policy { preference: Preference, grace: Duration }
+
 pub data Plan {
   index: Index,
   ledger: Ledger,  // safe to save beside either the old index or the new
   to_withdraw: List<File>,
   to_restore: List<File>,  // withdrawn earlier, and needed again
+  to_delete: List<Withdrawal>,
   damaged: List<Inspected>,
   stranded: List<Stranded>,
   has_fresh_start: Bool,
@@ -27,7 +30,13 @@ pub NewestIsUnreachable is Shown {
   }
 }
 
-pub fn make(survey: Survey, tablets: [Tablet], preference: Preference) -> Plan {
+pub spec fn was_withdrawn_for(ledger: Ledger, name: Str, grace: Duration, now: Moment) -> Bool {
+  any entry in ledger.entries {
+    entry.file.name == name and entry.since is some(since) and now - since >= grace
+  }
+}
+
+pub fn make(survey: Survey, tablets: [Tablet], policy: Policy, now: Moment) -> Plan {
   claim fails == not sound_files(survey.inspected).any(file => file.to == survey.index.newest)
   claim if succeeds { result.index.newest == survey.index.newest }
 
@@ -52,17 +61,33 @@ pub fn make(survey: Survey, tablets: [Tablet], preference: Preference) -> Plan {
     }
   }
 
+  // Rule 3: neither the old index nor the new names a file that's to be deleted.
+  claim if succeeds {
+    every entry in result.to_delete {
+      not survey.index.lists(entry.file.name) and not result.index.lists(entry.file.name)
+    }
+  }
+
+  // Rules 4 and 5: the ledger says that each was withdrawn at least a grace period ago.
+  claim if succeeds {
+    every entry in result.to_delete {
+      was_withdrawn_for(survey.ledger, entry.file.name, policy.grace, now)
+    }
+  }
+
   newest = survey.index.newest
   sound = sound_files(survey.inspected)
   if not sound.any(file => file.to == newest) { fail NewestIsUnreachable { newest } }
 
-  kept = Index { newest, files: needs.needed(sound, newest, tablets, preference) }
+  kept = Index { newest, files: needs.needed(sound, newest, tablets, policy.preference) }
   (old_names, new_names) = (survey.index.names(), kept.names())
+  next = next_ledger(survey, kept)
   Plan {
     index: kept,
-    ledger: next_ledger(survey, kept),
+    ledger: next,
     to_withdraw: survey.index.files.filter(file => not new_names.has(file.name)),
     to_restore: kept.files.filter(file => not old_names.has(file.name)),
+    to_delete: next.entries.filter(entry => entry.is_due(now, policy.grace)),
     damaged: survey.inspected.filter(
       found => found.damage is not none and old_names.has(found.file.name)
     ),
@@ -74,6 +99,16 @@ pub fn make(survey: Survey, tablets: [Tablet], preference: Preference) -> Plan {
 // Has an entry for each file that's out of the old index or the new. A file that's in either has no
 // date, so its grace period can't run while tablets may see it.
 fn next_ledger(survey: Survey, kept: Index) -> Ledger {
+  claim every entry in result.entries {
+    if entry.since is not none {
+      not survey.index.lists(entry.file.name)
+        and not kept.lists(entry.file.name)
+        and any was in survey.ledger.entries {
+          was.file.name == entry.file.name and was.since == entry.since
+        }
+    }
+  }
+
   (old_names, new_names) = (survey.index.names(), kept.names())
   earlier = Map.of(survey.ledger.entries, entry => (Text(entry.file.name), entry))
   var entries = List<Withdrawal>()
@@ -81,8 +116,15 @@ fn next_ledger(survey: Survey, kept: Index) -> Ledger {
     name = found.file.name
     if old_names.has(name) and new_names.has(name) { continue }
     is_listed = old_names.has(name) or new_names.has(name)
-    since = if is_listed { none } else { earlier.get(name)?.since }
-    entries.push(Withdrawal { file: found.file, since })
+    since = if not is_listed
+        and earlier.get(name) is some(was)
+        and not was.is_replaced(found.modified) {
+      was.since
+    } else {
+      none
+    }
+
+    entries.push(Withdrawal { file: found.file, since, modified: found.modified })
   }
 
   Ledger { entries }

@@ -3,7 +3,7 @@ import printf
 import ./index { File }
 import ./plan { Plan }
 
-pub type Action = withdraw | restore
+pub type Action = delete | restore | withdraw
 
 pub fn findings(plan: Plan) {
   for found in plan.damaged {
@@ -33,8 +33,8 @@ pub fn actions(action: Action, files: [File]) {
   for file in files { Console.print("{action.name} {file.name}") }
 }
 
-pub fn summary(listed: [File], waiting: [File]) {
-  Console.print("listed: {amount(listed)}; waiting: {amount(waiting)}")
+pub fn summary(listed: [File], waiting: [File], deleted: [File]) {
+  Console.print("listed: {amount(listed)}; waiting: {amount(waiting)}; deleted: {amount(deleted)}")
 }
 
 fn amount(files: [File]) -> Text {

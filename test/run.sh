@@ -23,3 +23,7 @@ echo '{"tablets":[{"id":"recife","edition":1,"limit":100}]}' > tablets.json
 grep -qx 'withdraw full-1' out
 test "$(grep -c full-1 srv/index.json)" = 0
 test -f srv/full-1
+
+"$PROGRAM" srv tablets.json --grace-days 0 > out
+grep -qx 'delete full-1' out
+test "$(cd srv && echo *)" = '1-2 full-2 index.json'
