@@ -318,3 +318,49 @@ test "files are deleted even if the disk is full" with scenarios {
     expect stored() == ["1-2", "2-4", "full-4"]
   })
 }
+
+test "a broken chain is held until it's repaired, however long that takes" with scenarios {
+  with_files_due(() => {
+    _ = run_command(command)
+    remove_file("srv/2-4")
+    _ = run_command(command)
+    move_clock(day * 365)
+    expect preview_and_run() == CommandResult {
+      exit_code: 1,
+      stdout: lines([
+        "damaged 2-4: it's missing",
+        "stranded recife at edition 1: its cheapest route is 100 bytes, and its limit is 20",
+        "hold 1-2",
+        "hold 2-4",
+        "listed: 1 file, 100 bytes; waiting: 2 files, 15 bytes; deleted: 0 files, 0 bytes",
+      ]),
+    }
+
+    write_file("srv/2-4", contents(10))
+    expect run_command(command).exit_code == 0
+    expect listed() == ["1-2", "2-4", "full-4"]
+  })
+}
+
+test "the updates after a damaged catalog are held, if it's the only one" with scenarios {
+  with_server(() => {
+    write_index(4, [catalog(1, 90), update(1, 2, 5), update(2, 3, 5), update(2, 4, 10)])
+    write_tablet(4, 0)
+    write_file("srv/full-1", "")
+    for _ in 0..2 {
+      expect run_command("{command} --grace-days 0").exit_code == 1
+    }
+
+    expect waiting() == ["1-2", "2-4", "full-1"]
+  })
+}
+
+test "a damaged file that nobody needs is deleted like any other" with scenarios {
+  with_server(() => {
+    write_file("srv/full-1", "")
+    remove_file("srv/2-3")
+    expect run_command("{command} --grace-days 0").exit_code == 1
+    expect run_command("{command} --grace-days 0").exit_code == 0
+    expect stored() == listed() and waiting().is_empty()
+  })
+}

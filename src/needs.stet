@@ -93,6 +93,25 @@ pub fn stranded(files: [File], newest: Int, tablets: [Tablet]) -> List<Stranded>
   })
 }
 
+// The files on the routes that stranded tablets would have if every one of `files` were sound,
+// where that's better than what they have. New tablets count too, if they have no fresh start.
+pub fn awaiting_repair(
+  files: [File],
+  newest: Int,
+  stuck: [Stranded],
+  has_fresh_start: Bool,
+) -> Set<File> {
+  repaired = routes.cheapest(files, newest)
+  var starts = stuck.filter_map(one => {
+    start = cheapest_start(repaired, one.tablet.edition)
+    repaired_cost = try repaired.cost(start)
+    if one.cost is some(cost) and cost <= repaired_cost { none } else { start }
+  })
+
+  if not has_fresh_start { starts.push(no_edition) }
+  repaired.files_from(starts)
+}
+
 proof fn cheapest_start_fits(
   found: Routes,
   files: [File],

@@ -16,6 +16,8 @@ pub data Plan {
   to_withdraw: List<File>,
   to_restore: List<File>,  // withdrawn earlier, and needed again
   to_delete: List<Withdrawal>,
+  // out of the index, but not to be deleted while a repair would make them useful
+  held: List<File>,
   damaged: List<Inspected>,
   stranded: List<Stranded>,
   has_fresh_start: Bool,
@@ -82,17 +84,27 @@ pub fn make(survey: Survey, tablets: [Tablet], policy: Policy, now: Moment) -> P
   kept = Index { newest, files: needs.needed(sound, newest, tablets, policy.preference) }
   (old_names, new_names) = (survey.index.names(), kept.names())
   next = next_ledger(survey, kept)
+  stranded = needs.stranded(sound, newest, tablets)
+  has_fresh_start = kept.files.any(file => file.start() == no_edition)
+
+  // One damaged file mustn't cost a tablet the rest of its chain, or a repair would come too late.
+  all_files = survey.inspected.map(found => found.file)
+  held = needs.awaiting_repair(all_files, newest, stranded, has_fresh_start)
+
   Plan {
     index: kept,
     ledger: next,
     to_withdraw: survey.index.files.filter(file => not new_names.has(file.name)),
     to_restore: kept.files.filter(file => not old_names.has(file.name)),
-    to_delete: next.entries.filter(entry => entry.is_due(now, policy.grace)),
-    damaged: survey.inspected.filter(
-      found => found.damage is not none and old_names.has(found.file.name)
+    to_delete: next.entries.filter(
+      entry => entry.is_due(now, policy.grace) and not held.has(entry.file)
     ),
-    stranded: needs.stranded(sound, newest, tablets),
-    has_fresh_start: kept.files.any(file => file.start() == no_edition),
+    held: all_files.filter(file => held.has(file) and not new_names.has(file.name)),
+    damaged: survey.inspected.filter(found => {
+      found.damage is not none and (old_names.has(found.file.name) or held.has(found.file))
+    }),
+    stranded,
+    has_fresh_start,
   }
 }
 

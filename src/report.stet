@@ -3,7 +3,7 @@ import printf
 import ./index { File }
 import ./plan { Plan }
 
-pub type Action = delete | restore | withdraw
+pub type Action = hold | delete | restore | withdraw
 
 pub fn findings(plan: Plan) {
   for found in plan.damaged {
@@ -24,6 +24,7 @@ pub fn findings(plan: Plan) {
     )
   }
 
+  actions(:hold, plan.held)
   if not plan.has_fresh_start {
     Console.print("warning: no full catalog leads to edition {plan.index.newest}")
   }
