@@ -10,6 +10,10 @@ import ./prune
 import ./report
 import ./tablets { Tablet }
 
+// Apart from taking the lock, every change is made by `carry_out`, so its claims cover them all.
+claim never uses files except [files.read, Folder.open, prune.carry_out]
+claim never uses io.Folder.remove except [Folder.delete]
+
 // Withdraws the catalogs and updates that no tablet needs, and deletes those whose grace period is
 // over.
 data Options {

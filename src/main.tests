@@ -1,6 +1,8 @@
 // These tests run the real main on a simulated machine.
+import sim
 import server/scenarios {
-  CommandResult, main_host, move_clock, read_file, remove_file, run_command, write_file,
+  check_concurrent, power_loss, CommandResult, main_host, move_clock, read_file, remove_file,
+  run_command, write_file,
 }
 import ./index { File, Index }
 import ./inspection
@@ -362,5 +364,103 @@ test "a damaged file that nobody needs is deleted like any other" with scenarios
     expect run_command("{command} --grace-days 0").exit_code == 1
     expect run_command("{command} --grace-days 0").exit_code == 0
     expect stored() == listed() and waiting().is_empty()
+  })
+}
+
+// The next run has every kind of work: it deletes full-1 and 2-3, restores 3-4, and withdraws 1-2
+// and 2-4.
+fn with_busy_run(scene: fn()) {
+  with_files_due(() => {
+    write_tablet(3, 20)
+    scene()
+  })
+}
+
+fn index_names_only_stored_files() -> Bool { listed().all(name => stored().has(name)) }
+
+test "whatever fails, no listed file is gone, no grace period is cut short, and later runs finish the job"
+    with scenarios {
+  with_busy_run(() => {
+    var exit_code = -1
+    simulate(() => exit_code = run_command(command).exit_code)
+    expect index_names_only_stored_files()
+    power_loss()
+    expect index_names_only_stored_files()
+    expect listed() == ["3-4", "full-4"]
+      or (exit_code != 0 and listed() == ["1-2", "2-4", "full-4"])
+
+    // If the old index survived, tablets have been using it all this time.
+    is_old_index = listed().has("1-2")
+    if is_old_index { move_clock(day * 60) }
+    expect run_command(command).exit_code == 0
+    move_clock(day * 29)
+    expect run_command(command).exit_code == 0
+    expect stored() == ["1-2", "2-4", "3-4", "full-4"]
+
+    move_clock(day)
+    expect run_command(command).exit_code == 0
+    power_loss()
+    expect listed() == ["3-4", "full-4"] and stored() == listed() and waiting().is_empty()
+  })
+}
+
+test "whatever fails, a restored file doesn't keep its old date" with scenarios {
+  with_busy_run(() => {
+    simulate(() => _ = run_command(command))
+    was_restored = listed().has("3-4")
+    write_tablet(1, 20)
+    for _ in 0..2 { expect run_command(command).exit_code == 0 }
+    if was_restored { expect stored().has("3-4") }
+  })
+}
+
+test "two runs at once act as if one ran after the other" with scenarios {
+  second = each(command, "srv tablets.json --cheapest", "srv tablets.json --dry-run")
+  with_busy_run(() => check_concurrent(command, second, reads: ["{command} --dry-run"]))
+}
+
+// Only the lock can protect a change that comes between the index's last check and its rename.
+test "a publisher that ignores the lock is noticed, if it comes before the saves" with scenarios {
+  operation = each(1..=130)
+  with_server(() => {
+    (result, was_early) = sim.pause_at_file_operation(
+      operation,
+      1m,
+      () => run_command(command),
+      _ => {
+        write_file("srv/4-5", contents(1))
+        write_index(5, history() + [update(4, 5, 1)])
+        waiting().is_empty()
+      },
+    )
+
+    if operation == 130 { expect was_early is none }  // So no operation was left out.
+    if was_early == true { expect listed().has("4-5") }
+    expect result.exit_code == 0 or result.stderr.contains("changed")
+  })
+}
+
+test "a file that's listed again while the folder is being checked isn't deleted" with scenarios {
+  during_checks = 20
+  with_files_due(() => {
+    (result, _) = sim.pause_at_file_operation(
+      during_checks,
+      1m,
+      () => run_command(command),
+      _ => write_index(4, history()),
+    )
+    expect result.exit_code == 2 and result.stderr.contains("changed")
+    expect stored() == names(history())
+  })
+}
+
+test "a file that can't be deleted doesn't hold up the others, and is tried again" with scenarios {
+  with_files_due(() => {
+    main_host().edit_disk(disk => disk.failing_changes = [2])  // after the two syncs
+    result = run_command(command)
+    expect result.exit_code == 2
+    expect stored() == ["1-2", "2-4", "full-1", "full-4"] and waiting() == ["full-1"]
+    expect run_command(command).exit_code == 0
+    expect stored() == listed()
   })
 }

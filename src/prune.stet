@@ -12,6 +12,15 @@ pub NotAllDeleted is Shown {
 }
 
 pub fn carry_out(folder: Folder, survey: Survey, plan: Plan) {
+  claim never uses files except [
+    Folder.confirm_index,
+    Folder.delete,
+    Folder.sync_names,
+    Folder.sync_contents,
+    Folder.save_ledger,
+    Folder.save_index,
+  ]
+
   // A file is on record before it leaves the index, so that a crash can't leave it behind for good.
   claim before Folder.save_index(_, saved) {
     saved == plan.index
