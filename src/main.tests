@@ -464,3 +464,81 @@ test "a file that can't be deleted doesn't hold up the others, and is tried agai
     expect stored() == listed()
   })
 }
+
+type Which = Int where 0 <= it < 6  // a position in `history`
+type Reported = Int where 0 <= it <= 4
+type Limit = tiny | modest | ample
+
+type Event =
+  | prune
+  | pass_days(Days)
+  | tablet_reports(Reported, Limit)
+  | damage(Which)
+  | repair(Which)
+
+type Days = Int where 1 <= it <= 31
+
+// The bytes in the cheapest route through these files, found by trying them all.
+fn model_cost(files: [File], edition: Int, is_first: Bool = true) -> Int? {
+  if edition == 4 { return 0 }
+  files
+    .filter(file => file.from == edition or (is_first and file.from is none))
+    .filter_map(file => model_cost(files, file.to, false).map(rest => rest + file.size))
+    .min()
+}
+
+fn intact(among: [Text]) -> List<File> {
+  history()
+    .filter(file => among.has(file.name) and read_file("srv/{file.name}") == contents(file.size))
+}
+
+test "the rules hold through any history of reports, damage and repairs" (events: List<Event>)
+    with scenarios {
+  with_server(() => {
+    var edition = 1, limit = 20, today = 0
+    var last_listed = Map<Text, Int>()
+    for event in events.first_items(20) {
+      for name in listed() { last_listed[name] = today }
+      match event {
+        :prune => {}
+        :pass_days(days) => {
+          move_clock(day * days)
+          today += days
+          for name in listed() { last_listed[name] = today }
+        }
+        :tablet_reports(reported, size) => {
+          edition = reported
+          limit = match size {
+            :tiny => 9
+            :modest => 19
+            :ample => 100
+          }
+
+          write_tablet(edition, limit)
+        }
+        :damage(at) => write_file("srv/{history()[at].name}", "y".repeat(history()[at].size))
+        :repair(at) => write_file("srv/{history()[at].name}", contents(history()[at].size))
+      }
+
+      if event is not :prune and event is not :pass_days(_) { continue }
+      (was_listed, was_stored) = (listed(), stored())
+      cost_before = model_cost(intact(was_listed + waiting()), edition)
+      result = run_command(command)
+      if result.exit_code == 2 {
+        expect result.stderr.contains("no sound file")
+          and intact(was_listed).all(file => file.to != 4)
+        expect listed() == was_listed and stored() == was_stored
+        continue
+      }
+
+      expect names(intact(listed())) == listed()
+      if cost_before is some(before) and before <= limit {
+        expect model_cost(intact(listed()), edition) is some(after) and after <= limit
+      }
+
+      for name in was_stored {
+        if not stored().has(name) { expect today - last_listed[name] >= 30 }
+      }
+    }
+  })
+}
