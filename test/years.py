@@ -1,0 +1,86 @@
+#!/usr/bin/env python3
+# Prunes ten years of daily editions for 5,000 tablets, and checks the routes that are left.
+import hashlib
+import json
+import math
+import os
+import random
+import subprocess
+import time
+
+NEWEST = 3650
+rng = random.Random(1)
+files = []
+
+
+def publish(name, size, **fields):
+    contents = rng.randbytes(size)
+    with open(f"srv/{name}", "wb") as file:
+        file.write(contents)
+    files.append(dict(name=name, size=size, sha256=hashlib.sha256(contents).hexdigest(), **fields))
+
+
+def cheapest_costs(usable):
+    """Returns the cost of the cheapest route from each edition."""
+    chain = [math.inf] * NEWEST + [0]
+    for file in sorted(usable, key=lambda file: -file["to"]):
+        start = file.get("from", 0)
+        chain[start] = min(chain[start], file["size"] + chain[file["to"]])
+    return [min(cost, chain[0]) for cost in chain]
+
+
+def prune():
+    began = time.monotonic()
+    command = [os.environ["PROGRAM"], "srv", "tablets.json", "--grace-days", "0"]
+    result = subprocess.run(command, capture_output=True, text=True)
+    assert result.returncode == 1, result.stderr  # Some tablets can't afford any route.
+    lines = result.stdout.splitlines()
+    print(f"{time.monotonic() - began:.1f} s: {lines[-1]}")
+    return lines
+
+
+os.mkdir("srv")
+for to in range(1, NEWEST + 1):
+    publish(f"full-{to}", 20_000 + to, kind="catalog", to=to)
+    for skip in (1, 7, 30):
+        if to > skip:
+            size = rng.randint(20, 60) * math.isqrt(skip)
+            publish(f"{to - skip}-{to}", size, kind="update", to=to, **{"from": to - skip})
+
+damaged = {file["name"] for file in rng.sample(files, 300)}
+for name in damaged:
+    with open(f"srv/{name}", "r+b") as file:
+        file.write(bytes(16))
+
+tablets = [
+    dict(
+        id=f"tablet-{number}",
+        edition=NEWEST - rng.randint(0, rng.choice([10, 60, 60, NEWEST])),
+        limit=rng.choice([500, 5_000, 50_000]),
+    )
+    for number in range(5000)
+]
+
+with open("srv/index.json", "w") as file:
+    json.dump(dict(newest=NEWEST, files=files), file)
+with open("tablets.json", "w") as file:
+    json.dump(dict(tablets=tablets), file)
+
+before = cheapest_costs([file for file in files if file["name"] not in damaged])
+prune()
+lines = prune()
+
+with open("srv/index.json") as file:
+    listed = json.load(file)["files"]
+names = {file["name"] for file in listed}
+held = {line.split()[1] for line in lines if line.startswith("hold ")}
+assert not names & damaged
+assert set(os.listdir("srv")) == names | held | {"index.json", ".withdrawn.json"}
+assert len(names | held) < len(files) / 4
+
+after = cheapest_costs(listed)
+for tablet in tablets:
+    assert after[tablet["edition"]] <= max(before[tablet["edition"]], tablet["limit"]), tablet
+
+stranded = {line.split()[1] for line in lines if line.startswith("stranded ")}
+assert stranded == {tablet["id"] for tablet in tablets if before[tablet["edition"]] > tablet["limit"]}
