@@ -18,3 +18,26 @@
 4. No file is deleted until it has been out of the index for the whole grace period.
 5. Nothing is deleted but files that this program withdrew, and a dry run changes nothing.
 6. A file that no tablet needs does get withdrawn, and then deleted.
+
+## Other rules
+- A run changes nothing, and fails, if no sound file leads to the newest edition, if no tablets are
+  listed, or if the index, the ledger or the tablets' file is invalid.
+- It does the same if a listed or withdrawn file can't be read, or is a link or anything else but a
+  regular file. Tablets may still be able to download it, so it isn't called damaged.
+- An index is invalid if it has an unknown field, a name twice, a hidden name, an update that
+  doesn't lead forward, or a file that leads past `newest`.
+- An edition's contents never change, so any sound file that leads to it will do. To make sure that
+  a withdrawn file never comes back, delete it by hand.
+- A tablet never ages out. Its route is kept for as long as it's in the tablets' file. If it's there
+  twice, both reports count.
+- A tablet that reports an edition later than the newest can only use a full catalog.
+- Between routes that cost the same, a full catalog wins, and then the file that leads furthest.
+- A file is never deleted by the run that withdraws it, even with `--grace-days 0`. The grace period
+  is the one that's given to the run that deletes.
+- A withdrawn file's grace period starts again if it's listed again or its modification time changes.
+- A file that neither the index nor the ledger names is never touched. So if the ledger is lost, the
+  files that it named stay for good.
+- Files that are due are deleted before anything is saved, so that a run can free a full disk. One
+  that can't be deleted doesn't stop the others, but the run fails, and the next one tries again.
+- A run waits for the folder's lock for as long as it takes. It fails if it sees that the index has
+  changed without the lock, but it can miss a change that comes just before a save or a deletion.
