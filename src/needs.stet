@@ -66,7 +66,6 @@ pub fn needed(files: [File], newest: Int, tablets: [Tablet], preference: Prefere
     if has_chain(files, no_edition, newest, budget) { has_chain(kept, no_edition, newest, budget) }
   } by {
     routes.none_is_cheaper(found, files, no_edition, budget)
-    prove starts[tablets.size] == no_edition
     routes.chain_is_kept(found, files, on_route, kept, no_edition, budget)
   }
 
@@ -123,6 +122,8 @@ proof fn cheapest_start_fits(
   claim found.cost(cheapest_start(found, edition)) is some(cost) and cost <= budget
 
   if has_chain(files, edition, found.newest, budget) {
+    // The route is either the tablet's own chain or a fresh start, and neither beats what was
+    // found.
     routes.none_is_cheaper(found, files, edition, budget)
   } else {
     routes.none_is_cheaper(found, files, no_edition, budget)

@@ -78,9 +78,6 @@ pub fn Routes.files_from(self, starts: [Int]) -> Set<File> {
 
   var files = Set<File>()
   for done, start in starts {
-    invariant every i in 0..done { @begins_in(files, starts[i]) }
-    invariant every file in files { @begins_in(files, file.to) }
-
     var at = start
     while @hops.get(at) is some(hop) and not files.has(hop.file) {
       invariant every i in 0..done { @begins_in(files, starts[i]) }
