@@ -39,5 +39,7 @@
   files that it named stay for good.
 - Files that are due are deleted before anything is saved, so that a run can free a full disk. One
   that can't be deleted doesn't stop the others, but the run fails, and the next one tries again.
+- A run whose output can't be written, to a full disk or a closed pipe, prints no more but does all
+  its work, and then fails. Its log may be on the very disk that it's about to free.
 - A run waits for the folder's lock for as long as it takes. It fails if it sees that the index has
   changed without the lock, but it can miss a change that comes just before a save or a deletion.

@@ -7,7 +7,7 @@ import ./folder { Folder }
 import ./needs { Preference }
 import ./plan { Policy }
 import ./prune
-import ./report
+import ./report { Report }
 import ./tablets { Tablet }
 
 // Apart from taking the lock, every change is made by `carry_out`, so its claims cover them all.
@@ -52,8 +52,15 @@ fn run(options: Options) -> Outcome {
   survey = folder.survey()
   planned = plan.make(survey, fleet, policy, Clock.now())
 
+  var report = Report.new()
   report.findings(planned)
-  if options.dry_run { prune.preview(planned) } else { prune.carry_out(folder, survey, planned) }
+  if options.dry_run {
+    prune.preview(planned, edit report)
+  } else {
+    prune.carry_out(folder, survey, planned, edit report)
+  }
+
+  report.finish()
   if planned.needs_attention() { :needs_attention } else { :done }
 }
 

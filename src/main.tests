@@ -2,7 +2,7 @@
 import sim
 import server/scenarios {
   check_concurrent, power_loss, CommandResult, main_host, move_clock, read_file, remove_file,
-  run_command, write_file,
+  run_command, start_command, write_file,
 }
 import ./index { File, Index }
 import ./inspection
@@ -411,6 +411,27 @@ test "whatever fails, a restored file doesn't keep its old date" with scenarios 
     write_tablet(1, 20)
     for _ in 0..2 { expect run_command(command).exit_code == 0 }
     if was_restored { expect stored().has("3-4") }
+  })
+}
+
+test "a run whose reader goes away finishes its work, and then fails" with scenarios {
+  operation = each(1..=200)
+  with_busy_run(() => {
+    whole = run_command("{command} --dry-run").stdout.trim_suffix("dry run: nothing was changed\n")
+    pruner = start_command(command)
+    (exit_code, closing) = sim.pause_at_file_operation(
+      operation,
+      1m,
+      () => pruner.wait_for_exit(2m),
+      _ => pruner.close_output(),
+    )
+
+    if operation == 200 { expect closing is none }  // So no operation was left out.
+    expect whole.starts_with(pruner.stdout())
+    expect exit_code == if pruner.stdout() == whole { 0 } else { 2 }
+    expect pruner.stderr().contains("its output was lost") == (exit_code == 2)
+    expect listed() == ["3-4", "full-4"] and waiting() == ["1-2", "2-4"]
+    expect stored() == ["1-2", "2-4", "3-4", "full-4"]
   })
 }
 

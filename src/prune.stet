@@ -3,7 +3,7 @@ import ./folder { Folder }
 import ./index { File }
 import ./ledger { Withdrawal }
 import ./plan { Plan, Survey }
-import ./report
+import ./report { Report }
 
 pub data NotAllDeleted { count: Int }
 
@@ -11,7 +11,7 @@ pub NotAllDeleted is Shown {
   fn text(self) -> LogLine { "{@count} of the files that were due couldn't be deleted" }
 }
 
-pub fn carry_out(folder: Folder, survey: Survey, plan: Plan) {
+pub fn carry_out(folder: Folder, survey: Survey, plan: Plan, edit report: Report) {
   claim never uses files except [
     Folder.confirm_index,
     Folder.delete,
@@ -36,14 +36,14 @@ pub fn carry_out(folder: Folder, survey: Survey, plan: Plan) {
   }
 
   // This comes first, since a full disk has no room for the saves until it's done.
-  deleted = delete_all(folder, plan.to_delete)
+  deleted = delete_all(folder, plan.to_delete, edit report)
   remaining = plan.ledger.without(deleted)
 
   if plan.index != survey.index or plan.ledger.has_undated() {
     folder.sync_contents(plan.to_restore)  // One may just have been copied from a backup.
     folder.save_ledger(remaining)
     folder.save_index(plan.index)
-    report_index_changes(plan)
+    report.index_changes(plan)
   }
 
   // The clock is read only now, when no tablet can get the old index.
@@ -56,7 +56,7 @@ pub fn carry_out(folder: Folder, survey: Survey, plan: Plan) {
 }
 
 // Returns the files that are gone. One that can't be deleted doesn't hold up the rest.
-fn delete_all(folder: Folder, due: [Withdrawal]) -> List<File> {
+fn delete_all(folder: Folder, due: [Withdrawal], edit report: Report) -> List<File> {
   claim if succeeds {
     every file in result {
       any entry in due { entry.file == file }
@@ -82,15 +82,10 @@ fn delete_all(folder: Folder, due: [Withdrawal]) -> List<File> {
 }
 
 // Prints what `carry_out` would.
-pub fn preview(plan: Plan) {
+pub fn preview(plan: Plan, edit report: Report) {
   due = plan.to_delete.map(entry => entry.file)
   report.actions(:delete, due)
-  report_index_changes(plan)
+  report.index_changes(plan)
   report.summary(plan.index.files, plan.ledger.without(due).outside(plan.index).files(), due)
-  Console.print("dry run: nothing was changed")
-}
-
-fn report_index_changes(plan: Plan) {
-  report.actions(:restore, plan.to_restore)
-  report.actions(:withdraw, plan.to_withdraw)
+  report.dry_run_notice()
 }

@@ -1,17 +1,38 @@
 // What a run prints: a line for each thing that it found or did, and then a summary.
+import error
+import io
 import printf
 import ./index { File }
 import ./plan { Plan }
 
 pub type Action = hold | delete | restore | withdraw
 
-pub fn findings(plan: Plan) {
-  for found in plan.damaged {
-    damage = found.damage else panic("only damaged files are listed")
-    Console.print("damaged {found.file.name}: {damage.reason}")
-  }
+// Losing output doesn't stop a run, since its log may be on the full disk that it's about to free.
+// The failure waits in `loss` until the work is done.
+pub type Report { loss: io.Error? }
 
-  for stranded in plan.stranded {
+pub fn Report.new() -> Report { Report { loss: none } }
+
+// Fails if any of the report couldn't be written.
+pub fn Report.finish(self) {
+  if @loss is some(cause) {
+    fail error.other("the run finished, but its output was lost: {cause}")
+  }
+}
+
+// Nothing is written after a loss, so what did get out has no gaps.
+fn Report.print(edit self, lines: [Text]) {
+  if lines.is_empty() or @loss is not none { return }
+  io.write_stdout(lines.join("\n") + "\n") catch cause { @loss = cause }
+}
+
+pub fn Report.findings(edit self, plan: Plan) {
+  @print(plan.damaged.map(found => {
+    damage = found.damage else panic("only damaged files are listed")
+    "damaged {found.file.name}: {damage.reason}"
+  }))
+
+  @print(plan.stranded.map(stranded => {
     tablet = stranded.tablet
     reason = if stranded.cost is some(cost) {
       "its cheapest route is {cost} bytes, and its limit is {tablet.limit}"
@@ -19,24 +40,29 @@ pub fn findings(plan: Plan) {
       "it has no route"
     }
 
-    Console.print(
-      "stranded {printf.replace_control_chars(tablet.id)} at edition {tablet.edition}: {reason}"
-    )
-  }
+    "stranded {printf.replace_control_chars(tablet.id)} at edition {tablet.edition}: {reason}"
+  }))
 
-  actions(:hold, plan.held)
+  @actions(:hold, plan.held)
   if not plan.has_fresh_start {
-    Console.print("warning: no full catalog leads to edition {plan.index.newest}")
+    @print(["warning: no full catalog leads to edition {plan.index.newest}"])
   }
 }
 
-pub fn actions(action: Action, files: [File]) {
-  for file in files { Console.print("{action.name} {file.name}") }
+pub fn Report.actions(edit self, action: Action, files: [File]) {
+  @print(files.map(file => "{action.name} {file.name}"))
 }
 
-pub fn summary(listed: [File], waiting: [File], deleted: [File]) {
-  Console.print("listed: {amount(listed)}; waiting: {amount(waiting)}; deleted: {amount(deleted)}")
+pub fn Report.index_changes(edit self, plan: Plan) {
+  @actions(:restore, plan.to_restore)
+  @actions(:withdraw, plan.to_withdraw)
 }
+
+pub fn Report.summary(edit self, listed: [File], waiting: [File], deleted: [File]) {
+  @print(["listed: {amount(listed)}; waiting: {amount(waiting)}; deleted: {amount(deleted)}"])
+}
+
+pub fn Report.dry_run_notice(edit self) { @print(["dry run: nothing was changed"]) }
 
 fn amount(files: [File]) -> Text {
   bytes = files.sum(file => i128(file.size))

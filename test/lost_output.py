@@ -1,0 +1,86 @@
+#!/usr/bin/env python3
+# Cuts a run's output off at each of its lines. The run has to finish its work, and exit with 2.
+import hashlib
+import json
+import os
+import resource
+import shutil
+import subprocess
+
+COMMAND = [os.environ["PROGRAM"], "srv", "tablets.json", "--grace-days", "0"]
+LOG_LIMIT = 1 << 20  # far more than the index and the ledger need
+
+
+def publish(name, size, **fields):
+    with open(f"srv/{name}", "wb") as file:
+        file.write(bytes(size))
+    return dict(name=name, size=size, sha256=hashlib.sha256(bytes(size)).hexdigest(), **fields)
+
+
+def write_tablets(*reports):
+    tablets = [dict(id="recife", edition=edition, limit=limit) for edition, limit in reports]
+    with open("tablets.json", "w") as file:
+        json.dump(dict(tablets=tablets), file)
+
+
+def folder_state():
+    with open("srv/index.json") as index, open("srv/.withdrawn.json") as ledger:
+        entries = json.load(ledger)["entries"]
+        waiting = [(entry["file"], entry["since"] is None) for entry in entries]
+        return sorted(os.listdir("srv")), json.load(index), waiting
+
+
+def run(*options, **settings):
+    """Runs the program on a new copy of the prepared folder."""
+    shutil.rmtree("srv")
+    shutil.copytree("prepared", "srv")
+    return subprocess.run(COMMAND + list(options), stderr=subprocess.PIPE, **settings)
+
+
+def expect_loss(result, state):
+    assert result.returncode == 2, result
+    assert b"its output was lost" in result.stderr, result
+    assert folder_state() == state
+
+
+def limit_file_size():
+    resource.setrlimit(resource.RLIMIT_FSIZE, (LOG_LIMIT, LOG_LIMIT))
+
+
+os.mkdir("srv")
+files = [publish(f"full-{to}", 100, kind="catalog", to=to) for to in (1, 2, 5)]
+for start, to in [(1, 2), (2, 5), (3, 5), (4, 5)]:
+    files.append(publish(f"{start}-{to}", 5, kind="update", to=to, **{"from": start}))
+with open("srv/index.json", "w") as file:
+    json.dump(dict(newest=5, files=files), file)
+
+write_tablets((1, 20), (3, 20))
+subprocess.run(COMMAND, check=True, stdout=subprocess.DEVNULL)
+write_tablets((1, 20), (4, 20))
+os.remove("srv/2-5")
+shutil.copytree("srv", "prepared")
+untouched = folder_state()
+
+whole = run(stdout=subprocess.PIPE).stdout
+finished = folder_state()
+lines = whole.splitlines(keepends=True)
+kinds = {line.split()[0].decode() for line in lines}
+assert kinds == {"damaged", "stranded", "hold", "delete", "restore", "withdraw", "listed:"}, whole
+
+print("A log that fills up before a line, or in the middle of one.")
+for count, line in enumerate(lines):
+    for room in (len(b"".join(lines[:count])) + part for part in (0, len(line) // 2)):
+        with open("log", "wb") as log:
+            log.write(bytes(LOG_LIMIT - room))
+            log.flush()
+            expect_loss(run(stdout=log, preexec_fn=limit_file_size, restore_signals=False), finished)
+        with open("log", "rb") as log:
+            assert log.read()[LOG_LIMIT - room :] == whole[:room]
+
+print("A full device, a pipe with no reader, and no standard output at all.")
+reader, writer = os.pipe()
+os.close(reader)
+with open("/dev/full", "wb") as full:
+    for settings in (dict(stdout=full), dict(stdout=writer), dict(preexec_fn=lambda: os.close(1))):
+        expect_loss(run(**settings), finished)
+        expect_loss(run("--dry-run", **settings), untouched)
