@@ -3,9 +3,8 @@ import error
 import file_changes { Snapshot }
 import io
 import ./index { File, Index }
-import ./inspection
 import ./ledger { Ledger, Withdrawal }
-import ./plan { Survey }
+import ./survey { Survey }
 
 // `index_seen` is the index as it was when the lock was taken.
 pub type Folder { path: Path, files: io.Folder, lock: io.Lock, index_seen: List<u8> }
@@ -20,9 +19,7 @@ pub fn Folder.open(path: Path, is_dry_run: Bool) -> Folder {
 
 pub fn Folder.survey(self) -> Survey {
   listed = index.parse(@index_seen) catch cause { fail @invalid(index.file_name, cause) }
-  withdrawn = @read_ledger()
-  inspected = inspection.inspect_all(@files, listed.files + withdrawn.outside(listed).files())
-  Survey { index: listed, ledger: withdrawn, inspected }
+  Survey.of(@files, listed, @read_ledger())
 }
 
 fn Folder.read_ledger(self) -> Ledger {

@@ -55,13 +55,15 @@ pub spec fn Index.lists(self, name: Str) -> Bool {
 }
 
 pub fn Index.names(self) -> Set<Text> {
-  claim every file in @files { result.has(file.name) }
+  claim every name: Text { result.has(name) == @lists(name) }
 
   Set.of(@files.map(file => Text(file.name)))
 }
 
 // Refuses a field that it doesn't know, because saving the index would drop it.
 pub fn parse(source: [u8]) -> Index {
+  claim if succeeds { names_differ(result.files) }
+
   index = json.decode_strict<Index>(source) catch e { fail Invalid.malformed(e) }
   check_names_differ(index.files)
   for file in index.files {
@@ -71,9 +73,24 @@ pub fn parse(source: [u8]) -> Index {
   index
 }
 
+pub spec fn names_differ(files: [File]) -> Bool {
+  every i, one in files {
+    every j, other in files { i == j or one.name != other.name }
+  }
+}
+
 pub fn check_names_differ(files: [File]) {
+  claim succeeds == names_differ(files)
+
   var names = Set<Text>()
-  for file in files {
+  for done, file in files {
+    invariant every name in names {
+      any i in 0..done { files[i].name == name }
+    }
+
+    invariant every i in 0..done { names.has(files[i].name) }
+    invariant names_differ(files[..done])
+
     if names.has(file.name) { fail Invalid.repeated(file.name) }
     names.add(file.name)
   }

@@ -18,10 +18,16 @@ pub data Inspected { file: File, damage: Damage?, modified: FileTime? }
 // Fails if a file can't be read, or is a link or anything else but a regular file. Tablets may
 // still be able to download that, so it can't be called either sound or damaged.
 pub fn inspect_all(folder: io.Folder, files: [File]) -> List<Inspected> {
+  claim if succeeds {
+    result.size == files.size and every i, file in files { result[i].file == file }
+  }
+
   cores.map(files, file => inspect(folder, file))
 }
 
 fn inspect(folder: io.Folder, file: File) -> Inspected {
+  claim if succeeds { result.file == file }
+
   opened = folder.open(file.name) catch io.Error { reason: :missing, .. } {
     return Inspected { file, damage: :missing, modified: none }
   }
@@ -46,6 +52,12 @@ fn checksum(opened: io.File) -> Text {
   codec.hex(hash.digest())
 }
 
+pub spec fn names_differ(inspected: [Inspected]) -> Bool {
+  every i, one in inspected {
+    every j, other in inspected { i == j or one.file.name != other.file.name }
+  }
+}
+
 pub fn sound_files(inspected: [Inspected]) -> List<File> {
   claim every file in result {
     any found in inspected { found.file == file and found.damage is none }
@@ -54,6 +66,8 @@ pub fn sound_files(inspected: [Inspected]) -> List<File> {
   claim every found in inspected {
     if found.damage is none { result.has(found.file) }
   }
+
+  claim if names_differ(inspected) { index.names_differ(result) }
 
   inspected.filter(found => found.damage is none).map(found => found.file)
 }

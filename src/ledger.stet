@@ -26,7 +26,19 @@ pub fn Withdrawal.is_replaced(self, modified: FileTime?) -> Bool {
   modified is not none and modified != @modified
 }
 
+pub spec fn Ledger.has(self, file: File) -> Bool {
+  any entry in @entries { entry.file == file }
+}
+
+pub spec fn Ledger.names_differ(self) -> Bool {
+  every i, one in @entries {
+    every j, other in @entries { i == j or one.file.name != other.file.name }
+  }
+}
+
 pub fn parse(source: [u8]) -> Ledger {
+  claim if succeeds { result.names_differ() }
+
   ledger = json.decode_saved<Ledger>(source) catch e { fail index.Invalid.malformed(e) }
   index.check_names_differ(ledger.files())
   ledger
@@ -39,6 +51,8 @@ pub fn Ledger.files(self) -> List<File> { @entries.map(entry => entry.file) }
 // The entries for the files that this index doesn't list.
 pub fn Ledger.outside(self, listed: Index) -> Ledger {
   claim every entry in result.entries { @entries.has(entry) and not listed.lists(entry.file.name) }
+  claim every entry in @entries { listed.lists(entry.file.name) or result.entries.has(entry) }
+  claim if @names_differ() { result.names_differ() }
 
   names = listed.names()
   Ledger { entries: @entries.filter(entry => not names.has(entry.file.name)) }

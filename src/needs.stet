@@ -35,6 +35,7 @@ fn chosen_start(found: Routes, tablet: Tablet, preference: Preference) -> Int {
 // The files to keep, in the order that they were given.
 pub fn needed(files: [File], newest: Int, tablets: [Tablet], preference: Preference) -> List<File> {
   claim every file in result { files.has(file) }
+  claim if index.names_differ(files) { index.names_differ(result) }
   claim every tablet in tablets {
     if has_route(files, tablet.edition, newest, tablet.limit) {
       has_route(result, tablet.edition, newest, tablet.limit)
@@ -128,4 +129,18 @@ proof fn cheapest_start_fits(
   } else {
     routes.none_is_cheaper(found, files, no_edition, budget)
   }
+}
+
+pub proof fn more_files_keep_route(
+  few: [File],
+  more: [File],
+  edition: Int,
+  newest: Int,
+  budget: Int,
+) {
+  require every file in few { more.has(file) }
+  claim if has_route(few, edition, newest, budget) { has_route(more, edition, newest, budget) }
+
+  routes.more_files_keep_chain(few, more, edition, newest, budget)
+  routes.more_files_keep_chain(few, more, no_edition, newest, budget)
 }

@@ -3,10 +3,8 @@ import ./index { File, Index, no_edition }
 import ./inspection { Inspected, sound_files }
 import ./ledger { Ledger, Withdrawal }
 import ./needs { Preference, Stranded, has_route }
+import ./survey { Survey }
 import ./tablets { Tablet }
-
-// What a run finds: the index, the ledger, and the state of each file that either names.
-pub data Survey { index: Index, ledger: Ledger, inspected: List<Inspected> }
 
 pub data Policy { preference: Preference, grace: Duration }
 
@@ -42,7 +40,16 @@ pub fn make(survey: Survey, tablets: [Tablet], policy: Policy, now: Moment) -> P
   claim fails == not sound_files(survey.inspected).any(file => file.to == survey.index.newest)
   claim if succeeds { result.index.newest == survey.index.newest }
 
-  // Rule 1: no tablet loses its route.
+  // Rule 1: no tablet loses a route that the old index gave it.
+  claim if succeeds {
+    every tablet in tablets {
+      if has_route(survey.usable_files(), tablet.edition, survey.index.newest, tablet.limit) {
+        has_route(result.index.files, tablet.edition, survey.index.newest, tablet.limit)
+      }
+    }
+  }
+
+  // Nor does it go without one that withdrawn files could give it.
   claim if succeeds {
     every tablet in tablets {
       if has_route(
@@ -59,7 +66,8 @@ pub fn make(survey: Survey, tablets: [Tablet], policy: Policy, now: Moment) -> P
   // Rule 2: the new index has no damaged file, so no route can have one.
   claim if succeeds {
     every file in result.index.files {
-      any found in survey.inspected { found.file == file and found.damage is none }
+      not survey.is_damaged(file.name)
+        and any found in survey.inspected { found.file == file and found.damage is none }
     }
   }
 
@@ -77,11 +85,41 @@ pub fn make(survey: Survey, tablets: [Tablet], policy: Policy, now: Moment) -> P
     }
   }
 
+  // Rule 6: no listed or waiting file is forgotten, and only those get into the ledger.
+  claim if succeeds {
+    every file in survey.index.files { result.index.files.has(file) or result.ledger.has(file) }
+  }
+
+  claim if succeeds {
+    every entry in survey.ledger.entries {
+      survey.index.lists(entry.file.name) or result.ledger.has(entry.file)
+    }
+  }
+
+  claim if succeeds {
+    every entry in result.ledger.entries {
+      survey.index.files.has(entry.file) or survey.ledger.has(entry.file)
+    }
+  }
+
+  // The next run would refuse an index or a ledger that had a name twice.
+  claim if succeeds {
+    index.names_differ(result.index.files) and result.ledger.names_differ()
+  }
+
   newest = survey.index.newest
   sound = sound_files(survey.inspected)
   if not sound.any(file => file.to == newest) { fail NewestIsUnreachable { newest } }
 
   kept = Index { newest, files: needs.needed(sound, newest, tablets, policy.preference) }
+  prove every tablet in tablets {
+    if has_route(survey.usable_files(), tablet.edition, newest, tablet.limit) {
+      has_route(sound, tablet.edition, newest, tablet.limit)
+    }
+  } by {
+    needs.more_files_keep_route(survey.usable_files(), sound, tablet.edition, newest, tablet.limit)
+  }
+
   (old_names, new_names) = (survey.index.names(), kept.names())
   next = next_ledger(survey, kept)
   stranded = needs.stranded(sound, newest, tablets)
@@ -120,6 +158,16 @@ fn next_ledger(survey: Survey, kept: Index) -> Ledger {
         }
     }
   }
+
+  claim every found in survey.inspected {
+    result.has(found.file) or (survey.index.lists(found.file.name) and kept.lists(found.file.name))
+  }
+
+  claim every entry in result.entries {
+    any found in survey.inspected { found.file == entry.file }
+  }
+
+  claim result.names_differ()
 
   (old_names, new_names) = (survey.index.names(), kept.names())
   earlier = Map.of(survey.ledger.entries, entry => (Text(entry.file.name), entry))

@@ -2,8 +2,9 @@
 import ./folder { Folder }
 import ./index { File }
 import ./ledger { Withdrawal }
-import ./plan { Plan, Survey }
+import ./plan { Plan }
 import ./report { Report }
+import ./survey { Survey }
 
 pub data NotAllDeleted { count: Int }
 

@@ -133,3 +133,19 @@ pub proof fn chain_is_kept(
     chain_is_kept(routes, files, found, kept, hop.file.to, budget - hop.file.size)
   }
 }
+
+pub proof fn more_files_keep_chain(few: [File], more: [File], at: Int, newest: Int, budget: Int) {
+  require every file in few { more.has(file) }
+  claim if has_chain(few, at, newest, budget) { has_chain(more, at, newest, budget) }
+  decreases newest - at
+
+  if at < newest {
+    prove every file in few {
+      if file.start() == at and has_chain(few, file.to, newest, budget - file.size) {
+        has_chain(more, at, newest, budget)
+      }
+    } by {
+      more_files_keep_chain(few, more, file.to, newest, budget - file.size)
+    }
+  }
+}

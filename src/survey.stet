@@ -1,0 +1,43 @@
+// What a run finds: the index, the ledger, and the state of each file that either names.
+import io
+import ./index { File, Index }
+import ./inspection { Inspected }
+import ./ledger { Ledger }
+
+pub type Survey {
+  pub readonly index: Index,
+  pub readonly ledger: Ledger,
+  pub readonly inspected: List<Inspected>,
+}
+  // Every listed or waiting file was inspected, and no other.
+  claim every file in @index.files {
+    any found in @inspected { found.file == file }
+  }
+  claim every entry in @ledger.entries {
+    @index.lists(entry.file.name) or any found in @inspected { found.file == entry.file }
+  }
+
+  claim every found in @inspected {
+    @index.files.has(found.file) or (not @index.lists(found.file.name) and @ledger.has(found.file))
+  }
+
+  // Each was inspected once, so none can be both sound and damaged.
+  claim inspection.names_differ(@inspected)
+  claim @ledger.names_differ()
+
+pub spec fn Survey.is_damaged(self, name: Str) -> Bool {
+  any found in @inspected { found.file.name == name and found.damage is not none }
+}
+
+// What tablets could download before the run.
+pub spec fn Survey.usable_files(self) -> [File] {
+  @index.files.filter(file => not @is_damaged(file.name))
+}
+
+pub fn Survey.of(folder: io.Folder, listed: Index, withdrawn: Ledger) -> Survey {
+  proved require index.names_differ(listed.files), withdrawn.names_differ()
+  claim if succeeds { result.index == listed and result.ledger == withdrawn }
+
+  inspected = inspection.inspect_all(folder, listed.files + withdrawn.outside(listed).files())
+  Survey { index: listed, ledger: withdrawn, inspected }
+}
