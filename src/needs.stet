@@ -17,6 +17,31 @@ pub spec fn has_route(files: [File], edition: Int, newest: Int, budget: Int) -> 
   has_chain(files, edition, newest, budget) or has_chain(files, no_edition, newest, budget)
 }
 
+// Each tablet's cheapest route through `files` costs no more through `kept`.
+pub spec fn keeps_cheapest(files: [File], kept: [File], newest: Int, tablets: [Tablet]) -> Bool {
+  every tablet in tablets {
+    every budget: Int {
+      if has_route(files, tablet.edition, newest, budget) {
+        has_route(kept, tablet.edition, newest, budget)
+      }
+    }
+  }
+}
+
+// Whether a tablet at this edition is entitled to a chain of its own, rather than a fresh start.
+pub spec fn has_claimant(
+  files: [File],
+  newest: Int,
+  tablets: [Tablet],
+  preference: Preference,
+  edition: Int,
+) -> Bool {
+  any tablet in tablets {
+    tablet.edition == edition
+      and (preference is :cheapest_routes or not has_chain(files, no_edition, newest, tablet.limit))
+  }
+}
+
 // Where the cheapest route from this edition begins. A fresh start wins a tie, as it's kept anyway.
 fn cheapest_start(found: Routes, edition: Int) -> Int {
   own = found.cost(edition) else return no_edition
@@ -58,6 +83,16 @@ pub fn needed(files: [File], newest: Int, tablets: [Tablet], preference: Prefere
     }
   }
 
+  claim if preference is :cheapest_routes { keeps_cheapest(files, result, newest, tablets) }
+
+  // What's kept is whole chains, at most one from each edition, which begin where they're needed.
+  claim routes.are_single_chains(result, newest)
+  claim every file in result {
+    file.start() == no_edition
+      or result.any(earlier => earlier.to == file.start())
+      or has_claimant(files, newest, tablets, preference, file.start())
+  }
+
   found = routes.cheapest(files, newest)
   starts = tablets.map(tablet => chosen_start(found, tablet, preference)) + [no_edition]
   on_route = found.files_from(starts)
@@ -72,13 +107,32 @@ pub fn needed(files: [File], newest: Int, tablets: [Tablet], preference: Prefere
 
   prove every i, tablet in tablets {
     every budget: Int {
-      if budget >= tablet.limit and has_route(files, tablet.edition, newest, budget) {
+      if (budget >= tablet.limit or preference is :cheapest_routes)
+          and has_route(files, tablet.edition, newest, budget) {
         has_route(kept, tablet.edition, newest, budget)
       }
     }
   } by {
     cheapest_start_fits(found, files, tablet.edition, budget)
     routes.chain_is_kept(found, files, on_route, kept, starts[i], budget)
+  }
+
+  prove every i, tablet in tablets {
+    starts[i] == no_edition or has_claimant(files, newest, tablets, preference, starts[i])
+  } by {
+    if has_chain(files, no_edition, newest, tablet.limit) {
+      routes.none_is_cheaper(found, files, no_edition, tablet.limit)
+    }
+  }
+
+  prove every start in starts {
+    start == no_edition or has_claimant(files, newest, tablets, preference, start)
+  }
+
+  prove every file in on_route { kept.has(file) }
+  proof routes.hops_are_single_chains(found, files, on_route, kept)
+  prove every file in kept {
+    starts.has(file.start()) or kept.any(earlier => earlier.to == file.start())
   }
 
   kept

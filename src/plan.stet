@@ -3,6 +3,7 @@ import ./index { File, Index, no_edition }
 import ./inspection { Inspected, sound_files }
 import ./ledger { Ledger, Withdrawal }
 import ./needs { Preference, Stranded, has_route }
+import ./routes { has_chain }
 import ./survey { Survey }
 import ./tablets { Tablet }
 
@@ -63,6 +64,24 @@ pub fn make(survey: Survey, tablets: [Tablet], policy: Policy, now: Moment) -> P
     }
   }
 
+  claim if succeeds and policy.preference is :cheapest_routes {
+    needs.keeps_cheapest(
+      sound_files(survey.inspected),
+      result.index.files,
+      survey.index.newest,
+      tablets,
+    )
+  }
+
+  // A new or wiped tablet can start as cheaply as before.
+  claim if succeeds {
+    every budget: Int {
+      if has_chain(sound_files(survey.inspected), no_edition, survey.index.newest, budget) {
+        has_chain(result.index.files, no_edition, survey.index.newest, budget)
+      }
+    }
+  }
+
   // Rule 2: the new index has no damaged file, so no route can have one.
   claim if succeeds {
     every file in result.index.files {
@@ -85,7 +104,26 @@ pub fn make(survey: Survey, tablets: [Tablet], policy: Policy, now: Moment) -> P
     }
   }
 
-  // Rule 6: no listed or waiting file is forgotten, and only those get into the ledger.
+  // Rule 6: the new index has just one chain from each edition that needs one.
+  claim if succeeds {
+    routes.are_single_chains(result.index.files, survey.index.newest)
+  }
+
+  claim if succeeds {
+    every file in result.index.files {
+      file.start() == no_edition
+        or result.index.files.any(earlier => earlier.to == file.start())
+        or needs.has_claimant(
+          sound_files(survey.inspected),
+          survey.index.newest,
+          tablets,
+          policy.preference,
+          file.start(),
+        )
+    }
+  }
+
+  // No listed or waiting file is forgotten, and only those get into the ledger.
   claim if succeeds {
     every file in survey.index.files { result.index.files.has(file) or result.ledger.has(file) }
   }

@@ -12,6 +12,15 @@ pub spec fn has_chain(files: [File], at: Int, newest: Int, budget: Int) -> Bool 
   }
 }
 
+// Each of these files leads on to the newest edition through the others, and none is an alternative
+// to another.
+pub spec fn are_single_chains(files: [File], newest: Int) -> Bool {
+  every file in files {
+    (file.to == newest or (file.to < newest and any next in files { next.start() == file.to }))
+      and every other in files { other.start() != file.start() or other == file }
+  }
+}
+
 // The first file of a chain, and the bytes in the whole chain.
 pub data Hop { file: File, cost: i128 }
 
@@ -75,6 +84,11 @@ pub spec fn Routes.begins_in(self, files: Set<File>, at: Int) -> Bool {
 pub fn Routes.files_from(self, starts: [Int]) -> Set<File> {
   claim every start in starts { @begins_in(result, start) }
   claim every file in result { @begins_in(result, file.to) }
+  claim every file in result {
+    any at, hop in @hops {
+      hop.file == file and (starts.has(at) or any earlier in result { earlier.to == at })
+    }
+  }
 
   var files = Set<File>()
   for done, start in starts {
@@ -83,6 +97,12 @@ pub fn Routes.files_from(self, starts: [Int]) -> Set<File> {
       invariant every i in 0..done { @begins_in(files, starts[i]) }
       invariant at == start or @begins_in(files, start)
       invariant every file in files { file.to == at or @begins_in(files, file.to) }
+      invariant at == start or any earlier in files { earlier.to == at }
+      invariant every file in files {
+        any from, first in @hops {
+          first.file == file and (starts.has(from) or any earlier in files { earlier.to == from })
+        }
+      }
 
       files.add(hop.file)
       at = hop.file.to
@@ -147,5 +167,22 @@ pub proof fn more_files_keep_chain(few: [File], more: [File], at: Int, newest: I
     } by {
       more_files_keep_chain(few, more, file.to, newest, budget - file.size)
     }
+  }
+}
+
+pub proof fn hops_are_single_chains(routes: Routes, files: [File], found: Set<File>, kept: [File]) {
+  require routes.is_made_of(files)
+  require every file in found { kept.has(file) and routes.begins_in(found, file.to) }
+  require every file in kept {
+    found.has(file) and routes.hops.get(file.start())?.file == file
+  }
+
+  claim are_single_chains(kept, routes.newest)
+
+  prove every file in kept {
+    file.to == routes.newest
+      or (routes.hops.get(file.to) is some(next)
+        and kept.has(next.file)
+        and next.file.start() == file.to)
   }
 }
