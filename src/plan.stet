@@ -37,6 +37,13 @@ pub spec fn was_withdrawn_for(ledger: Ledger, name: Str, grace: Duration, now: M
   }
 }
 
+// Whether this entry has the date that the ledger had for its file, and nothing has restarted that.
+pub spec fn is_carried_over(survey: Survey, entry: Withdrawal) -> Bool {
+  any was in survey.ledger.entries {
+    was.file == entry.file and was.since == entry.since and survey.is_undisturbed(was)
+  }
+}
+
 pub fn make(survey: Survey, tablets: [Tablet], policy: Policy, now: Moment) -> Plan {
   claim fails == not sound_files(survey.inspected).any(file => file.to == survey.index.newest)
   claim if succeeds { result.index.newest == survey.index.newest }
@@ -101,6 +108,37 @@ pub fn make(survey: Survey, tablets: [Tablet], policy: Policy, now: Moment) -> P
   claim if succeeds {
     every entry in result.to_delete {
       was_withdrawn_for(survey.ledger, entry.file.name, policy.grace, now)
+    }
+  }
+
+  // Rule 4: the plan makes up no date, and a file that's in either index or was rewritten has none.
+  claim if succeeds {
+    every entry in result.ledger.entries {
+      if entry.since is not none {
+        not result.index.lists(entry.file.name) and is_carried_over(survey, entry)
+      }
+    }
+  }
+
+  claim if succeeds {
+    every entry in result.to_delete { result.ledger.entries.has(entry) }
+  }
+
+  // Rule 6: a file that isn't needed keeps its date, and is deleted when it's due, unless it's
+  // held.
+  claim if succeeds {
+    every was in survey.ledger.entries {
+      if survey.is_undisturbed(was) and not result.index.lists(was.file.name) {
+        any entry in result.ledger.entries { entry.file == was.file and entry.since == was.since }
+      }
+    }
+  }
+
+  claim if succeeds {
+    every entry in result.ledger.entries {
+      if entry.since is some(since) and now - since >= policy.grace {
+        result.to_delete.has(entry) != result.held.has(entry.file)
+      }
     }
   }
 
@@ -189,11 +227,13 @@ pub fn make(survey: Survey, tablets: [Tablet], policy: Policy, now: Moment) -> P
 fn next_ledger(survey: Survey, kept: Index) -> Ledger {
   claim every entry in result.entries {
     if entry.since is not none {
-      not survey.index.lists(entry.file.name)
-        and not kept.lists(entry.file.name)
-        and any was in survey.ledger.entries {
-          was.file.name == entry.file.name and was.since == entry.since
-        }
+      not kept.lists(entry.file.name) and is_carried_over(survey, entry)
+    }
+  }
+
+  claim every was in survey.ledger.entries {
+    if survey.is_undisturbed(was) and not kept.lists(was.file.name) {
+      any entry in result.entries { entry.file == was.file and entry.since == was.since }
     }
   }
 
@@ -209,8 +249,26 @@ fn next_ledger(survey: Survey, kept: Index) -> Ledger {
 
   (old_names, new_names) = (survey.index.names(), kept.names())
   earlier = Map.of(survey.ledger.entries, entry => (Text(entry.file.name), entry))
+  prove every was in survey.ledger.entries { earlier.get(was.file.name) == was }
+  prove every name, was in earlier { was.file.name == name and survey.ledger.entries.has(was) }
+
   var entries = List<Withdrawal>()
-  for found in survey.inspected {
+  for done, found in survey.inspected {
+    invariant Ledger { entries }.names_differ()
+    invariant every entry in entries {
+      any i in 0..done { survey.inspected[i].file == entry.file }
+    }
+
+    invariant every was in survey.ledger.entries {
+      every i in 0..done {
+        if survey.inspected[i].file == was.file
+            and survey.is_undisturbed(was)
+            and not kept.lists(was.file.name) {
+          any entry in entries { entry.file == was.file and entry.since == was.since }
+        }
+      }
+    }
+
     name = found.file.name
     if old_names.has(name) and new_names.has(name) { continue }
     is_listed = old_names.has(name) or new_names.has(name)

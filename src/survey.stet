@@ -2,7 +2,7 @@
 import io
 import ./index { File, Index }
 import ./inspection { Inspected }
-import ./ledger { Ledger }
+import ./ledger { Ledger, Withdrawal }
 
 pub type Survey {
   pub readonly index: Index,
@@ -32,6 +32,14 @@ pub spec fn Survey.is_damaged(self, name: Str) -> Bool {
 // What tablets could download before the run.
 pub spec fn Survey.usable_files(self) -> [File] {
   @index.files.filter(file => not @is_damaged(file.name))
+}
+
+// Whether this entry's file is still out of the index, and nobody has written it since the last
+// run.
+pub spec fn Survey.is_undisturbed(self, entry: Withdrawal) -> Bool {
+  not @index.lists(entry.file.name) and every found in @inspected {
+    if found.file == entry.file { found.modified is none or found.modified == entry.modified }
+  }
 }
 
 pub fn Survey.of(folder: io.Folder, listed: Index, withdrawn: Ledger) -> Survey {
