@@ -17,10 +17,14 @@ pub spec fn has_route(files: [File], edition: Int, newest: Int, budget: Int) -> 
   has_chain(files, edition, newest, budget) or has_chain(files, no_edition, newest, budget)
 }
 
+pub spec fn Stranded.has_route_within(self, budget: Int) -> Bool {
+  @cost is some(cost) and cost <= budget
+}
+
 // Each tablet's cheapest route through `files` costs no more through `kept`.
 pub spec fn keeps_cheapest(files: [File], kept: [File], newest: Int, tablets: [Tablet]) -> Bool {
   every tablet in tablets {
-    every budget: Int {
+    every budget: i128 {
       if has_route(files, tablet.edition, newest, budget) {
         has_route(kept, tablet.edition, newest, budget)
       }
@@ -68,7 +72,7 @@ pub fn needed(files: [File], newest: Int, tablets: [Tablet], preference: Prefere
   }
 
   // A new or wiped tablet can start as cheaply as before.
-  claim every budget: Int {
+  claim every budget: i128 {
     if has_chain(files, no_edition, newest, budget) {
       has_chain(result, no_edition, newest, budget)
     }
@@ -76,7 +80,7 @@ pub fn needed(files: [File], newest: Int, tablets: [Tablet], preference: Prefere
 
   // Even a tablet that can't afford its route isn't cut off, and the route costs no more.
   claim every tablet in tablets {
-    every budget: Int {
+    every budget: i128 {
       if budget >= tablet.limit and has_route(files, tablet.edition, newest, budget) {
         has_route(result, tablet.edition, newest, budget)
       }
@@ -98,7 +102,7 @@ pub fn needed(files: [File], newest: Int, tablets: [Tablet], preference: Prefere
   on_route = found.files_from(starts)
   kept = files.filter(file => on_route.has(file))
 
-  prove every budget: Int {
+  prove every budget: i128 {
     if has_chain(files, no_edition, newest, budget) { has_chain(kept, no_edition, newest, budget) }
   } by {
     routes.none_is_cheaper(found, files, no_edition, budget)
@@ -106,7 +110,7 @@ pub fn needed(files: [File], newest: Int, tablets: [Tablet], preference: Prefere
   }
 
   prove every i, tablet in tablets {
-    every budget: Int {
+    every budget: i128 {
       if (budget >= tablet.limit or preference is :cheapest_routes)
           and has_route(files, tablet.edition, newest, budget) {
         has_route(kept, tablet.edition, newest, budget)
@@ -139,7 +143,31 @@ pub fn needed(files: [File], newest: Int, tablets: [Tablet], preference: Prefere
 }
 
 pub fn stranded(files: [File], newest: Int, tablets: [Tablet]) -> List<Stranded> {
+  claim every tablet in tablets {
+    has_route(files, tablet.edition, newest, tablet.limit)
+      or any one in result { one.tablet == tablet }
+  }
+
+  claim every one in result {
+    tablets.has(one.tablet) and not one.has_route_within(one.tablet.limit)
+  }
+
+  claim every one in result {
+    every budget: i128 {
+      one.has_route_within(budget) == has_route(files, one.tablet.edition, newest, budget)
+    }
+  }
+
   found = routes.cheapest(files, newest)
+  prove every tablet in tablets {
+    every budget: i128 {
+      has_route(files, tablet.edition, newest, budget)
+        == (found.cost(cheapest_start(found, tablet.edition)) is some(cost) and cost <= budget)
+    }
+  } by {
+    cheapest_start_is_exact(found, files, tablet.edition, budget)
+  }
+
   tablets.filter_map(tablet => {
     start = cheapest_start(found, tablet.edition)
     if is_affordable(found, start, tablet) { return none }
@@ -155,15 +183,94 @@ pub fn awaiting_repair(
   stuck: [Stranded],
   has_fresh_start: Bool,
 ) -> Set<File> {
-  repaired = routes.cheapest(files, newest)
-  var starts = stuck.filter_map(one => {
-    start = cheapest_start(repaired, one.tablet.edition)
-    repaired_cost = try repaired.cost(start)
-    if one.cost is some(cost) and cost <= repaired_cost { none } else { start }
-  })
+  claim every one in stuck {
+    every budget: i128 {
+      if has_route(files, one.tablet.edition, newest, budget) and not one.has_route_within(budget) {
+        has_route(files.filter(file => result.has(file)), one.tablet.edition, newest, budget)
+      }
+    }
+  }
 
+  claim every budget: i128 {
+    if not has_fresh_start and has_chain(files, no_edition, newest, budget) {
+      has_chain(files.filter(file => result.has(file)), no_edition, newest, budget)
+    }
+  }
+
+  // Nothing is held unless a repair would help.
+  claim if not result.is_empty() {
+    any budget: i128 {
+      (not has_fresh_start and has_chain(files, no_edition, newest, budget)) or any one in stuck {
+        has_route(files, one.tablet.edition, newest, budget) and not one.has_route_within(budget)
+      }
+    }
+  }
+
+  repaired = routes.cheapest(files, newest)
+  var starts = stuck.filter_map(one => better_start(repaired, one))
   if not has_fresh_start { starts.push(no_edition) }
-  repaired.files_from(starts)
+  held = repaired.files_from(starts)
+
+  spec kept = files.filter(file => held.has(file))
+  prove every one in stuck {
+    every budget: i128 {
+      if has_route(files, one.tablet.edition, newest, budget) and not one.has_route_within(budget) {
+        has_route(kept, one.tablet.edition, newest, budget)
+      }
+    }
+  } by {
+    cheapest_start_fits(repaired, files, one.tablet.edition, budget)
+    prove better_start(repaired, one) == cheapest_start(repaired, one.tablet.edition)
+    routes.chain_is_kept(
+      repaired,
+      files,
+      held,
+      kept,
+      cheapest_start(repaired, one.tablet.edition),
+      budget,
+    )
+  }
+
+  prove every budget: i128 {
+    if not has_fresh_start and has_chain(files, no_edition, newest, budget) {
+      has_chain(kept, no_edition, newest, budget)
+    }
+  } by {
+    routes.none_is_cheaper(repaired, files, no_edition, budget)
+    routes.chain_is_kept(repaired, files, held, kept, no_edition, budget)
+  }
+
+  prove every start in starts {
+    if repaired.cost(start) is some(cost) { has_chain(files, start, newest, cost) }
+  } by {
+    routes.chain_exists(repaired, files, start, repaired.cost(start) else 0)
+  }
+
+  held
+}
+
+// Where a stranded tablet's cheapest route would begin after the repairs, if it would gain by them.
+fn better_start(repaired: Routes, one: Stranded) -> Int? {
+  start = cheapest_start(repaired, one.tablet.edition)
+  repaired_cost = try repaired.cost(start)
+  if one.cost is some(cost) and cost <= repaired_cost { none } else { start }
+}
+
+proof fn cheapest_start_is_exact(
+  found: Routes,
+  files: [File],
+  edition: tablets.NonNegative,
+  budget: Int,
+) {
+  require found.is_made_of(files), every file in files { found.is_no_worse_than(file) }
+  claim has_route(files, edition, found.newest, budget)
+    == (found.cost(cheapest_start(found, edition)) is some(cost) and cost <= budget)
+
+  if has_route(files, edition, found.newest, budget) {
+    cheapest_start_fits(found, files, edition, budget)
+  } else {
+    routes.chain_exists(found, files, cheapest_start(found, edition), budget)
+  }
 }
 
 proof fn cheapest_start_fits(
@@ -197,4 +304,18 @@ pub proof fn more_files_keep_route(
 
   routes.more_files_keep_chain(few, more, edition, newest, budget)
   routes.more_files_keep_chain(few, more, no_edition, newest, budget)
+}
+
+pub proof fn more_budget_keeps_route(
+  files: [File],
+  edition: Int,
+  newest: Int,
+  low: Int,
+  high: Int,
+) {
+  require low <= high
+  claim if has_route(files, edition, newest, low) { has_route(files, edition, newest, high) }
+
+  routes.more_budget_keeps_chain(files, edition, newest, low, high)
+  routes.more_budget_keeps_chain(files, no_edition, newest, low, high)
 }

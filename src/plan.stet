@@ -44,6 +44,11 @@ pub spec fn is_carried_over(survey: Survey, entry: Withdrawal) -> Bool {
   }
 }
 
+// The files that are safe from deletion.
+pub spec fn Plan.protected(self, survey: Survey) -> [File] {
+  survey.all_files().filter(file => @index.files.has(file) or @held.has(file))
+}
+
 pub fn make(survey: Survey, tablets: [Tablet], policy: Policy, now: Moment) -> Plan {
   claim fails == not sound_files(survey.inspected).any(file => file.to == survey.index.newest)
   claim if succeeds { result.index.newest == survey.index.newest }
@@ -82,7 +87,7 @@ pub fn make(survey: Survey, tablets: [Tablet], policy: Policy, now: Moment) -> P
 
   // A new or wiped tablet can start as cheaply as before.
   claim if succeeds {
-    every budget: Int {
+    every budget: i128 {
       if has_chain(sound_files(survey.inspected), no_edition, survey.index.newest, budget) {
         has_chain(result.index.files, no_edition, survey.index.newest, budget)
       }
@@ -121,7 +126,9 @@ pub fn make(survey: Survey, tablets: [Tablet], policy: Policy, now: Moment) -> P
   }
 
   claim if succeeds {
-    every entry in result.to_delete { result.ledger.entries.has(entry) }
+    every entry in result.to_delete {
+      result.ledger.entries.has(entry) and not result.held.has(entry.file)
+    }
   }
 
   // Rule 6: a file that isn't needed keeps its date, and is deleted when it's due, unless it's
@@ -137,7 +144,7 @@ pub fn make(survey: Survey, tablets: [Tablet], policy: Policy, now: Moment) -> P
   claim if succeeds {
     every entry in result.ledger.entries {
       if entry.since is some(since) and now - since >= policy.grace {
-        result.to_delete.has(entry) != result.held.has(entry.file)
+        result.to_delete.has(entry) or result.held.has(entry.file)
       }
     }
   }
@@ -178,6 +185,44 @@ pub fn make(survey: Survey, tablets: [Tablet], policy: Policy, now: Moment) -> P
     }
   }
 
+  // A repair never comes too late: it gives each tablet as much as if nothing had been pruned.
+  claim if succeeds {
+    every tablet in tablets {
+      every budget: i128 {
+        if budget >= tablet.limit
+            and has_route(survey.all_files(), tablet.edition, survey.index.newest, budget) {
+          has_route(result.protected(survey), tablet.edition, survey.index.newest, budget)
+        }
+      }
+    }
+  }
+
+  claim if succeeds {
+    result.has_fresh_start == result.index.files.any(file => file.kind is :catalog)
+  }
+
+  claim if succeeds and not result.has_fresh_start {
+    every budget: i128 {
+      if has_chain(survey.all_files(), no_edition, survey.index.newest, budget) {
+        has_chain(result.protected(survey), no_edition, survey.index.newest, budget)
+      }
+    }
+  }
+
+  // Nothing is held unless a file is damaged, and a tablet or a new one is worse off for it.
+  claim if succeeds and not result.held.is_empty() {
+    (not result.stranded.is_empty() or not result.has_fresh_start)
+      and any found in survey.inspected { found.damage is not none }
+  }
+
+  // A tablet is called stranded just if the new index has no route that it can afford.
+  claim if succeeds {
+    every tablet in tablets {
+      has_route(result.index.files, tablet.edition, survey.index.newest, tablet.limit)
+        != any one in result.stranded { one.tablet == tablet }
+    }
+  }
+
   // The next run would refuse an index or a ledger that had a name twice.
   claim if succeeds {
     index.names_differ(result.index.files) and result.ledger.names_differ()
@@ -202,10 +247,10 @@ pub fn make(survey: Survey, tablets: [Tablet], policy: Policy, now: Moment) -> P
   has_fresh_start = kept.files.any(file => file.start() == no_edition)
 
   // One damaged file mustn't cost a tablet the rest of its chain, or a repair would come too late.
-  all_files = survey.inspected.map(found => found.file)
+  all_files = survey.all_files()
   held = needs.awaiting_repair(all_files, newest, stranded, has_fresh_start)
 
-  Plan {
+  plan = Plan {
     index: kept,
     ledger: next,
     to_withdraw: survey.index.files.filter(file => not new_names.has(file.name)),
@@ -220,6 +265,46 @@ pub fn make(survey: Survey, tablets: [Tablet], policy: Policy, now: Moment) -> P
     stranded,
     has_fresh_start,
   }
+
+  spec protected = plan.protected(survey)
+  spec repaired = all_files.filter(file => held.has(file))
+  prove every file in plan.index.files { protected.has(file) }
+  prove every file in repaired { protected.has(file) }
+  prove every tablet in tablets {
+    every budget: i128 {
+      if budget >= tablet.limit and has_route(all_files, tablet.edition, newest, budget) {
+        has_route(protected, tablet.edition, newest, budget)
+      }
+    }
+  } by {
+    needs.more_budget_keeps_route(sound, tablet.edition, newest, tablet.limit, budget)
+    needs.more_files_keep_route(plan.index.files, protected, tablet.edition, newest, budget)
+    needs.more_files_keep_route(repaired, protected, tablet.edition, newest, budget)
+  }
+
+  prove every budget: i128 {
+    if not plan.has_fresh_start and has_chain(all_files, no_edition, newest, budget) {
+      has_chain(protected, no_edition, newest, budget)
+    }
+  } by {
+    routes.more_files_keep_chain(repaired, protected, no_edition, newest, budget)
+  }
+
+  prove every tablet in tablets {
+    if has_route(plan.index.files, tablet.edition, newest, tablet.limit) {
+      has_route(sound, tablet.edition, newest, tablet.limit)
+    }
+  } by {
+    needs.more_files_keep_route(plan.index.files, sound, tablet.edition, newest, tablet.limit)
+  }
+
+  prove every budget: i128 {
+    if has_chain(sound, no_edition, newest, budget) { has_fresh_start }
+  }
+
+  prove if survey.inspected.all(found => found.damage is none) { sound == all_files }
+
+  plan
 }
 
 // Has an entry for each file that's out of the old index or the new. A file that's in either has no

@@ -90,6 +90,8 @@ pub fn Routes.files_from(self, starts: [Int]) -> Set<File> {
     }
   }
 
+  claim result.is_empty() or any start in starts { @hops.has(start) }
+
   var files = Set<File>()
   for done, start in starts {
     var at = start
@@ -127,6 +129,20 @@ pub proof fn none_is_cheaper(routes: Routes, files: [File], at: Int, budget: Int
     } by {
       none_is_cheaper(routes, files, file.to, budget - file.size)
     }
+  }
+}
+
+// The cost that was found is a real chain's.
+pub proof fn chain_exists(routes: Routes, files: [File], at: Int, budget: Int) {
+  require routes.is_made_of(files)
+  claim if routes.cost(at) is some(cost) and cost <= budget {
+    has_chain(files, at, routes.newest, budget)
+  }
+
+  decreases routes.newest - at
+
+  if routes.hops.get(at) is some(hop) {
+    chain_exists(routes, files, hop.file.to, budget - hop.file.size)
   }
 }
 
@@ -184,5 +200,21 @@ pub proof fn hops_are_single_chains(routes: Routes, files: [File], found: Set<Fi
       or (routes.hops.get(file.to) is some(next)
         and kept.has(next.file)
         and next.file.start() == file.to)
+  }
+}
+
+pub proof fn more_budget_keeps_chain(files: [File], at: Int, newest: Int, low: Int, high: Int) {
+  require low <= high
+  claim if has_chain(files, at, newest, low) { has_chain(files, at, newest, high) }
+  decreases newest - at
+
+  if at < newest {
+    prove every file in files {
+      if file.start() == at and has_chain(files, file.to, newest, low - file.size) {
+        has_chain(files, at, newest, high)
+      }
+    } by {
+      more_budget_keeps_chain(files, file.to, newest, low - file.size, high - file.size)
+    }
   }
 }

@@ -25,6 +25,9 @@ pub type Survey {
   claim inspection.names_differ(@inspected)
   claim @ledger.names_differ()
 
+// The listed and waiting files, damaged or not.
+pub fn Survey.all_files(self) -> List<File> { @inspected.map(found => found.file) }
+
 pub spec fn Survey.is_damaged(self, name: Str) -> Bool {
   any found in @inspected { found.file.name == name and found.damage is not none }
 }
