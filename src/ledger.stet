@@ -59,6 +59,9 @@ pub fn Ledger.outside(self, listed: Index) -> Ledger {
 }
 
 pub fn Ledger.without(self, deleted: [File]) -> Ledger {
+  claim every entry in result.entries { @entries.has(entry) and not deleted.has(entry.file) }
+  claim every entry in @entries { deleted.has(entry.file) or result.entries.has(entry) }
+
   gone = Set.of(deleted)
   Ledger { entries: @entries.filter(entry => not gone.has(entry.file)) }
 }
@@ -67,5 +70,9 @@ pub fn Ledger.has_undated(self) -> Bool { @entries.any(entry => entry.since is n
 
 // Starts the grace period of each file whose own hasn't started.
 pub fn Ledger.dated(self, now: Moment) -> Ledger {
+  claim every entry in @entries {
+    result.entries.has(Withdrawal { ..entry, since: entry.since else now })
+  }
+
   Ledger { entries: @entries.map(entry => Withdrawal { ..entry, since: entry.since else now }) }
 }

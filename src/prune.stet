@@ -1,7 +1,7 @@
 // Carries out a plan, in an order that's safe to cut off at any point.
 import ./folder { Folder }
 import ./index { File }
-import ./ledger { Withdrawal }
+import ./ledger { Ledger, Withdrawal }
 import ./plan { Plan }
 import ./report { Report }
 import ./survey { Survey }
@@ -10,6 +10,24 @@ pub data NotAllDeleted { count: Int }
 
 pub NotAllDeleted is Shown {
   fn text(self) -> LogLine { "{@count} of the files that were due couldn't be deleted" }
+}
+
+pub spec fn was_deleted(file: File) -> Bool {
+  any Folder.delete(_, entry) returned _ { entry.file == file }
+}
+
+// Whether this ledger has a date for each file that the plan leaves waiting.
+pub spec fn is_settled(settled: Ledger, plan: Plan) -> Bool {
+  every planned in plan.ledger.entries {
+    plan.index.lists(planned.file.name)
+      or was_deleted(planned.file)
+      or any entry in settled.entries {
+        entry.file == planned.file
+          and entry.since is not none
+          and entry.modified == planned.modified
+          and (planned.since is none or entry.since == planned.since)
+      }
+  }
 }
 
 pub fn carry_out(folder: Folder, survey: Survey, plan: Plan, edit report: Report) {
@@ -36,11 +54,61 @@ pub fn carry_out(folder: Folder, survey: Survey, plan: Plan, edit report: Report
     plan.to_delete.has(entry) and Folder.confirm_index returned _
   }
 
+  // A power cut can't bring back a file that the ledger has dropped, or spoil a restored one.
+  claim before Folder.save_ledger(_, _) {
+    after Folder.delete(_, _) returned _ { Folder.sync_names returned _ }
+  }
+
+  claim before Folder.save_index(_, _) { Folder.sync_contents(_, plan.to_restore) returned _ }
+
+  // Rule 5: only the plan puts a file in the ledger.
+  claim before Folder.save_ledger(_, saved) {
+    every entry in saved.entries { plan.ledger.has(entry.file) }
+  }
+
+  // Rule 4: a new date is the clock's, read when the file is durably out of the index for good.
+  claim before Folder.save_ledger(_, saved) {
+    every entry in saved.entries {
+      if entry.since is some(since) {
+        plan.ledger.entries.has(entry)
+          or (not plan.index.lists(entry.file.name)
+            and Folder.save_index returned _
+            and last Clock.now returned since)
+      }
+    }
+  }
+
+  claim before Folder.save_index(_, _) { Clock.now never called }
+
+  // A file that the new index lists has lost any date that it had, before tablets can see it again.
+  claim before Folder.save_index(_, _) {
+    Folder.save_ledger returned _
+      and every Folder.save_ledger(_, recorded) returned _ {
+        every entry in recorded.entries { plan.ledger.entries.has(entry) }
+      }
+  }
+
+  // Rule 6: a run that succeeds has done all that was planned.
+  claim if succeeds {
+    plan.index == survey.index or Folder.save_index(_, plan.index) returned _
+  }
+
+  claim if succeeds {
+    every entry in plan.to_delete { Folder.delete(_, entry) returned _ }
+  }
+
+  // Every withdrawn file that's still there is then in the ledger, with a date.
+  claim if succeeds or fails NotAllDeleted {
+    (Folder.save_ledger never called and is_settled(survey.ledger, plan))
+      or (last Folder.save_ledger(_, saved) returned _ and is_settled(saved, plan))
+  }
+
   // This comes first, since a full disk has no room for the saves until it's done.
   deleted = delete_all(folder, plan.to_delete, edit report)
   remaining = plan.ledger.without(deleted)
 
-  if plan.index != survey.index or plan.ledger.has_undated() {
+  must_save_index = plan.index != survey.index or plan.ledger.has_undated()
+  if must_save_index {
     folder.sync_contents(plan.to_restore)  // One may just have been copied from a backup.
     folder.save_ledger(remaining)
     folder.save_index(plan.index)
@@ -49,7 +117,8 @@ pub fn carry_out(folder: Folder, survey: Survey, plan: Plan, edit report: Report
 
   // The clock is read only now, when no tablet can get the old index.
   settled = remaining.outside(plan.index).dated(Clock.now())
-  if settled != survey.ledger { folder.save_ledger(settled) }
+  prove is_settled(settled, plan)
+  if must_save_index or settled != survey.ledger { folder.save_ledger(settled) }
   report.summary(plan.index.files, settled.files(), deleted)
   if deleted.size < plan.to_delete.size {
     fail NotAllDeleted { count: plan.to_delete.size - deleted.size }
@@ -64,11 +133,22 @@ fn delete_all(folder: Folder, due: [Withdrawal], edit report: Report) -> List<Fi
     }
   }
 
+  claim if succeeds {
+    every file in result { was_deleted(file) }
+  }
+
+  claim if succeeds and result.size >= due.size {
+    every entry in due { Folder.delete(_, entry) returned _ }
+  }
+
   if due.is_empty() { return [] }
 
   folder.confirm_index()
   var deleted = List<File>()
-  for entry in due {
+  for done, entry in due {
+    invariant deleted.size <= done
+    invariant deleted.size < done or every i in 0..done { Folder.delete(_, due[i]) returned _ }
+
     folder.delete(entry) catch e {
       Log.line("prune-updates: {e}")
       continue
