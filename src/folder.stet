@@ -11,6 +11,15 @@ pub type Folder { path: Path, files: io.Folder, lock: io.Lock, index_seen: List<
 
 // Waits for the publisher, or another run, to let go of the folder. Dry runs can share it.
 pub fn Folder.open(path: Path, is_dry_run: Bool) -> Folder {
+  claim never uses files except [files.read, io.Folder.open_to_edit, io.Folder.lock]
+  claim if is_dry_run { io.Folder.open_to_edit never called }
+  claim before io.Folder.read(_, _, _) { io.Folder.lock(shared: is_dry_run) returned _ }
+  claim if succeeds {
+    any io.Folder.read(_, name, _) returned bytes {
+      name == index.file_name and bytes == result.index_seen
+    }
+  }
+
   files = if is_dry_run { io.Folder.open_to_read(path) } else { io.Folder.open_to_edit(path) }
   lock = files.lock(shared: is_dry_run)
   index_seen = files.read(index.file_name)
@@ -18,11 +27,24 @@ pub fn Folder.open(path: Path, is_dry_run: Bool) -> Folder {
 }
 
 pub fn Folder.survey(self) -> Survey {
+  claim if succeeds {
+    any index.parse(source) returned listed { source == @index_seen and listed == result.index }
+      and any Folder.read_ledger returned withdrawn { withdrawn == result.ledger }
+  }
+
   listed = index.parse(@index_seen) catch cause { fail @invalid(index.file_name, cause) }
   Survey.of(@files, listed, @read_ledger())
 }
 
 fn Folder.read_ledger(self) -> Ledger {
+  claim if succeeds {
+    (io.Folder.read(_, ledger.file_name) failed io.Error { reason: :missing, .. }
+        and result.entries.is_empty())
+      or any io.Folder.read(_, name, _) returned source {
+        name == ledger.file_name and ledger.parse(source) returned result
+      }
+  }
+
   source = @files.read(ledger.file_name) catch io.Error { reason: :missing, .. } {
     return Ledger { entries: [] }
   }
@@ -35,19 +57,47 @@ fn Folder.invalid(self, name: Str, cause: index.Invalid) -> error.Error {
 }
 
 pub fn Folder.sync_contents(self, synced: [File]) {
+  claim never uses files except [io.Folder.sync_all]
+  claim if succeeds { io.Folder.sync_all returned _ }
+
   @files.sync_all(synced.map(file => Text(file.name)))
 }
 
-pub fn Folder.save_ledger(self, saved: Ledger) { @files.save(ledger.file_name, saved.encode()) }
+pub fn Folder.save_ledger(self, saved: Ledger) {
+  claim never uses files except [io.Folder.save]
+  claim before io.Folder.save(_, name, bytes, _, durable) {
+    name == ledger.file_name and bytes == saved.encode().bytes and durable
+  }
+
+  claim if succeeds { io.Folder.save returned _ }
+
+  @files.save(ledger.file_name, saved.encode())
+}
 
 // Fails if a publisher that ignores the lock has changed the index, rather than lose its change.
 pub fn Folder.save_index(self, saved: Index) {
+  claim never uses files except [Snapshot.replace_if_unchanged]
+  claim before Snapshot.replace_if_unchanged(seen, _, bytes, _) {
+    seen.bytes == @index_seen and bytes == saved.encode().bytes
+  }
+
+  claim if succeeds { Snapshot.replace_if_unchanged returned _ }
+
   Snapshot { bytes: @index_seen }.replace_if_unchanged("{@path}/{index.file_name}", saved.encode())
 }
 
 // Makes sure that the index is still the one that was read, and that a power cut can't bring back
 // an older one.
 pub fn Folder.confirm_index(self) {
+  claim never uses files except [files.read, io.Folder.sync]
+  claim if succeeds {
+    io.Folder.sync(_, index.file_name) returned _
+      and io.Folder.sync(_, "") returned _
+      and any io.Folder.read(_, name, _) returned bytes {
+        name == index.file_name and bytes == @index_seen
+      }
+  }
+
   @files.sync(index.file_name)
   @sync_names()
   if @files.read(index.file_name) != @index_seen { fail @files.error(index.file_name, :changed) }
@@ -55,7 +105,16 @@ pub fn Folder.confirm_index(self) {
 
 // The deletion isn't durable until `sync_names`.
 pub fn Folder.delete(self, entry: Withdrawal) {
+  claim never uses files except [files.read, io.Folder.remove]
   claim before io.Folder.remove(_, name, _) { name == entry.file.name }
+  claim if succeeds { io.Folder.remove returned _ }
+
+  // Nobody has written the file since it was inspected.
+  claim before io.Folder.remove(_, name, _) {
+    any io.Folder.stat(_, seen) returned stat {
+      seen == name and (stat is none or stat?.modified == entry.modified)
+    }
+  }
 
   if entry.is_replaced(@files.stat(entry.file.name)?.modified) {
     fail @files.error(entry.file.name, :changed)
@@ -64,4 +123,9 @@ pub fn Folder.delete(self, entry: Withdrawal) {
   @files.remove(entry.file.name, durable: false)
 }
 
-pub fn Folder.sync_names(self) { @files.sync() }
+pub fn Folder.sync_names(self) {
+  claim never uses files except [io.Folder.sync]
+  claim if succeeds { io.Folder.sync(_, "") returned _ }
+
+  @files.sync()
+}

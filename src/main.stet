@@ -35,6 +35,10 @@ table Outcome     | exit_code: u8 {
 }
 
 fn read_tablets(path: Path) -> List<Tablet> {
+  claim if succeeds {
+    any io.read(from, _) returned source { from == path and tablets.parse(source) returned result }
+  }
+
   tablets.parse(io.read(path)) catch json.Error(cause) { fail error.other("{path}: {cause}") }
 }
 
@@ -44,6 +48,28 @@ fn run(options: Options) -> Outcome {
       and Folder.save_index never called
       and Folder.save_ledger never called
   }
+
+  claim before Folder.open(path, is_dry_run) {
+    path == options.folder.path() and is_dry_run == options.dry_run
+  }
+
+  // The plan is given what was asked for and what was found, and it's that plan that's carried out.
+  claim before plan.make(survey, fleet, policy, now) {
+    Folder.survey returned survey
+      and read_tablets(options.tablets.path()) returned fleet
+      and policy.grace.seconds() == options.grace_days * 86_400
+      and (policy.preference is :cheapest_routes) == options.cheapest
+      and last Clock.now returned now
+  }
+
+  claim before prune.carry_out(folder, survey, planned, _) {
+    Folder.open returned folder and plan.make(survey) returned planned
+  }
+
+  claim if succeeds and not options.dry_run { prune.carry_out returned _ }
+
+  // The reports are read after the wait for the lock, however long that was.
+  claim before read_tablets(_) { Folder.open returned _ }
 
   folder = Folder.open(options.folder.path(), options.dry_run)
   fleet = read_tablets(options.tablets.path())
@@ -65,6 +91,12 @@ fn run(options: Options) -> Outcome {
 }
 
 fn main() -> u8 {
+  claim before run(options) {
+    any cli.read<Options>(_, _, _, _, _) returned given { given == options }
+  }
+
+  claim result == 2 or run returned _
+
   options = cli.read<Options>("prune-updates") catch e { return cli.report(e) }
   outcome = run(options) catch e {
     return io.report(Outcome.failed.exit_code, "prune-updates: {e}")
