@@ -4,7 +4,7 @@ import error
 import io
 import json
 import ./folder { Folder }
-import ./needs { Preference }
+import ./needs { Preference, has_route }
 import ./plan { Policy }
 import ./prune
 import ./report { Report }
@@ -13,6 +13,48 @@ import ./tablets { Tablet }
 // Apart from taking the lock, every change is made by `carry_out`, so its claims cover them all.
 claim never uses files except [files.read, Folder.open, prune.carry_out]
 claim never uses io.Folder.remove except [Folder.delete]
+
+// Rules 1 to 3: a saved index costs no tablet its route, and names no damaged or deleted file.
+claim before Folder.save_index(_, saved) {
+  any Folder.survey returned found {
+    any read_tablets(_) returned fleet {
+      saved.newest == found.index.newest and every tablet in fleet {
+        if has_route(found.usable_files(), tablet.edition, saved.newest, tablet.limit) {
+          has_route(saved.files, tablet.edition, saved.newest, tablet.limit)
+        }
+      }
+    } and every file in saved.files { not found.is_damaged(file.name) }
+  }
+}
+
+claim before Folder.save_index(_, saved) {
+  every Folder.delete(_, entry) returned _ { not saved.lists(entry.file.name) }
+}
+
+// Rules 3 to 5: a deleted file is unlisted, and was withdrawn at least `--grace-days` ago.
+claim before Folder.delete(_, entry) {
+  Folder.save_index never called and any cli.read<Options>(_, _, _, _, _) returned options {
+    any Folder.survey returned found {
+      not found.index.lists(entry.file.name)
+        and any Clock.now returned now {
+          plan.was_withdrawn_for(found.ledger, entry.file.name, 24h * options.grace_days, now)
+        }
+    }
+  }
+}
+
+// Rule 4: a date is one that the ledger had, or was read after an index without the file was saved.
+claim before Folder.save_ledger(_, saved) {
+  any Folder.survey returned found {
+    every entry in saved.entries {
+      if entry.since is some(since) {
+        plan.is_carried_over(found, entry)
+          or (last Clock.now returned since
+            and any Folder.save_index(_, listed) returned _ { not listed.lists(entry.file.name) })
+      }
+    }
+  }
+}
 
 // Withdraws the catalogs and updates that no tablet needs, and deletes those whose grace period is
 // over.
@@ -66,6 +108,7 @@ fn run(options: Options) -> Outcome {
     Folder.open returned folder and plan.make(survey) returned planned
   }
 
+  claim Folder.survey.calls.size <= 1, prune.carry_out.calls.size <= 1
   claim if succeeds and not options.dry_run { prune.carry_out returned _ }
 
   // The reports are read after the wait for the lock, however long that was.

@@ -72,7 +72,7 @@ pub fn carry_out(folder: Folder, survey: Survey, plan: Plan, edit report: Report
       if entry.since is some(since) {
         plan.ledger.entries.has(entry)
           or (not plan.index.lists(entry.file.name)
-            and Folder.save_index returned _
+            and Folder.save_index(_, plan.index) returned _
             and last Clock.now returned since)
       }
     }
