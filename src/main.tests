@@ -4,6 +4,7 @@ import server/scenarios {
   check_concurrent, power_loss, CommandResult, main_host, move_clock, read_file, remove_file,
   run_command, start_command, write_file,
 }
+import ./histories { History }
 import ./index { File, Index }
 import ./inspection
 import ./ledger
@@ -562,4 +563,10 @@ test "the rules hold through any history of reports, damage and repairs" (events
       }
     }
   })
+}
+
+test "every run does just what a plain model does, as editions and tablets move on" (
+  history: History,
+) with scenarios {
+  scenarios.run(main, autostart: false, () => histories.compare_with_model(history))
 }

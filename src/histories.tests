@@ -1,0 +1,213 @@
+// Generated histories of a server with three tablets, which main.tests plays on the real main.
+import server/scenarios { move_clock, read_file, remove_file, run_command, write_file }
+import ./index { File, Index }
+import ./inspection { Damage }
+import ./ledger
+import ./model
+import ./samples { catalog, contents, names, update }
+import ./tablets { Tablet }
+
+// Sizes and limits are close together, so that ties and exact fits are common.
+type UpdateSize = Int where 1 <= it <= 4
+type CatalogSize = Int where 6 <= it <= 9
+type Limit = Int where 0 <= it <= 9
+type Behind = Int where -1 <= it <= 4
+type Who = Int where 0 <= it < 3
+type Which = Int where 0 <= it < 12  // counts back from the latest file
+
+data Release { catalog: CatalogSize?, step: UpdateSize, skip: UpdateSize? }
+data Report { behind: Behind, limit: Limit }
+
+type Change =
+  | nothing
+  | publish(Release)
+  | report(Who, Report)
+  | damage(Which, Damage)
+  | repair(Which)
+  | list_again(Which)
+
+table Grace | days: Int {
+  no_grace  | 0
+  short     | 2
+  usual     | 30
+}
+
+table Pause | days: Int {
+  a_day     | 1
+  no_pause  | 0
+  two_days  | 2
+  a_month   | 29
+}
+
+pub data Step { change: Change, pause: Pause, grace: Grace, is_cheapest: Bool }
+pub data History { releases: [Release; 4], reports: [Report; 3], steps: [Step; 12] }
+
+// - `withdrawn_on`: the day on which each waiting file's grace period should have started.
+// - `written`: the files that the publisher has written since the last run that changed anything.
+type Server {
+  newest: Int = 0,
+  published: List<File> = [],
+  fleet: List<Tablet> = [],
+  today: Int = 0,
+  withdrawn_on: Map<Text, Int> = Map(),
+  written: Set<Text> = Set(),
+}
+
+fn listed() -> List<File> {
+  index.parse(read_file("srv/index.json") else return []).files
+}
+
+fn waiting() -> List<File> {
+  ledger.parse(read_file("srv/.withdrawn.json") else return []).files()
+}
+
+fn is_stored(file: File) -> Bool { read_file("srv/{file.name}") is not none }
+fn is_sound(file: File) -> Bool { read_file("srv/{file.name}") == contents(file.size) }
+
+fn Server.start(history: History) -> Server {
+  var server = Server {}
+  for release in history.releases { server.apply(:publish(release)) }
+  for who in 0..3 {
+    server.fleet.push(Tablet { id: "t{who}", edition: 0, limit: 0 })
+  }
+
+  for who, report in history.reports { server.apply(:report(who, report)) }
+  server
+}
+
+fn Server.stored(self) -> List<File> { @published.filter(is_stored) }
+
+fn Server.known(self) -> List<File> {
+  named = listed() + waiting()
+  @published.filter(file => named.has(file))
+}
+
+fn Server.write(edit self, file: File, text: Str) {
+  write_file("srv/{file.name}", text)
+  @written.add(file.name)
+}
+
+fn Server.list(edit self, file: File) {
+  @write(file, contents(file.size))
+  var files = listed()
+  files.push_unique(file)
+  write_file("srv/index.json", Index { newest: @newest, files }.encode())
+}
+
+fn Server.pick(self, which: Which) -> File {
+  files = @known()
+  if files.is_empty() { @published[0] } else { files[files.size - 1 - which % files.size] }
+}
+
+fn Server.apply(edit self, change: Change) {
+  match change {
+    :nothing => {}
+    :publish(release) => {
+      @newest += 1
+      var files = List<File>()
+      if release.catalog is not none or @newest == 1 {
+        files.push(catalog(@newest, release.catalog else 6))
+      }
+
+      if @newest > 1 { files.push(update(@newest - 1, @newest, release.step)) }
+      if @newest > 2 and release.skip is some(size) {
+        files.push(update(@newest - 2, @newest, size))
+      }
+
+      for file in files { @list(file) }
+      @published.append(files)
+    }
+    :report(who, report) => {
+      @fleet[who] = Tablet {
+        id: "t{who}",
+        edition: max(@newest - report.behind, 0),
+        limit: report.limit,
+      }
+
+      reports = @fleet.map(
+        tablet => "\{\"id\":\"{tablet.id}\",\"edition\":{tablet.edition},\"limit\":{tablet.limit}}"
+      )
+      write_file("tablets.json", "\{\"tablets\":[{reports.join(",")}]}")
+    }
+    :damage(which, damage) => {
+      file = @pick(which)
+      match damage {
+        :missing => remove_file("srv/{file.name}")
+        :wrong_size => @write(file, contents(file.size + 1))
+        :wrong_checksum => @write(file, "y".repeat(file.size))
+      }
+    }
+    :repair(which) => {
+      broken = @known().filter(file => not is_sound(file))
+      if broken.is_empty() { return }
+      file = broken[which % broken.size]
+      @write(file, contents(file.size))
+    }
+    :list_again(which) => @list(@published[@published.size - 1 - which % @published.size])
+  }
+}
+
+// Makes the step's change, lets its days pass, and returns its command line.
+fn Server.prepare(edit self, step: Step) -> Text {
+  @apply(step.change)
+  move_clock(24h * step.pause.days)
+  @today += step.pause.days
+  "srv tablets.json --grace-days {step.grace.days}{if step.is_cheapest { " --cheapest" } else { "" }}"
+}
+
+fn labeled(action: Str, files: [File]) -> List<Text> { files.map(file => "{action} {file.name}") }
+
+// The first two words of each line.
+fn headings(output: Str) -> List<Text> {
+  output.lines().map(line => line.words().list().first_items(2).join(" ").replace(":", "")).sorted()
+}
+
+// Checks each run's index, ledger, deletions, report and exit code against the model's.
+pub fn compare_with_model(history: History) {
+  var server = Server.start(history)
+  for step in history.steps {
+    command = server.prepare(step)
+    (was_listed, was_waiting, was_stored) = (listed(), waiting(), server.stored())
+    known = server.known()
+    sound = known.filter(is_sound)
+    result = run_command(command)
+    if not sound.any(file => file.to == server.newest) {
+      expect result.exit_code == 2 and result.stderr.contains("no sound file")
+      expect (listed(), waiting(), server.stored()) == (was_listed, was_waiting, was_stored)
+      continue
+    }
+
+    choice = model.choose(known, sound, server.newest, server.fleet, step.is_cheapest)
+    var deleted = List<File>(), withdrawn_on = Map<Text, Int>()
+    for file in known.filter(file => not choice.kept.has(file)) {
+      if was_listed.has(file) or (server.written.has(file.name) and was_stored.has(file)) {
+        withdrawn_on[file.name] = server.today
+      } else if choice.held.has(file)
+          or server.today - server.withdrawn_on[file.name] < step.grace.days {
+        withdrawn_on[file.name] = server.withdrawn_on[file.name]
+      } else {
+        deleted.push(file)
+      }
+    }
+
+    expect names(listed()) == names(choice.kept)
+    expect names(waiting()) == withdrawn_on.keys().sorted()
+    expect names(server.stored()) == names(was_stored.filter(file => not deleted.has(file)))
+
+    damaged =
+      known.filter(file => not sound.has(file) and (was_listed.has(file) or choice.held.has(file)))
+    var alarms = labeled("damaged", damaged) + choice.stranded.map(id => "stranded {id}")
+    if not choice.has_catalog { alarms.push("warning no") }
+    expected = alarms
+      + labeled("hold", choice.held)
+      + labeled("delete", deleted)
+      + labeled("restore", choice.kept.filter(file => not was_listed.has(file)))
+      + labeled("withdraw", was_listed.filter(file => not choice.kept.has(file)))
+      + ["listed {choice.kept.size}"]
+    expect headings(result.stdout) == expected.sorted()
+    expect result.exit_code == if alarms.is_empty() { 0 } else { 1 }
+
+    server.withdrawn_on = withdrawn_on
+    server.written = Set()
+  }
+}

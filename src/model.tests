@@ -1,0 +1,66 @@
+// A slow, plain version of the rules for choosing files, from README.md and NOTES.md. It lists
+// every route, and shares no code with the program.
+import ./index { File }
+import ./tablets { Tablet }
+
+pub data Choice { kept: List<File>, held: List<File>, stranded: List<Text>, has_catalog: Bool }
+
+// Every sequence of downloads that takes a tablet to the newest edition. Edition 0 has nothing.
+fn all_routes(files: [File], edition: Int, newest: Int, is_first: Bool = true) -> List<List<File>> {
+  if edition == newest { return [[]] }
+  var routes = List<List<File>>()
+  for file in files {
+    if file.from == edition or (is_first and file.kind is :catalog) {
+      for rest in all_routes(files, file.to, newest, false) { routes.push([file] + rest) }
+    }
+  }
+
+  routes
+}
+
+fn bytes(route: [File]) -> Int { route.sum(file => Int(file.size)) }
+
+// Between routes that cost the same, a full catalog wins, and then the file that leads furthest.
+fn best_route(files: [File], edition: Int, newest: Int) -> List<File>? {
+  all_routes(files, edition, newest)
+    .sorted_by(route => (bytes(route), route.map(file => (file.kind is :update, -file.to))))
+    .first()
+}
+
+pub fn cost(files: [File], edition: Int, newest: Int) -> Int? {
+  best_route(files, edition, newest).map(route => bytes(route))
+}
+
+pub fn can_afford(files: [File], edition: Int, newest: Int, limit: Int) -> Bool {
+  cost(files, edition, newest) is some(total) and total <= limit
+}
+
+pub fn choose(
+  known: [File],
+  sound: [File],
+  newest: Int,
+  fleet: [Tablet],
+  is_cheapest: Bool,
+) -> Choice {
+  fresh = best_route(sound, 0, newest)
+  var kept: List<File> = fresh else [], stranded = List<Text>()
+  var held: List<File> = if fresh is none { best_route(known, 0, newest) else [] } else { [] }
+  for tablet in fleet {
+    if is_cheapest or not can_afford(sound, 0, newest, tablet.limit) {
+      kept.extend(best_route(sound, tablet.edition, newest) else [])
+    }
+
+    if can_afford(sound, tablet.edition, newest, tablet.limit) { continue }
+    stranded.push(tablet.id)
+    if cost(known, tablet.edition, newest) != cost(sound, tablet.edition, newest) {
+      held.extend(best_route(known, tablet.edition, newest) else [])
+    }
+  }
+
+  Choice {
+    kept: known.filter(file => kept.has(file)),
+    held: known.filter(file => held.has(file) and not kept.has(file)),
+    stranded,
+    has_catalog: fresh is not none,
+  }
+}
