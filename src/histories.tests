@@ -1,5 +1,7 @@
 // Generated histories of a server with three tablets, which main.tests plays on the real main.
-import server/scenarios { move_clock, read_file, remove_file, run_command, write_file }
+import server/scenarios {
+  main_host, move_clock, power_loss, read_file, remove_file, run_command, write_file,
+}
 import ./index { File, Index }
 import ./inspection { Damage }
 import ./ledger
@@ -91,6 +93,10 @@ fn Server.list(edit self, file: File) {
   @write(file, contents(file.size))
   var files = listed()
   files.push_unique(file)
+
+  // A publisher has to make its edit durable. Here a new file is, but one that's written in place
+  // would be lost along with a rename that a failed run never synced.
+  remove_file("srv/index.json")
   write_file("srv/index.json", Index { newest: @newest, files }.encode())
 }
 
@@ -210,4 +216,89 @@ pub fn compare_with_model(history: History) {
     server.withdrawn_on = withdrawn_on
     server.written = Set()
   }
+}
+
+// A fault comes after this many of the run's changes to the disk, if it makes that many.
+type Changes = Int where 0 <= it <= 32
+pub type Fault = power_cut(Changes) | disk_error(Changes) | no_fault
+pub type Faults = [Fault; 12]
+
+fn run_with_fault(command: Str, fault: Fault) -> Int {
+  main_host().edit_disk(disk => match fault {
+    :power_cut(changes) => disk.power_loss_after = changes
+    :disk_error(changes) => disk.failing_changes = [changes]
+    :no_fault => {}
+  })
+
+  exit_code = run_command(command).exit_code
+  if fault is :power_cut(_) { power_loss() }
+  main_host().edit_disk(disk => {
+    disk.power_loss_after = -1
+    disk.failing_changes = []
+  })
+
+  exit_code
+}
+
+// No model can say how far a failed run got, so this only checks that no harm is done.
+pub fn survive_faults(history: History, faults: Faults) {
+  var server = Server.start(history), last_listed = Map<Text, Int>()
+
+  // the indexes that failed runs have replaced since the last success
+  var replaced = List<List<File>>()
+  for at, step in history.steps {
+    command = server.prepare(step)
+    (was_listed, was_known, was_stored) = (listed(), server.known(), server.stored())
+    was_usable = was_listed.filter(is_sound)
+    for file in was_listed { last_listed[file.name] = server.today }
+    exit_code = run_with_fault(command, faults[at])
+
+    // A power cut may undo a save that was reported to have failed.
+    is_undone = faults[at] is :power_cut(_) and listed() != was_listed and replaced.has(listed())
+    if exit_code != 2 {
+      replaced.clear()
+    } else if listed() != was_listed {
+      replaced.push(was_listed)
+    }
+
+    expect is_undone or listed() == was_listed or listed().all(is_sound)
+    expect server.stored().all(file => server.known().has(file))
+    for file in was_stored.filter(file => not is_stored(file)) {
+      expect not listed().has(file)
+      expect server.today - last_listed[file.name] >= step.grace.days
+    }
+
+    for tablet in server.fleet {
+      (edition, limit) = (tablet.edition, tablet.limit)
+      if not is_undone and model.can_afford(was_usable, edition, server.newest, limit) {
+        expect model.can_afford(listed().filter(is_sound), edition, server.newest, limit)
+      }
+
+      // A repair would do as much for it as before the run.
+      if model.cost(was_known, edition, server.newest) is some(repaired) {
+        expect model.can_afford(server.known(), edition, server.newest, max(repaired, limit))
+      }
+    }
+  }
+
+  // Once the damage is repaired and there's a new catalog, two runs leave nothing waiting.
+  for file in server.known() { server.write(file, contents(file.size)) }
+  server.apply(:publish(Release { catalog: 9, step: 1, skip: none }))
+  for _ in 0..2 {
+    expect run_command("srv tablets.json").stderr == ""
+    move_clock(24h * 30)
+  }
+
+  expect names(server.stored()) == names(listed()) and waiting().is_empty()
+}
+
+// Two editions are published, and the runs after them meet a disk error each, and then a power cut.
+pub fn publish_between_faults(first_error: Changes) {
+  release = Release { catalog: none, step: 1, skip: 1 }
+  quiet = Step { change: :nothing, pause: :a_day, grace: :no_grace, is_cheapest: false }
+  var steps = [quiet; 12], faults: Faults = [:no_fault; 12]
+  (steps[5].change, steps[6].change) = (:publish(release), :publish(release))
+  (faults[5], faults[6], faults[7]) = (:disk_error(first_error), :disk_error(0), :power_cut(0))
+  reports = [Report { behind: 0, limit: 0 }; 3]
+  survive_faults(History { releases: [release; 4], reports, steps }, faults)
 }

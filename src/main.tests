@@ -4,7 +4,7 @@ import server/scenarios {
   check_concurrent, power_loss, CommandResult, main_host, move_clock, read_file, remove_file,
   run_command, start_command, write_file,
 }
-import ./histories { History }
+import ./histories { Faults, History }
 import ./index { File, Index }
 import ./inspection
 import ./ledger
@@ -415,6 +415,30 @@ test "whatever fails, a restored file doesn't keep its old date" with scenarios 
   })
 }
 
+// The first run fails after renaming its index, perhaps before the sync. The second sees that
+// index.
+test "a restored file isn't forgotten if two runs in a row are cut off" with scenarios {
+  with_server(() => {
+    write_tablet(4, 20)
+    _ = run_command(command)
+    write_tablet(3, 20)
+    first_error = each(0..24)
+    main_host().edit_disk(disk => disk.failing_changes = [first_error])
+    if run_command(command).exit_code != 2 or not listed().has("3-4") { return }
+
+    (second_cut, losses) = (each(0..12), each(0..24))
+    main_host().edit_disk(disk => {
+      disk.failing_changes = []
+      disk.power_loss_after = second_cut
+    })
+
+    _ = run_command(command)
+    main_host().edit_disk(disk => disk.restart(losses))
+    expect run_command(command).exit_code == 0
+    expect listed() == ["3-4", "full-4"]
+  })
+}
+
 test "a run whose reader goes away finishes its work, and then fails" with scenarios {
   operation = each(1..=200)
   with_busy_run(() => {
@@ -569,4 +593,16 @@ test "every run does just what a plain model does, as editions and tablets move 
   history: History,
 ) with scenarios {
   scenarios.run(main, autostart: false, () => histories.compare_with_model(history))
+}
+
+test "the rules hold through any history of runs that are cut off" (
+  history: History,
+  faults: Faults,
+) with scenarios {
+  scenarios.run(main, autostart: false, () => histories.survive_faults(history, faults))
+}
+
+test "an edition that's published after a failed run survives a power cut" with scenarios {
+  first_error = each(0..=32)
+  scenarios.run(main, autostart: false, () => histories.publish_between_faults(first_error))
 }

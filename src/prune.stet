@@ -54,6 +54,10 @@ pub fn carry_out(folder: Folder, survey: Survey, plan: Plan, edit report: Report
     plan.to_delete.has(entry) and Folder.confirm_index returned _
   }
 
+  // The ledger drops a file that's listed, so the index mustn't be one that a failed run never
+  // synced.
+  claim before Folder.save_ledger(_, _) { Folder.confirm_index returned _ }
+
   // A power cut can't bring back a file that the ledger has dropped, or spoil a restored one.
   claim before Folder.save_ledger(_, _) {
     after Folder.delete(_, _) returned _ { Folder.sync_names returned _ }
@@ -103,11 +107,14 @@ pub fn carry_out(folder: Folder, survey: Survey, plan: Plan, edit report: Report
       or (last Folder.save_ledger(_, saved) returned _ and is_settled(saved, plan))
   }
 
-  // This comes first, since a full disk has no room for the saves until it's done.
+  must_save_index = plan.index != survey.index or plan.ledger.has_undated()
+  has_work = must_save_index or not plan.to_delete.is_empty() or plan.ledger != survey.ledger
+  if has_work { folder.confirm_index() }
+
+  // This comes before the saves, since a full disk has no room for them until it's done.
   deleted = delete_all(folder, plan.to_delete, edit report)
   remaining = plan.ledger.without(deleted)
 
-  must_save_index = plan.index != survey.index or plan.ledger.has_undated()
   if must_save_index {
     folder.sync_contents(plan.to_restore)  // One may just have been copied from a backup.
     folder.save_ledger(remaining)
@@ -118,7 +125,7 @@ pub fn carry_out(folder: Folder, survey: Survey, plan: Plan, edit report: Report
   // The clock is read only now, when no tablet can get the old index.
   settled = remaining.outside(plan.index).dated(Clock.now())
   prove is_settled(settled, plan)
-  if must_save_index or settled != survey.ledger { folder.save_ledger(settled) }
+  if has_work { folder.save_ledger(settled) }
   report.summary(plan.index.files, settled.files(), deleted)
   if deleted.size < plan.to_delete.size {
     fail NotAllDeleted { count: plan.to_delete.size - deleted.size }
@@ -143,7 +150,6 @@ fn delete_all(folder: Folder, due: [Withdrawal], edit report: Report) -> List<Fi
 
   if due.is_empty() { return [] }
 
-  folder.confirm_index()
   var deleted = List<File>()
   for done, entry in due {
     invariant deleted.size <= done
