@@ -42,3 +42,30 @@ test "an index that's cut short is refused" {
     expect parse(source.bytes[..size]) fails Invalid.malformed(_)
   }
 }
+
+type Digit = Int where 0 <= it < 16
+
+data Sample { name: Text, from: Edition?, to: Edition, size: Size, digit: Digit }
+
+// What's proved of the new index only reaches the tablets through this.
+test "any index is read back as it was saved" (samples: List<Sample>, newest: Edition) {
+  var saved = Index { newest, files: [] }
+  for number, sample in samples {
+    name = Name.of("{number}{sample.name}") else continue
+    if (sample.from else no_edition) >= sample.to or saved.names().has(name) { continue }
+    kind: Kind = if sample.from is none { :catalog } else { :update }
+    sha256 = sample.digit.hex(1).repeat(64)
+    saved.files.push(File {
+      name,
+      kind,
+      from: sample.from,
+      to: sample.to,
+      size: sample.size,
+      sha256,
+    })
+
+    saved.newest = max(saved.newest, sample.to)
+  }
+
+  expect parse(saved.encode()) == saved
+}

@@ -192,6 +192,13 @@ test "a damaged ledger stops the run, and isn't overwritten" with scenarios {
   })
 }
 
+test "a ledger that can't be read stops the run, and isn't taken for empty" with scenarios {
+  with_files_due(() => {
+    main_host().edit_disk(disk => disk.denied = ["srv/.withdrawn.json"])
+    expect run_command(command) == refusal(`"srv/.withdrawn.json": access is denied`)
+  })
+}
+
 test "a withdrawn file comes back when a tablet turns out to need it" with scenarios {
   with_server(() => {
     _ = run_command(command)
@@ -497,6 +504,24 @@ test "a file that's listed again while the folder is being checked isn't deleted
     )
     expect result.exit_code == 2 and result.stderr.contains("changed")
     expect stored() == names(history())
+  })
+}
+
+test "a due file that's written while the folder is being checked isn't deleted" with scenarios {
+  operation = each(1..=200)
+  with_files_due(() => {
+    (_, was_early) = sim.pause_at_file_operation(
+      operation,
+      1m,
+      () => run_command(command),
+      _ => {
+        write_file("srv/3-4", "something new")
+        stored().has("full-1")  // That's the first to be deleted, and 3-4 is the last.
+      },
+    )
+
+    if operation == 200 { expect was_early is none }  // So no operation was left out.
+    if was_early == true { expect read_file("srv/3-4") == "something new" }
   })
 }
 
