@@ -69,5 +69,9 @@ pub fn sound_files(inspected: [Inspected]) -> List<File> {
 
   claim if names_differ(inspected) { index.names_differ(result) }
 
+  claim if inspected.all(found => found.damage is none) {
+    result == inspected.map(found => found.file)
+  }
+
   inspected.filter(found => found.damage is none).map(found => found.file)
 }

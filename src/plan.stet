@@ -247,7 +247,8 @@ pub fn make(survey: Survey, tablets: [Tablet], policy: Policy, now: Moment) -> P
   has_fresh_start = kept.files.any(file => file.start() == no_edition)
 
   // One damaged file mustn't cost a tablet the rest of its chain, or a repair would come too late.
-  all_files = survey.all_files()
+  all_files = survey.inspected.map(found => found.file)
+  prove if survey.inspected.all(found => found.damage is none) { sound == all_files }
   held = needs.awaiting_repair(all_files, newest, stranded, has_fresh_start)
 
   plan = Plan {
@@ -301,8 +302,6 @@ pub fn make(survey: Survey, tablets: [Tablet], policy: Policy, now: Moment) -> P
   prove every budget: i128 {
     if has_chain(sound, no_edition, newest, budget) { has_fresh_start }
   }
-
-  prove if survey.inspected.all(found => found.damage is none) { sound == all_files }
 
   plan
 }

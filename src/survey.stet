@@ -26,7 +26,7 @@ pub type Survey {
   claim @ledger.names_differ()
 
 // The listed and waiting files, damaged or not.
-pub fn Survey.all_files(self) -> List<File> { @inspected.map(found => found.file) }
+pub spec fn Survey.all_files(self) -> [File] { @inspected.map(found => found.file) }
 
 pub spec fn Survey.is_damaged(self, name: Str) -> Bool {
   any found in @inspected { found.file.name == name and found.damage is not none }
