@@ -89,7 +89,6 @@ pub fn check_names_differ(files: [File]) {
     }
 
     invariant every i in 0..done { names.has(files[i].name) }
-    invariant names_differ(files[..done])
 
     if names.has(file.name) { fail Invalid.repeated(file.name) }
     names.add(file.name)

@@ -220,7 +220,6 @@ pub fn awaiting_repair(
     }
   } by {
     cheapest_start_fits(repaired, files, one.tablet.edition, budget)
-    prove better_start(repaired, one) == cheapest_start(repaired, one.tablet.edition)
     routes.chain_is_kept(
       repaired,
       files,
@@ -303,7 +302,7 @@ pub proof fn more_files_keep_route(
   claim if has_route(few, edition, newest, budget) { has_route(more, edition, newest, budget) }
 
   routes.more_files_keep_chain(few, more, edition, newest, budget)
-  routes.more_files_keep_chain(few, more, no_edition, newest, budget)
+  routes.more_files_keep_chain(few, more, no_edition, newest, budget)  // if it's a fresh start
 }
 
 pub proof fn more_budget_keeps_route(
@@ -317,5 +316,5 @@ pub proof fn more_budget_keeps_route(
   claim if has_route(files, edition, newest, low) { has_route(files, edition, newest, high) }
 
   routes.more_budget_keeps_chain(files, edition, newest, low, high)
-  routes.more_budget_keeps_chain(files, no_edition, newest, low, high)
+  routes.more_budget_keeps_chain(files, no_edition, newest, low, high)  // if it's a fresh start
 }

@@ -333,12 +333,9 @@ fn next_ledger(survey: Survey, kept: Index) -> Ledger {
 
   (old_names, new_names) = (survey.index.names(), kept.names())
   earlier = Map.of(survey.ledger.entries, entry => (Text(entry.file.name), entry))
-  prove every was in survey.ledger.entries { earlier.get(was.file.name) == was }
-  prove every name, was in earlier { was.file.name == name and survey.ledger.entries.has(was) }
 
   var entries = List<Withdrawal>()
   for done, found in survey.inspected {
-    invariant Ledger { entries }.names_differ()
     invariant every entry in entries {
       any i in 0..done { survey.inspected[i].file == entry.file }
     }
