@@ -58,7 +58,11 @@ fn Folder.invalid(self, name: Str, cause: index.Invalid) -> error.Error {
 
 pub fn Folder.sync_contents(self, synced: [File]) {
   claim never uses files except [io.Folder.sync_all]
-  claim if succeeds { io.Folder.sync_all returned _ }
+  claim if succeeds {
+    any io.Folder.sync_all(_, names) returned _ {
+      every file in synced { names.has(file.name) }
+    }
+  }
 
   @files.sync_all(synced.map(file => Text(file.name)))
 }

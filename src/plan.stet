@@ -168,6 +168,13 @@ pub fn make(survey: Survey, tablets: [Tablet], policy: Policy, now: Moment) -> P
     }
   }
 
+  // `carry_out` syncs these, so that a power cut can't spoil a file that it has just listed.
+  claim if succeeds {
+    every file in result.index.files {
+      survey.index.lists(file.name) or result.to_restore.has(file)
+    }
+  }
+
   // No listed or waiting file is forgotten, and only those get into the ledger.
   claim if succeeds {
     every file in survey.index.files { result.index.files.has(file) or result.ledger.has(file) }
@@ -185,7 +192,7 @@ pub fn make(survey: Survey, tablets: [Tablet], policy: Policy, now: Moment) -> P
     }
   }
 
-  // A repair never comes too late: it gives each tablet as much as if nothing had been pruned.
+  // A repair never comes too late: with it, each tablet has an affordable route or its cheapest.
   claim if succeeds {
     every tablet in tablets {
       every budget: i128 {
@@ -209,7 +216,7 @@ pub fn make(survey: Survey, tablets: [Tablet], policy: Policy, now: Moment) -> P
     }
   }
 
-  // Nothing is held unless a file is damaged, and a tablet or a new one is worse off for it.
+  // Nothing is held unless a file is damaged, and a tablet is stranded or there's no catalog.
   claim if succeeds and not result.held.is_empty() {
     (not result.stranded.is_empty() or not result.has_fresh_start)
       and any found in survey.inspected { found.damage is not none }

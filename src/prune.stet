@@ -70,7 +70,7 @@ pub fn carry_out(folder: Folder, survey: Survey, plan: Plan, edit report: Report
     every entry in saved.entries { plan.ledger.has(entry.file) }
   }
 
-  // Rule 4: a new date is the clock's, read when the file is durably out of the index for good.
+  // Rule 4: a new date is the clock's, read after the last save of the index.
   claim before Folder.save_ledger(_, saved) {
     every entry in saved.entries {
       if entry.since is some(since) {
