@@ -10,6 +10,9 @@
   the next edition comes. `--cheapest` keeps every tablet's cheapest route instead.
 - **How long is the grace period?** 30 days unless `--grace-days` says otherwise, since tablets stay
   offline for weeks.
+- **Can the server's clock and the publisher be trusted with rule 4?** It's taken that they can. A
+  clock that jumps forward shortens a grace period. So does a publisher that lists a withdrawn file
+  and unlists it again between two runs, without writing the file, since no run can see that.
 
 ## Rules that must always hold
 1. Every tablet that had a route within its download limit still has one afterward.

@@ -43,7 +43,8 @@ listed: 2 files, 3,905 bytes; waiting: 0 files, 0 bytes; deleted: 1 file, 3,893 
 ## Files
 - **FOLDER/index.json** is what tablets read, as above. Editions are whole numbers from 1, and the
   files are directly in FOLDER. Whatever publishes an edition has to hold the folder's lock while it
-  adds files and edits the index, as `flock FOLDER publish.sh` does. A run holds it throughout.
+  adds files and edits the index, as `flock FOLDER publish.sh` does. A run holds it throughout. The
+  publisher also has to sync its files and the folder, or a power cut can undo its changes.
 - **TABLETS** has each tablet's last reported edition, which is 0 if it has none, and the most bytes
   that it may download in all to catch up. Other fields are ignored.
 - **FOLDER/.withdrawn.json** is the program's own ledger of what's waiting to be deleted.
@@ -58,25 +59,45 @@ listed: 2 files, 3,905 bytes; waiting: 0 files, 0 bytes; deleted: 1 file, 3,893 
 | `warning` | No full catalog leads to the newest edition. |
 
 It exits with 0 if all is well, with 1 if it did its work but printed `damaged`, `stranded` or
-`warning`, and with 2 if it failed. It's always safe to run again after a failure or a crash.
+`warning`, and with 2 if it failed or couldn't write its report. It's always safe to run again after
+a failure or a crash.
 
 ## How far it's checked
-**Proved,** for any index, ledger and tablets, given which files were found to be damaged:
-- Every tablet that had a route of sound files within its limit has one in the new index.
-- The new index lists only files that were found to be sound.
-- A file is only deleted if neither the old index nor the new one names it, and the ledger dates its
-  withdrawal at least a grace period ago.
+**Proved** of a whole run, for any options, index, ledger and tablets:
+- Every listed or waiting file is inspected, once. A saved index lists only files that were found to
+  be sound, and every tablet that had a route of those within its limit still has one.
+- New tablets keep their cheapest route, and with `--cheapest` every tablet does.
+- A file is only deleted if neither the old index nor the new one names it, the ledger dates its
+  withdrawal at least `--grace-days` ago, and its modification time is the same as when last seen.
+- A date in the ledger is either the one that the file had, or was read from the clock after an
+  index without the file was saved. A file that's found listed or rewritten loses its date.
+- A file is in the ledger before it leaves the index. The index is synced before a file is deleted
+  or the ledger is saved.
+- The new index has only whole routes, with one file at most from each edition. A chain of updates
+  is kept only from a tablet's edition, and without `--cheapest` only if that tablet can't afford a
+  full catalog. A run that exits with 0 or 1 has withdrawn and dated every other listed file, and
+  deleted every due one that isn't held.
+- A tablet counts as stranded just if the new index has no route that it can afford. If repairs
+  would give it a route or a cheaper one, the files of an affordable or the cheapest such route
+  aren't deleted. Nothing is held unless a file is damaged, and a tablet is stranded or there's no
+  full catalog.
 - A dry run saves and deletes nothing.
 
-The first three are proved of the plan, along with the fact that carrying out a plan saves no other
-index and deletes no other files.
+**The proofs stop** at the files' bytes and at the end of one run. They take as given what the JSON
+was read as, which files were found to be damaged, and that the system's saves, syncs and lock work.
+A grace period is measured on the system's clock, so a clock that's wrong can shorten it.
 
 **Only tested:**
-- Finding damage, reading and writing the JSON, and handing the options and inputs to the plan.
-- That the ledger's dates are true, and that the index names no deleted file after a kill, a power
-  cut or a disk error. Those are simulated at each file operation, as are two runs at once.
-- That no kept file could be spared, and that the rest are deleted in the end.
-- Holding broken routes, and what's reported.
+- Finding damage, and reading and writing the JSON and the command line.
+- That the rules hold from run to run, and after a kill, a power cut or a disk error. Those are
+  simulated at each file operation, as are two runs at once. Generated histories add new editions,
+  three tablets, damage, repairs and several failed runs in a row.
+- Just which files are kept and held, including ties, and what's reported. In generated histories
+  each run is compared with a plain model. Another test shows that no kept file could be spared.
+- The exit codes, including when the output is cut off at any line.
+
+**Checked at run time:** that the index, the ledger and the tablets' file are valid, and that the
+index hasn't changed without the lock.
 
 A run that checks 146,000 files (2.5 GB, already in memory) for 100,000 tablets takes about 2 s,
 and about 7 s if it deletes nine in ten of them.
