@@ -73,10 +73,11 @@ a failure or a crash.
   index without the file was saved. A file that's found listed or rewritten loses its date.
 - A file is in the ledger before it leaves the index. The index is synced before a file is deleted
   or the ledger is saved.
-- The new index has only whole routes, with one file at most from each edition. A chain of updates
-  is kept only from a tablet's edition, and without `--cheapest` only if that tablet can't afford a
-  full catalog. A run that exits with 0 or 1 has withdrawn and dated every other listed file, and
-  deleted every due one that isn't held.
+- The new index has only whole routes, with one full catalog and one update from each edition at
+  most. A route begins with that catalog or at a tablet's edition, and without `--cheapest` that
+  tablet is one that can't afford the catalog's route.
+- Unless it fails or is a dry run, a run withdraws and dates every other listed file, and deletes
+  every due one that isn't held.
 - A tablet counts as stranded just if the new index has no route that it can afford. If repairs
   would give it a route or a cheaper one, the files of an affordable or the cheapest such route
   aren't deleted. Nothing is held unless a file is damaged, and a tablet is stranded or there's no
