@@ -1,4 +1,5 @@
 // These tests run the real main on a simulated machine.
+import io
 import sim
 import server/scenarios {
   check_concurrent, power_loss, CommandResult, main_host, move_clock, read_file, remove_file,
@@ -522,6 +523,36 @@ test "a due file that's written while the folder is being checked isn't deleted"
 
     if operation == 200 { expect was_early is none }  // So no operation was left out.
     if was_early == true { expect read_file("srv/3-4") == "something new" }
+  })
+}
+
+// Puts a new folder in srv's place, with just the index and these files. The old one is then `old`.
+fn replace_folder(stored_names: [Text]) {
+  for name in stored_names + ["index.json"] {
+    write_file("new/{name}", read_file("srv/{name}") else panic("it's in the old folder"))
+  }
+
+  main_host().run_function(() => {
+    io.rename("srv", "old")
+    io.rename("new", "srv")
+  })
+}
+
+test "a folder that's replaced while a run waits for its lock lists no missing file"
+    with scenarios {
+  with_busy_run(() => {
+    pruner = main_host().run_function(() => {
+      _lock = io.lock("srv/")
+      started = start_command(command)
+      expect started.wait_for_exit(1s) is none
+      replace_folder(listed())
+      started
+    })
+
+    exit_code = pruner.wait_for_exit(1m)
+    expect listed() == ["full-4"]
+    expect exit_code == 1 and pruner.stdout().contains("stranded recife")
+    expect waiting() == ["1-2", "2-4"]
   })
 }
 
