@@ -1,8 +1,10 @@
 // prune-updates FOLDER TABLETS
 import cli
 import error
+import file_changes
 import io
 import json
+import system { OpenFile }
 import ./folder { Folder }
 import ./needs { Preference, has_route }
 import ./plan { Policy }
@@ -13,6 +15,20 @@ import ./tablets { Tablet }
 // Apart from taking the lock, every change is made by `carry_out`, so its claims cover them all.
 claim never uses files except [files.read, Folder.open, prune.carry_out]
 claim never uses io.Folder.remove except [Folder.delete]
+
+// Nothing is changed by its path, which may have come to lead to a folder that wasn't checked.
+claim never uses files except [
+  files.read,
+  Folder.open,
+  io.Folder.save,
+  io.Folder.remove,
+  io.Folder.sync,
+  io.Folder.sync_all,
+  file_changes.with_uncommitted_file_in,
+  file_changes.PendingFile.commit,
+  OpenFile.write_at,
+  OpenFile.sync,
+]
 
 // Rules 1 to 3: a saved index costs no tablet its route, and names no damaged or deleted file.
 claim before Folder.save_index(_, saved) {

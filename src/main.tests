@@ -556,6 +556,42 @@ test "a folder that's replaced while a run waits for its lock lists no missing f
   })
 }
 
+fn contents_of(folder_name: Str) -> List<Text?> {
+  (names(history()) + ["index.json", ".withdrawn.json"]).map(
+    name => read_file("{folder_name}/{name}")
+  )
+}
+
+test "whenever a copy takes the folder's place, a run keeps to one of the two" with scenarios {
+  operation = each(1..=220)
+  with_busy_run(() => {
+    (result, copied) = sim.pause_at_file_operation(
+      operation,
+      1m,
+      () => run_command(command),
+      _ => {
+        replace_folder(stored() + [".withdrawn.json"])
+        contents_of("srv")
+      },
+    )
+
+    if operation == 220 { expect copied is none }  // So no operation was left out.
+    if copied is some(both) {
+      expect contents_of("srv") == both or contents_of("old") == both
+    }
+
+    expect result.exit_code == 0 or (result.exit_code == 2 and result.stderr.contains("changed"))
+    expect index_names_only_stored_files()
+
+    for _ in 0..2 {
+      expect run_command(command).exit_code == 0
+      move_clock(day * 30)
+    }
+
+    expect listed() == ["3-4", "full-4"] and stored() == listed() and waiting().is_empty()
+  })
+}
+
 test "a file that can't be deleted doesn't hold up the others, and is tried again" with scenarios {
   with_files_due(() => {
     main_host().edit_disk(disk => disk.failing_changes = [2])  // after the two syncs
