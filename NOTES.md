@@ -44,5 +44,8 @@
   that can't be deleted doesn't stop the others, but the run fails, and the next one tries again.
 - A run whose output can't be written, to a full disk or a closed pipe, prints no more but does all
   its work, and then fails. Its log may be on the very disk that it's about to free.
-- A run waits for the folder's lock for as long as it takes. It fails if it sees that the index has
-  changed without the lock, but it can miss a change that comes just before a save or a deletion.
+- A run waits for the folder's lock for as long as it takes. If FOLDER has been replaced by then, or
+  is a link that now leads elsewhere, it takes the new folder's lock and prunes that one. It never
+  changes two folders.
+- A run fails if it sees that the index or the folder has been replaced without the lock, but it can
+  miss a change that comes just before a save or a deletion.

@@ -95,10 +95,11 @@ A grace period is measured on the system's clock, so a clock that's wrong can sh
   three tablets, damage, repairs and several failed runs in a row.
 - Just which files are kept and held, including ties, and what's reported. In generated histories
   each run is compared with a plain model. Another test shows that no kept file could be spared.
+- That a run holds the lock throughout, and notices when another folder takes FOLDER's place.
 - The exit codes, including when the output is cut off at any line.
 
 **Checked at run time:** that the index, the ledger and the tablets' file are valid, and that the
-index hasn't changed without the lock.
+index and the folder haven't been replaced without the lock.
 
 A run that checks 146,000 files (2.5 GB, already in memory) for 100,000 tablets takes about 2 s,
 and about 7 s if it deletes nine in ten of them.

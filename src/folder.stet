@@ -1,7 +1,8 @@
 // The server's folder, locked for the length of a run.
 import error
-import file_changes { Snapshot }
+import file_changes { PendingFile, SaveOptions }
 import io
+import system { OpenFile }
 import ./index { File, Index }
 import ./ledger { Ledger, Withdrawal }
 import ./survey { Survey }
@@ -13,17 +14,30 @@ pub type Folder { path: Path, files: io.Folder, lock: io.Lock, index_seen: List<
 pub fn Folder.open(path: Path, is_dry_run: Bool) -> Folder {
   claim never uses files except [files.read, io.Folder.open_to_edit, io.Folder.lock]
   claim if is_dry_run { io.Folder.open_to_edit never called }
-  claim before io.Folder.read(_, _, _) { io.Folder.lock(shared: is_dry_run) returned _ }
+  claim before io.Folder.read(_, _, _) {
+    io.Folder.lock(shared: is_dry_run) returned _ and last leads_to(path) returned true
+  }
+
   claim if succeeds {
     any io.Folder.read(_, name, _) returned bytes {
       name == index.file_name and bytes == result.index_seen
     }
   }
 
-  files = if is_dry_run { io.Folder.open_to_read(path) } else { io.Folder.open_to_edit(path) }
-  lock = files.lock(shared: is_dry_run)
-  index_seen = files.read(index.file_name)
-  Folder { path, files, lock, index_seen }
+  loop {
+    files = if is_dry_run { io.Folder.open_to_read(path) } else { io.Folder.open_to_edit(path) }
+    lock = files.lock(shared: is_dry_run)
+
+    // Whoever had the lock may have put a new folder in this one's place.
+    if leads_to(path, files) {
+      index_seen = files.read(index.file_name)
+      return Folder { path, files, lock, index_seen }
+    }
+  }
+}
+
+fn leads_to(path: Path, files: io.Folder) -> Bool {
+  io.stat(path) is some(named) and files.stat() is some(opened) and named.is_same_file(opened)
 }
 
 pub fn Folder.survey(self) -> Survey {
@@ -80,14 +94,34 @@ pub fn Folder.save_ledger(self, saved: Ledger) {
 
 // Fails if a publisher that ignores the lock has changed the index, rather than lose its change.
 pub fn Folder.save_index(self, saved: Index) {
-  claim never uses files except [Snapshot.replace_if_unchanged]
-  claim before Snapshot.replace_if_unchanged(seen, _, bytes, _) {
-    seen.bytes == @index_seen and bytes == saved.encode().bytes
+  claim never uses files except [
+    files.read,
+    file_changes.with_uncommitted_file_in,
+    OpenFile.write_at,
+    OpenFile.sync,
+    PendingFile.commit,
+  ]
+
+  claim before file_changes.with_uncommitted_file_in(_, name, _, _) { name == index.file_name }
+  claim before OpenFile.write_at(_, at, bytes) { at == 0 and bytes == saved.encode().bytes }
+  claim before PendingFile.commit(_) {
+    OpenFile.write_at returned _ and Folder.check_unchanged returned _
   }
 
-  claim if succeeds { Snapshot.replace_if_unchanged returned _ }
+  claim if succeeds { PendingFile.commit returned _ }
 
-  Snapshot { bytes: @index_seen }.replace_if_unchanged("{@path}/{index.file_name}", saved.encode())
+  file_changes.with_uncommitted_file_in(@files, index.file_name, SaveOptions {}, draft => {
+    // The slow part comes first, so that little can happen between the check and the rename.
+    {
+      OpenFile.write_at(draft.file, 0, saved.encode())
+      OpenFile.sync(draft.file)
+    } catch reason {
+      fail @files.error(index.file_name, reason)
+    }
+
+    @check_unchanged()
+    draft.commit()
+  })
 }
 
 // Makes sure that the index is still the one that was read, and that a power cut can't bring back
@@ -97,14 +131,25 @@ pub fn Folder.confirm_index(self) {
   claim if succeeds {
     io.Folder.sync(_, index.file_name) returned _
       and io.Folder.sync(_, "") returned _
-      and any io.Folder.read(_, name, _) returned bytes {
-        name == index.file_name and bytes == @index_seen
-      }
+      and Folder.check_unchanged returned _
   }
 
   @files.sync(index.file_name)
   @sync_names()
-  if @files.read(index.file_name) != @index_seen { fail @files.error(index.file_name, :changed) }
+  @check_unchanged()
+}
+
+// Fails if the index has been edited without the lock, or the whole folder has been replaced.
+fn Folder.check_unchanged(self) {
+  claim if succeeds {
+    leads_to returned true and any io.Folder.read(_, name, _) returned bytes {
+      name == index.file_name and bytes == @index_seen
+    }
+  }
+
+  if not leads_to(@path, @files) or @files.read(index.file_name) != @index_seen {
+    fail @files.error(index.file_name, :changed)
+  }
 }
 
 // The deletion isn't durable until `sync_names`.

@@ -63,3 +63,21 @@ expect_exit 0 --grace-days 0
 grep -qx 'delete full-1' out
 test "$(cd srv && echo *)" = '1-2 full-2 index.json'
 test "$(wc -l <&7)" = 1000
+
+echo 'A run that waits for the lock follows a link that the publisher points at a new folder.'
+mv srv first
+ln -s first srv
+exec 8< srv
+flock 8
+"$PROGRAM" srv tablets.json > out 8<&- &
+pruner=$!
+sleep 1
+cp -a first second
+ln -sfn second srv
+echo '{"tablets":[{"id":"recife","edition":2,"limit":100}]}' > tablets.json
+exec 8<&-
+wait "$pruner"
+grep -qx 'withdraw 1-2' out
+grep -q '"1-2"' second/.withdrawn.json
+grep -q '"1-2"' first/index.json
+test "$(grep -c '"1-2"' first/.withdrawn.json)" = 0
