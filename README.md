@@ -53,10 +53,10 @@ listed: 2 files, 3,905 bytes; waiting: 0 files, 0 bytes; deleted: 1 file, 3,893 
 | Line | Meaning |
 |-|-|
 | `withdraw`, `restore`, `delete` | A file left the index, went back into it, or was deleted. |
-| `damaged` | A file is missing, or has the wrong size or checksum, so it's kept out of the index. |
+| `damaged` | A file is missing, or has the wrong size or checksum, so it's kept out of the index. A withdrawn file is only reported if it's held. |
 | `stranded` | A tablet can't afford any route. Its cheapest is kept anyway, if it has one. |
-| `hold` | A file won't be deleted, because repairing the damage on its route would help a stranded or new tablet. Put a good copy of the damaged file in place, and run again. |
-| `warning` | No full catalog leads to the newest edition. |
+| `hold` | A file won't be deleted, because it's on the cheapest route that repairs would give a stranded tablet, or a new one that has no catalog. Put a good copy of the damaged file in place, and run again. |
+| `warning` | No full catalog leads to the newest edition. Mend that within the grace period, or even the last catalog may be deleted. |
 
 It exits with 0 if all is well, with 1 if it did its work but printed `damaged`, `stranded` or
 `warning`, and with 2 if it failed or couldn't write its report. It's always safe to run again after
@@ -70,7 +70,8 @@ a failure or a crash.
 - A file is only deleted if neither the old index nor the new one names it, the ledger dates its
   withdrawal at least `--grace-days` ago, and its modification time is the same as when last seen.
 - A date in the ledger is either the one that the file had, or was read from the clock after an
-  index without the file was saved. A file that's found listed or rewritten loses its date.
+  index without the file was saved. A saved ledger has no old date for a file that was found listed
+  or rewritten.
 - A file is in the ledger before it leaves the index. The index is synced before a file is deleted
   or the ledger is saved.
 - The new index has only whole routes, with one full catalog and one update from each edition at
@@ -82,13 +83,16 @@ a failure or a crash.
   would give it a route or a cheaper one, the files of an affordable or the cheapest such route
   aren't deleted. Nothing is held unless a file is damaged, and a tablet is stranded or there's no
   full catalog.
-- A dry run saves and deletes nothing.
+- A dry run saves and deletes nothing. Any other run makes its changes through an open folder, and
+  never by a path.
 
 **The proofs stop** at the files' bytes and at the end of one run. They take as given what the JSON
 was read as, which files were found to be damaged, and that the system's saves, syncs and lock work.
-A grace period is measured on the system's clock, so a clock that's wrong can shorten it.
+They don't say that a run succeeds. A grace period can be shortened by a wrong clock, or by a file
+being listed again for a while when no run saves the ledger.
 
 **Only tested:**
+- That a run succeeds when it should.
 - Finding damage, and reading and writing the JSON and the command line.
 - That the rules hold from run to run, and after a kill, a power cut or a disk error. Those are
   simulated at each file operation, as are two runs at once. Generated histories add new editions,
