@@ -6,34 +6,10 @@
   file is withdrawn at once. Each run warns and exits with 1, but after the grace period they're all
   deleted, even the last catalog and 5-6. The alternative is to delete nothing while no full catalog
   leads to the newest edition, and let the disk fill meanwhile.
-- **Is an edition ever corrected under the same number?** It's taken that it never is. If it were, a
-  cheaper withdrawn file with the old prices would be restored in place of the corrected one, with
-  no warning. The alternative is never to restore, which strands a tablet that reports late.
-- **What do the index and the tablets' reports look like?** The spec gives no formats, so README.md
-  defines them. The publisher has to write that index, and take the folder's lock while it does.
-- **Is a download limit for one file, or for a whole route?** It's taken as the total bytes of a
-  route, which is the stricter reading.
 - **Does a tablet need an update if it can afford a full catalog?** It's taken that it doesn't. That
   frees the most space, but the tablet downloads more. If it stays offline until its updates are
   deleted and the catalog outgrows its limit, it's stranded for good. `--cheapest` keeps every
   tablet's cheapest route instead.
-- **How long is the grace period?** 30 days unless `--grace-days` says otherwise, since tablets stay
-  offline for weeks.
-- **Can the server's clock and the publisher be trusted with rule 4?** It's taken that they can. A
-  clock that jumps forward, or was behind when a file was withdrawn, shortens a grace period. One
-  that was ahead then makes it longer, with no warning. It's also shortened if the publisher lists a
-  withdrawn file and unlists it again without writing it, and no run saves the ledger in between.
-  A run that sees it listed but refuses to go on saves nothing. The alternative is to restart every
-  grace period after such a run.
-- **Is a file that takes a withdrawn file's name covered by rule 5?** It's taken to be that file,
-  damaged. So unless it's listed, it's deleted after a new grace period, or on the old date if it has
-  the same modification time. The alternative is to leave every damaged file for a person to delete.
-- **Should every route that could be repaired be held?** Only a stranded tablet's cheapest is, even
-  if its damaged file is lost for good or was deleted on purpose. A dearer one that could have been
-  repaired is deleted, and its damage isn't reported. Holding them all would take more space.
-- **Should one bad file stop all pruning?** It does if it can't be read, even if nobody needs it. It
-  also does if it's damaged and is the only file that leads to the newest edition. It then stays in
-  the index, and the message names the edition but not the file. The alternative is to withdraw it.
 
 ## Rules that must always hold
 1. Every tablet that had a route within its download limit still has one afterward.
@@ -47,19 +23,29 @@
 - A run changes nothing, and fails, if no sound file leads to the newest edition, if no tablets are
   listed, or if the index, the ledger or the tablets' file is invalid.
 - It does the same if a listed or withdrawn file can't be read, or is a link or anything else but a
-  regular file. Tablets may still be able to download it, so it isn't called damaged.
+  regular file, even if nobody needs it. Tablets may still be able to download it, so it isn't
+  called damaged.
 - An index is invalid if it has an unknown field, a name twice, a hidden name, an update that
   doesn't lead forward, or a file that leads past `newest`.
-- An edition's contents never change, so any sound file that leads to it will do. To make sure that
-  a withdrawn file never comes back, delete it by hand.
+- An edition never changes, so any sound file that leads to it will do. To make sure that a
+  withdrawn file never comes back, delete it by hand.
+- A download limit is for the total bytes of a route, and not for each file.
 - A tablet never ages out. Its route is kept for as long as it's in the tablets' file. If it's there
   twice, both reports count.
 - A tablet that reports an edition later than the newest can only use a full catalog.
 - Between routes that cost the same, a full catalog wins, and then the file that leads furthest.
+- Only the cheapest repairable route is held, even if its damaged file is lost for good. A dearer
+  one is pruned as usual, and damage to its waiting files isn't reported.
 - A file is never deleted by the run that withdraws it, even with `--grace-days 0`. The grace period
   is the one that's given to the run that deletes.
 - A withdrawn file's grace period starts again if a run finds it listed again, or finds a new
   modification time, and goes on to save the ledger.
+- The clock and the publisher are trusted with rule 4. A clock that jumps forward, or was behind
+  when a file was withdrawn, shortens a grace period, and one that was ahead then makes it longer.
+  It's also shortened if the publisher lists a withdrawn file and unlists it again without writing
+  it, and no run saves the ledger in between.
+- A file that takes a withdrawn file's name is that file, damaged. So unless it's listed, it's
+  deleted after a new grace period, or on the old date if it has the same modification time.
 - The summary adds up the sizes that the index gave, so it counts a missing file as waiting and then
   as deleted, though that frees no space.
 - A file that neither the index nor the ledger names is never touched. So if the ledger is lost, the

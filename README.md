@@ -45,6 +45,8 @@ listed: 2 files, 3,905 bytes; waiting: 0 files, 0 bytes; deleted: 1 file, 3,893 
   files are directly in FOLDER. Whatever publishes an edition has to hold the folder's lock while it
   adds files and edits the index, as `flock FOLDER publish.sh` does. A run holds it throughout. The
   publisher also has to sync its files and the folder, or a power cut can undo its changes.
+- **An edition never changes.** The publisher has to issue corrected prices as a new edition, since
+  a withdrawn file with the old ones could otherwise come back.
 - **TABLETS** has each tablet's last reported edition, which is 0 if it has none, and the most bytes
   that it may download in all to catch up. Other fields are ignored.
 - **FOLDER/.withdrawn.json** is the program's own ledger of what's waiting to be deleted.
