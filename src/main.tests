@@ -36,18 +36,29 @@ fn write_tablet(edition: Int, limit: Int) {
   )
 }
 
-fn with_server(scene: fn()) {
+fn with_folder(newest: index.Edition, files: [File], scene: fn()) {
   scenarios.run(main, autostart: false, () => {
-    for file in history() { write_file("srv/{file.name}", contents(file.size)) }
-    write_index(4, history())
+    for file in files { write_file("srv/{file.name}", contents(file.size)) }
+    write_index(newest, files)
     write_tablet(1, 20)
     scene()
   })
 }
 
-fn listed() -> List<Text> {
-  names(index.parse(read_file("srv/index.json") else panic("there's always an index")).files)
+fn with_server(scene: fn()) { with_folder(4, history(), scene) }
+
+// Adds a sound file to the folder and the index, as the publisher does.
+fn publish(file: File) {
+  current = current_index()
+  write_file("srv/{file.name}", contents(file.size))
+  write_index(max(current.newest, file.to), current.files + [file])
 }
+
+fn current_index() -> Index {
+  index.parse(read_file("srv/index.json") else panic("there's always an index"))
+}
+
+fn listed() -> List<Text> { names(current_index().files) }
 
 fn waiting() -> List<Text> {
   names(ledger.parse(read_file("srv/.withdrawn.json") else return []).files())
@@ -86,6 +97,25 @@ test "--cheapest keeps updates for a tablet that can afford the catalog" with sc
     write_tablet(1, 100)
     expect not run_command("{command} --cheapest").stdout.contains("withdraw 1-2")
     expect run_command(command).stdout.contains("withdraw 1-2")
+  })
+}
+
+test "an offline tablet isn't stranded when the catalog outgrows its limit" with scenarios {
+  with_folder(4, [catalog(3, 17), catalog(4, 25), update(3, 4, 17)], () => {
+    write_tablet(3, 100)
+    expect run_command(command) == CommandResult {
+      stdout: lines([
+        "withdraw full-3",
+        "listed: 2 files, 42 bytes; waiting: 1 file, 17 bytes; deleted: 0 files, 0 bytes",
+      ]),
+    }
+
+    move_clock(day * 30)
+    expect run_command(command).exit_code == 0
+    publish(catalog(5, 120))
+    publish(update(4, 5, 80))
+    expect run_command(command).exit_code == 0
+    expect listed() == ["3-4", "4-5", "full-4"]
   })
 }
 
