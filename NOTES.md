@@ -18,6 +18,7 @@
 4. No file is deleted until it has been out of the index for the whole grace period.
 5. Nothing is deleted but files that this program withdrew, and a dry run changes nothing.
 6. A file that no tablet needs does get withdrawn, and then deleted.
+7. No run makes any tablet's cheapest route cost more.
 
 ## Other rules
 - A run changes nothing, and fails, if no sound file leads to the newest edition, if no tablets are

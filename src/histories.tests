@@ -270,8 +270,8 @@ pub fn survive_faults(history: History, faults: Faults) {
 
     for tablet in server.fleet {
       (edition, limit) = (tablet.edition, tablet.limit)
-      if not is_undone and model.can_afford(was_usable, edition, server.newest, limit) {
-        expect model.can_afford(listed().filter(is_sound), edition, server.newest, limit)
+      if not is_undone and model.cost(was_usable, edition, server.newest) is some(before) {
+        expect model.can_afford(listed().filter(is_sound), edition, server.newest, before)
       }
 
       // A repair would do as much for it as before the run.

@@ -47,6 +47,15 @@ claim before Folder.save_index(_, saved) {
   every Folder.delete(_, entry) returned _ { not saved.lists(entry.file.name) }
 }
 
+// Rule 7: a saved index makes no tablet's cheapest route cost more, whatever its limit.
+claim before Folder.save_index(_, saved) {
+  any Folder.survey returned found {
+    any read_tablets(_) returned fleet {
+      needs.keeps_cheapest(found.usable_files(), saved.files, saved.newest, fleet)
+    }
+  }
+}
+
 // Rules 3 to 5: a deleted file is unlisted, and was withdrawn at least `--grace-days` ago.
 claim before Folder.delete(_, entry) {
   Folder.save_index never called and any cli.read<Options>(_, _, _, _, _) returned options {
