@@ -6,10 +6,6 @@
   file is withdrawn at once. Each run warns and exits with 1, but after the grace period they're all
   deleted, even the last catalog and 5-6. The alternative is to delete nothing while no full catalog
   leads to the newest edition, and let the disk fill meanwhile.
-- **Does a tablet need an update if it can afford a full catalog?** It's taken that it doesn't. That
-  frees the most space, but the tablet downloads more. If it stays offline until its updates are
-  deleted and the catalog outgrows its limit, it's stranded for good. `--cheapest` keeps every
-  tablet's cheapest route instead.
 
 ## Rules that must always hold
 1. Every tablet that had a route within its download limit still has one afterward.

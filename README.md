@@ -1,18 +1,18 @@
 # prune-updates
 
-Deletes the full catalogs and update files that no sales tablet needs, and keeps an affordable
+Deletes the full catalogs and update files that no sales tablet needs, and keeps the cheapest
 route to the newest edition from every version still in use. It's for Linux, and is meant to be run
 daily.
 
-    prune-updates FOLDER TABLETS [--grace-days N] [--cheapest] [--dry-run]
+    prune-updates FOLDER TABLETS [--grace-days N] [--dry-run]
 
 Each run checks every file's size and SHA-256, and works out the routes to keep. It withdraws the
 other files from the index, and a later run deletes them once they've been out for 30 days, or
 `--grace-days`. Until then, a file goes back into the index if a tablet turns out to need it.
 
 A route is a chain of updates from the tablet's edition, or a full catalog and any updates after it.
-The cheapest of the second kind is always kept, for new tablets. A tablet that can afford that route
-shares it, and every other tablet keeps its own cheapest. With `--cheapest`, they all do.
+Every tablet's cheapest route is kept, and so is the cheapest of the second kind, for new tablets.
+`--cheapest` is accepted so that existing jobs run, and changes nothing.
 
 ## Try it
 Build it with `stet build -o tmp/prune-updates`, and then run:
@@ -68,7 +68,7 @@ a failure or a crash.
 **Proved** of a whole run, for any options, index, ledger and tablets:
 - Every listed or waiting file is inspected, once. A saved index lists only files that were found to
   be sound, and every tablet that had a route of those within its limit still has one.
-- New tablets keep their cheapest route, and with `--cheapest` every tablet does.
+- No tablet's cheapest route costs more afterward, and nor does a new tablet's.
 - A file is only deleted if neither the old index nor the new one names it, the ledger dates its
   withdrawal at least `--grace-days` ago, and its modification time is the same as when last seen.
 - A date in the ledger is either the one that the file had, or was read from the clock after an
@@ -77,8 +77,7 @@ a failure or a crash.
 - A file is in the ledger before it leaves the index. The index is synced before a file is deleted
   or the ledger is saved.
 - The new index has only whole routes, with one full catalog and one update from each edition at
-  most. A route begins with that catalog or at a tablet's edition, and without `--cheapest` that
-  tablet is one that can't afford the catalog's route.
+  most. A route begins with that catalog or at a tablet's edition.
 - Unless it fails or is a dry run, a run withdraws and dates every other listed file, and deletes
   every due one that isn't held.
 - A tablet counts as stranded just if the new index has no route that it can afford. If repairs

@@ -41,7 +41,7 @@ table Pause | days: Int {
   a_month   | 29
 }
 
-pub data Step { change: Change, pause: Pause, grace: Grace, is_cheapest: Bool }
+pub data Step { change: Change, pause: Pause, grace: Grace, says_cheapest: Bool }
 pub data History { releases: [Release; 4], reports: [Report; 3], steps: [Step; 12] }
 
 // - `withdrawn_on`: the day on which each waiting file's grace period should have started.
@@ -158,7 +158,7 @@ fn Server.prepare(edit self, step: Step) -> Text {
   @apply(step.change)
   move_clock(24h * step.pause.days)
   @today += step.pause.days
-  "srv tablets.json --grace-days {step.grace.days}{if step.is_cheapest { " --cheapest" } else { "" }}"
+  "srv tablets.json --grace-days {step.grace.days}{if step.says_cheapest { " --cheapest" } else { "" }}"
 }
 
 fn labeled(action: Str, files: [File]) -> List<Text> { files.map(file => "{action} {file.name}") }
@@ -183,7 +183,7 @@ pub fn compare_with_model(history: History) {
       continue
     }
 
-    choice = model.choose(known, sound, server.newest, server.fleet, step.is_cheapest)
+    choice = model.choose(known, sound, server.newest, server.fleet)
     var deleted = List<File>(), withdrawn_on = Map<Text, Int>()
     for file in known.filter(file => not choice.kept.has(file)) {
       if was_listed.has(file) or (server.written.has(file.name) and was_stored.has(file)) {
@@ -295,7 +295,7 @@ pub fn survive_faults(history: History, faults: Faults) {
 // Two editions are published, and the runs after them meet a disk error each, and then a power cut.
 pub fn publish_between_faults(first_error: Changes) {
   release = Release { catalog: none, step: 1, skip: 1 }
-  quiet = Step { change: :nothing, pause: :a_day, grace: :no_grace, is_cheapest: false }
+  quiet = Step { change: :nothing, pause: :a_day, grace: :no_grace, says_cheapest: false }
   var steps = [quiet; 12], faults: Faults = [:no_fault; 12]
   (steps[5].change, steps[6].change) = (:publish(release), :publish(release))
   (faults[5], faults[6], faults[7]) = (:disk_error(first_error), :disk_error(0), :power_cut(0))

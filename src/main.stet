@@ -6,8 +6,8 @@ import io
 import json
 import system { OpenFile }
 import ./folder { Folder }
-import ./needs { Preference, has_route }
-import ./plan { Policy }
+import ./needs { has_route }
+import ./plan
 import ./prune
 import ./report { Report }
 import ./tablets { Tablet }
@@ -88,7 +88,7 @@ data Options {
   tablets: cli.File,     // a JSON file with each tablet's edition and download limit
   grace_days: u16 = 30,  // delete a file once it has been out of the index for N days
   dry_run: Bool,         // print what would be done, and change nothing
-  cheapest: Bool,        // keep each tablet's cheapest route, even if it can afford a full catalog
+  cheapest: Bool,        // changes nothing, since each tablet's cheapest route is always kept
 }
 
 Options is cli.Cli {
@@ -121,11 +121,10 @@ fn run(options: Options) -> Outcome {
   }
 
   // The plan is given what was asked for and what was found, and it's that plan that's carried out.
-  claim before plan.make(survey, fleet, policy, now) {
+  claim before plan.make(survey, fleet, grace, now) {
     Folder.survey returned survey
       and read_tablets(options.tablets.path()) returned fleet
-      and policy.grace.seconds() == options.grace_days * 86_400
-      and (policy.preference is :cheapest_routes) == options.cheapest
+      and grace.seconds() == options.grace_days * 86_400
       and last Clock.now returned now
   }
 
@@ -141,10 +140,8 @@ fn run(options: Options) -> Outcome {
 
   folder = Folder.open(options.folder.path(), options.dry_run)
   fleet = read_tablets(options.tablets.path())
-  preference: Preference = if options.cheapest { :cheapest_routes } else { :fewest_files }
-  policy = Policy { preference, grace: 24h * options.grace_days }
   survey = folder.survey()
-  planned = plan.make(survey, fleet, policy, Clock.now())
+  planned = plan.make(survey, fleet, 24h * options.grace_days, Clock.now())
 
   var report = Report.new()
   report.findings(planned)

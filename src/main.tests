@@ -92,11 +92,12 @@ test "files that no tablet needs are withdrawn" with scenarios {
   })
 }
 
-test "--cheapest keeps updates for a tablet that can afford the catalog" with scenarios {
+test "--cheapest is accepted, and changes nothing" with scenarios {
   with_server(() => {
     write_tablet(1, 100)
-    expect not run_command("{command} --cheapest").stdout.contains("withdraw 1-2")
-    expect run_command(command).stdout.contains("withdraw 1-2")
+    expect run_command("{command} --dry-run --cheapest") == run_command("{command} --dry-run")
+    expect run_command("{command} --cheapest").exit_code == 0
+    expect listed() == ["1-2", "2-4", "full-4"]
   })
 }
 
@@ -700,9 +701,7 @@ test "the rules hold through any history of reports, damage and repairs" (events
       }
 
       expect names(intact(listed())) == listed()
-      if cost_before is some(before) and before <= limit {
-        expect model_cost(intact(listed()), edition) is some(after) and after <= limit
-      }
+      expect model_cost(intact(listed()), edition) == cost_before
 
       for name in was_stored {
         if not stored().has(name) { expect today - last_listed[name] >= 30 }

@@ -35,21 +35,12 @@ pub fn can_afford(files: [File], edition: Int, newest: Int, limit: Int) -> Bool 
   cost(files, edition, newest) is some(total) and total <= limit
 }
 
-pub fn choose(
-  known: [File],
-  sound: [File],
-  newest: Int,
-  fleet: [Tablet],
-  is_cheapest: Bool,
-) -> Choice {
+pub fn choose(known: [File], sound: [File], newest: Int, fleet: [Tablet]) -> Choice {
   fresh = best_route(sound, 0, newest)
   var kept: List<File> = fresh else [], stranded = List<Text>()
   var held: List<File> = if fresh is none { best_route(known, 0, newest) else [] } else { [] }
   for tablet in fleet {
-    if is_cheapest or not can_afford(sound, 0, newest, tablet.limit) {
-      kept.extend(best_route(sound, tablet.edition, newest) else [])
-    }
-
+    kept.extend(best_route(sound, tablet.edition, newest) else [])
     if can_afford(sound, tablet.edition, newest, tablet.limit) { continue }
     stranded.push(tablet.id)
     if cost(known, tablet.edition, newest) != cost(sound, tablet.edition, newest) {

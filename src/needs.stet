@@ -6,10 +6,6 @@ import ./index { File, no_edition }
 import ./routes { Routes, has_chain }
 import ./tablets { Tablet }
 
-// Which route a tablet keeps if it can afford a fresh start: that one, which is kept anyway for new
-// tablets, or its own cheapest.
-pub type Preference = fewest_files | cheapest_routes
-
 // A tablet that can't afford any route, with the cost of its cheapest if it has one.
 pub data Stranded { tablet: Tablet, cost: i128? }
 
@@ -32,20 +28,6 @@ pub spec fn keeps_cheapest(files: [File], kept: [File], newest: Int, tablets: [T
   }
 }
 
-// Whether a tablet at this edition is entitled to a chain of its own, rather than a fresh start.
-pub spec fn has_claimant(
-  files: [File],
-  newest: Int,
-  tablets: [Tablet],
-  preference: Preference,
-  edition: Int,
-) -> Bool {
-  any tablet in tablets {
-    tablet.edition == edition
-      and (preference is :cheapest_routes or not has_chain(files, no_edition, newest, tablet.limit))
-  }
-}
-
 // Where the cheapest route from this edition begins. A fresh start wins a tie, as it's kept anyway.
 fn cheapest_start(found: Routes, edition: Int) -> Int {
   own = found.cost(edition) else return no_edition
@@ -56,20 +38,11 @@ fn is_affordable(found: Routes, start: Int, tablet: Tablet) -> Bool {
   found.cost(start) is some(cost) and cost <= tablet.limit
 }
 
-fn chosen_start(found: Routes, tablet: Tablet, preference: Preference) -> Int {
-  if preference is :fewest_files and is_affordable(found, no_edition, tablet) { return no_edition }
-  cheapest_start(found, tablet.edition)
-}
-
 // The files to keep, in the order that they were given.
-pub fn needed(files: [File], newest: Int, tablets: [Tablet], preference: Preference) -> List<File> {
+pub fn needed(files: [File], newest: Int, tablets: [Tablet]) -> List<File> {
   claim every file in result { files.has(file) }
   claim if index.names_differ(files) { index.names_differ(result) }
-  claim every tablet in tablets {
-    if has_route(files, tablet.edition, newest, tablet.limit) {
-      has_route(result, tablet.edition, newest, tablet.limit)
-    }
-  }
+  claim keeps_cheapest(files, result, newest, tablets)
 
   // A new or wiped tablet can start as cheaply as before.
   claim every budget: i128 {
@@ -78,27 +51,16 @@ pub fn needed(files: [File], newest: Int, tablets: [Tablet], preference: Prefere
     }
   }
 
-  // Even a tablet that can't afford its route isn't cut off, and the route costs no more.
-  claim every tablet in tablets {
-    every budget: i128 {
-      if budget >= tablet.limit and has_route(files, tablet.edition, newest, budget) {
-        has_route(result, tablet.edition, newest, budget)
-      }
-    }
-  }
-
-  claim if preference is :cheapest_routes { keeps_cheapest(files, result, newest, tablets) }
-
   // What's kept is whole chains, at most one from each edition, which begin where they're needed.
   claim routes.are_single_chains(result, newest)
   claim every file in result {
     file.start() == no_edition
       or result.any(earlier => earlier.to == file.start())
-      or has_claimant(files, newest, tablets, preference, file.start())
+      or tablets.any(tablet => tablet.edition == file.start())
   }
 
   found = routes.cheapest(files, newest)
-  starts = tablets.map(tablet => chosen_start(found, tablet, preference)) + [no_edition]
+  starts = tablets.map(tablet => cheapest_start(found, tablet.edition)) + [no_edition]
   on_route = found.files_from(starts)
   kept = files.filter(file => on_route.has(file))
 
@@ -111,26 +73,13 @@ pub fn needed(files: [File], newest: Int, tablets: [Tablet], preference: Prefere
 
   prove every i, tablet in tablets {
     every budget: i128 {
-      if (budget >= tablet.limit or preference is :cheapest_routes)
-          and has_route(files, tablet.edition, newest, budget) {
+      if has_route(files, tablet.edition, newest, budget) {
         has_route(kept, tablet.edition, newest, budget)
       }
     }
   } by {
     cheapest_start_fits(found, files, tablet.edition, budget)
     routes.chain_is_kept(found, files, on_route, kept, starts[i], budget)
-  }
-
-  prove every i, tablet in tablets {
-    starts[i] == no_edition or has_claimant(files, newest, tablets, preference, starts[i])
-  } by {
-    if has_chain(files, no_edition, newest, tablet.limit) {
-      routes.none_is_cheaper(found, files, no_edition, tablet.limit)
-    }
-  }
-
-  prove every start in starts {
-    start == no_edition or has_claimant(files, newest, tablets, preference, start)
   }
 
   prove every file in on_route { kept.has(file) }

@@ -13,25 +13,23 @@ fn history() -> List<File> {
   ]
 }
 
-test "a tablet that can afford the catalog needs no updates, unless its cheapest route is asked for" {
-  expect names(needed(history(), 4, [tablet(1, 100)], :fewest_files)) == ["full-4"]
-  expect names(needed(history(), 4, [tablet(1, 99)], :fewest_files)) == ["1-2", "2-4", "full-4"]
-  expect names(needed(history(), 4, [tablet(1, 100)], :cheapest_routes)) == ["1-2", "2-4", "full-4"]
+test "a tablet keeps its cheapest route, whether or not it can afford the catalog" {
+  expect names(needed(history(), 4, [tablet(1, each(99, 100))])) == ["1-2", "2-4", "full-4"]
 }
 
 test "a catalog stays for new tablets when every tablet is up to date" {
-  expect names(needed(history(), 4, [tablet(4, 0)], each(Preference.all))) == ["full-4"]
+  expect names(needed(history(), 4, [tablet(4, 0)])) == ["full-4"]
 }
 
 test "a tablet that can't afford its route keeps it, and is reported" {
-  expect names(needed(history(), 4, [tablet(3, 8)], :fewest_files)) == ["3-4", "full-4"]
+  expect names(needed(history(), 4, [tablet(3, 8)])) == ["3-4", "full-4"]
   expect stranded(history(), 4, [tablet(3, 8), tablet(3, 9)])
     == [Stranded { tablet: tablet(3, 8), cost: 9 }]
 }
 
 test "an update that saves nothing over the catalog isn't kept" {
   files: List<File> = [catalog(5, 1), update(1, 5, 1)]
-  expect names(needed(files, 5, [tablet(1, 0)], each(Preference.all))) == ["full-5"]
+  expect names(needed(files, 5, [tablet(1, 0)])) == ["full-5"]
 }
 
 test "a tablet that claims an edition from the future can only start afresh" {
@@ -66,34 +64,24 @@ fn model_cost(files: [File], edition: Int, is_first: Bool = true) -> Int? {
     .min()
 }
 
-// Whether the tablet can still afford a route, or else pays no more than it would have.
-fn is_served(all: [File], kept: [File], edition: Int, limit: Int) -> Bool {
-  before = model_cost(all, edition) else return true
-  model_cost(kept, edition) is some(after) and after <= max(before, limit)
+// Whether a tablet at this edition pays just what it would have.
+fn is_served(all: [File], kept: [File], edition: Int) -> Bool {
+  model_cost(kept, edition) == model_cost(all, edition)
 }
 
-test "every tablet is served, and no file that's kept could be spared" (
+test "every tablet keeps its cheapest route, and no file that's kept could be spared" (
   links: List<Link>,
   reports: List<Report>,
 ) {
   files = files_of(links)
   fleet = reports.map(report => tablet(report.edition, report.limit))
   with_new = fleet + [tablet(0, 0)]
-  kept = needed(files, model_newest, fleet, :fewest_files)
+  kept = needed(files, model_newest, fleet)
 
-  expect with_new.all(t => is_served(files, kept, t.edition, t.limit))
+  expect with_new.all(t => is_served(files, kept, t.edition))
   for spared in kept {
     rest = kept.filter(file => file != spared)
-    expect not with_new.all(t => is_served(files, rest, t.edition, t.limit))
-  }
-}
-
-test "each tablet's cheapest route can be kept" (links: List<Link>, reports: List<Report>) {
-  files = files_of(links)
-  fleet = reports.map(report => tablet(report.edition, report.limit))
-  kept = needed(files, model_newest, fleet, :cheapest_routes)
-  for t in fleet {
-    expect model_cost(kept, t.edition) == model_cost(files, t.edition)
+    expect not with_new.all(t => is_served(files, rest, t.edition))
   }
 }
 

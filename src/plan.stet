@@ -2,12 +2,10 @@
 import ./index { File, Index, no_edition }
 import ./inspection { Inspected, sound_files }
 import ./ledger { Ledger, Withdrawal }
-import ./needs { Preference, Stranded, has_route }
+import ./needs { Stranded, has_route }
 import ./routes { has_chain }
 import ./survey { Survey }
 import ./tablets { Tablet }
-
-pub data Policy { preference: Preference, grace: Duration }
 
 pub data Plan {
   index: Index,
@@ -49,7 +47,7 @@ pub spec fn Plan.protected(self, survey: Survey) -> [File] {
   survey.all_files().filter(file => @index.files.has(file) or @held.has(file))
 }
 
-pub fn make(survey: Survey, tablets: [Tablet], policy: Policy, now: Moment) -> Plan {
+pub fn make(survey: Survey, tablets: [Tablet], grace: Duration, now: Moment) -> Plan {
   claim fails == not sound_files(survey.inspected).any(file => file.to == survey.index.newest)
   claim if succeeds { result.index.newest == survey.index.newest }
 
@@ -76,7 +74,13 @@ pub fn make(survey: Survey, tablets: [Tablet], policy: Policy, now: Moment) -> P
     }
   }
 
-  claim if succeeds and policy.preference is :cheapest_routes {
+  // Rule 7: no tablet's cheapest route costs more than it did, or than withdrawn files could make
+  // it.
+  claim if succeeds {
+    needs.keeps_cheapest(survey.usable_files(), result.index.files, survey.index.newest, tablets)
+  }
+
+  claim if succeeds {
     needs.keeps_cheapest(
       sound_files(survey.inspected),
       result.index.files,
@@ -112,7 +116,7 @@ pub fn make(survey: Survey, tablets: [Tablet], policy: Policy, now: Moment) -> P
   // Rules 4 and 5: the ledger says that each was withdrawn at least a grace period ago.
   claim if succeeds {
     every entry in result.to_delete {
-      was_withdrawn_for(survey.ledger, entry.file.name, policy.grace, now)
+      was_withdrawn_for(survey.ledger, entry.file.name, grace, now)
     }
   }
 
@@ -143,7 +147,7 @@ pub fn make(survey: Survey, tablets: [Tablet], policy: Policy, now: Moment) -> P
 
   claim if succeeds {
     every entry in result.ledger.entries {
-      if entry.since is some(since) and now - since >= policy.grace {
+      if entry.since is some(since) and now - since >= grace {
         result.to_delete.has(entry) or result.held.has(entry.file)
       }
     }
@@ -158,13 +162,7 @@ pub fn make(survey: Survey, tablets: [Tablet], policy: Policy, now: Moment) -> P
     every file in result.index.files {
       file.start() == no_edition
         or result.index.files.any(earlier => earlier.to == file.start())
-        or needs.has_claimant(
-          sound_files(survey.inspected),
-          survey.index.newest,
-          tablets,
-          policy.preference,
-          file.start(),
-        )
+        or tablets.any(tablet => tablet.edition == file.start())
     }
   }
 
@@ -239,13 +237,15 @@ pub fn make(survey: Survey, tablets: [Tablet], policy: Policy, now: Moment) -> P
   sound = sound_files(survey.inspected)
   if not sound.any(file => file.to == newest) { fail NewestIsUnreachable { newest } }
 
-  kept = Index { newest, files: needs.needed(sound, newest, tablets, policy.preference) }
+  kept = Index { newest, files: needs.needed(sound, newest, tablets) }
   prove every tablet in tablets {
-    if has_route(survey.usable_files(), tablet.edition, newest, tablet.limit) {
-      has_route(sound, tablet.edition, newest, tablet.limit)
+    every budget: i128 {
+      if has_route(survey.usable_files(), tablet.edition, newest, budget) {
+        has_route(sound, tablet.edition, newest, budget)
+      }
     }
   } by {
-    needs.more_files_keep_route(survey.usable_files(), sound, tablet.edition, newest, tablet.limit)
+    needs.more_files_keep_route(survey.usable_files(), sound, tablet.edition, newest, budget)
   }
 
   (old_names, new_names) = (survey.index.names(), kept.names())
@@ -263,9 +263,7 @@ pub fn make(survey: Survey, tablets: [Tablet], policy: Policy, now: Moment) -> P
     ledger: next,
     to_withdraw: survey.index.files.filter(file => not new_names.has(file.name)),
     to_restore: kept.files.filter(file => not old_names.has(file.name)),
-    to_delete: next.entries.filter(
-      entry => entry.is_due(now, policy.grace) and not held.has(entry.file)
-    ),
+    to_delete: next.entries.filter(entry => entry.is_due(now, grace) and not held.has(entry.file)),
     held: all_files.filter(file => held.has(file) and not new_names.has(file.name)),
     damaged: survey.inspected.filter(found => {
       found.damage is not none and (old_names.has(found.file.name) or held.has(found.file))

@@ -80,7 +80,7 @@ assert len(names | held) < len(files) / 4
 
 after = cheapest_costs(listed)
 for tablet in tablets:
-    assert after[tablet["edition"]] <= max(before[tablet["edition"]], tablet["limit"]), tablet
+    assert after[tablet["edition"]] == before[tablet["edition"]], tablet
 
 stranded = {line.split()[1] for line in lines if line.startswith("stranded ")}
 assert stranded == {tablet["id"] for tablet in tablets if before[tablet["edition"]] > tablet["limit"]}
