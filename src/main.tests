@@ -397,6 +397,60 @@ test "the updates after a damaged catalog are held, if it's the only one" with s
   })
 }
 
+test "a gap in the updates costs no file, and pruning goes on once it's filled" with scenarios {
+  with_folder(4, [catalog(3, 17), catalog(4, 25), update(3, 4, 17)], () => {
+    write_tablet(3, 100)
+    _ = run_command(command)
+    publish(update(5, 6, 8))
+    for _ in 0..2 {
+      move_clock(day * 30)
+      expect preview_and_run() == CommandResult {
+        exit_code: 1,
+        stdout: lines([
+          "stranded recife at edition 3: it has no route",
+          "warning: no full catalog leads to edition 6",
+          "listed: 3 files, 50 bytes; waiting: 1 file, 17 bytes; deleted: 0 files, 0 bytes",
+        ]),
+      }
+    }
+
+    publish(update(4, 5, 8))
+    expect run_command(command) == CommandResult {
+      stdout: lines([
+        "delete full-3",
+        "listed: 4 files, 58 bytes; waiting: 0 files, 0 bytes; deleted: 1 file, 17 bytes",
+      ]),
+    }
+  })
+}
+
+test "a run that warns withdraws only damaged files, and holds none that's listed" with scenarios {
+  with_folder(3, [catalog(1, 17), update(1, 2, 9), update(2, 3, 8)], () => {
+    write_file("srv/1-2", "y".repeat(9))
+    write_tablet(2, 100)
+    expect preview_and_run() == CommandResult {
+      exit_code: 1,
+      stdout: lines([
+        "damaged 1-2: its checksum is wrong",
+        "hold 1-2",
+        "warning: no full catalog leads to edition 3",
+        "withdraw 1-2",
+        "listed: 2 files, 25 bytes; waiting: 1 file, 9 bytes; deleted: 0 files, 0 bytes",
+      ]),
+    }
+  })
+}
+
+test "a run that warns restores what a tablet needs, and nothing else" with scenarios {
+  with_files_due(() => {
+    remove_file("srv/full-1")
+    remove_file("srv/full-4")
+    write_tablet(3, 20)
+    expect preview_and_run().exit_code == 1
+    expect listed() == ["1-2", "2-4", "3-4"] and waiting() == ["2-3", "full-1", "full-4"]
+  })
+}
+
 test "a damaged file that nobody needs is deleted like any other" with scenarios {
   with_server(() => {
     write_file("srv/full-1", "")
