@@ -13,8 +13,10 @@
 3. The index never names a file that has been deleted, even after a crash or a power cut.
 4. No file is deleted until it has been out of the index for the whole grace period.
 5. Nothing is deleted but files that this program withdrew, and a dry run changes nothing.
-6. A file that no tablet needs does get withdrawn, and then deleted.
+6. A file that no tablet needs does get withdrawn, and then deleted, except as rule 8 says.
 7. No run makes any tablet's cheapest route cost more.
+8. While no full catalog leads to the newest edition, no file is deleted, and no sound file leaves
+   the index.
 
 ## Other rules
 - A run changes nothing, and fails, if no sound file leads to the newest edition, if no tablets are

@@ -23,6 +23,7 @@ data Report { behind: Behind, limit: Limit }
 type Change =
   | nothing
   | publish(Release)
+  | publish_after_gap(Release)  // The edition before it is never listed.
   | report(Who, Report)
   | damage(Which, Damage)
   | repair(Which)
@@ -123,6 +124,10 @@ fn Server.apply(edit self, change: Change) {
       for file in files { @list(file) }
       @published.append(files)
     }
+    :publish_after_gap(release) => {
+      @newest += 1
+      @apply(:publish(release))
+    }
     :report(who, report) => {
       @fleet[who] = Tablet {
         id: "t{who}",
@@ -183,12 +188,13 @@ pub fn compare_with_model(history: History) {
       continue
     }
 
-    choice = model.choose(known, sound, server.newest, server.fleet)
+    choice = model.choose(known, was_listed, sound, server.newest, server.fleet)
     var deleted = List<File>(), withdrawn_on = Map<Text, Int>()
     for file in known.filter(file => not choice.kept.has(file)) {
       if was_listed.has(file) or (server.written.has(file.name) and was_stored.has(file)) {
         withdrawn_on[file.name] = server.today
-      } else if choice.held.has(file)
+      } else if not choice.has_catalog
+          or choice.held.has(file)
           or server.today - server.withdrawn_on[file.name] < step.grace.days {
         withdrawn_on[file.name] = server.withdrawn_on[file.name]
       } else {
@@ -250,6 +256,7 @@ pub fn survive_faults(history: History, faults: Faults) {
     command = server.prepare(step)
     (was_listed, was_known, was_stored) = (listed(), server.known(), server.stored())
     was_usable = was_listed.filter(is_sound)
+    had_catalog = model.cost(was_known.filter(is_sound), 0, server.newest) is not none
     for file in was_listed { last_listed[file.name] = server.today }
     exit_code = run_with_fault(command, faults[at])
 
@@ -266,6 +273,11 @@ pub fn survive_faults(history: History, faults: Faults) {
     for file in was_stored.filter(file => not is_stored(file)) {
       expect not listed().has(file)
       expect server.today - last_listed[file.name] >= step.grace.days
+    }
+
+    if not had_catalog {
+      expect server.stored() == was_stored
+      expect is_undone or was_usable.all(file => listed().has(file))
     }
 
     for tablet in server.fleet {

@@ -56,6 +56,18 @@ claim before Folder.save_index(_, saved) {
   }
 }
 
+// Rule 8: while no full catalog leads to the newest edition, no file is deleted, and no sound file
+// leaves the index.
+claim before Folder.delete(_, _) {
+  any Folder.survey returned found { found.has_fresh_start() }
+}
+
+claim before Folder.save_index(_, saved) {
+  any Folder.survey returned found {
+    found.has_fresh_start() or every file in found.usable_files() { saved.files.has(file) }
+  }
+}
+
 // Rules 3 to 5: a deleted file is unlisted, and was withdrawn at least `--grace-days` ago.
 claim before Folder.delete(_, entry) {
   Folder.save_index never called and any cli.read<Options>(_, _, _, _, _) returned options {

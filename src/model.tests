@@ -35,10 +35,17 @@ pub fn can_afford(files: [File], edition: Int, newest: Int, limit: Int) -> Bool 
   cost(files, edition, newest) is some(total) and total <= limit
 }
 
-pub fn choose(known: [File], sound: [File], newest: Int, fleet: [Tablet]) -> Choice {
+pub fn choose(
+  known: [File],
+  listed: [File],
+  sound: [File],
+  newest: Int,
+  fleet: [Tablet],
+) -> Choice {
   fresh = best_route(sound, 0, newest)
   var kept: List<File> = fresh else [], stranded = List<Text>()
   var held: List<File> = if fresh is none { best_route(known, 0, newest) else [] } else { [] }
+  if fresh is none { kept.extend(listed.filter(file => sound.has(file))) }
   for tablet in fleet {
     kept.extend(best_route(sound, tablet.edition, newest) else [])
     if can_afford(sound, tablet.edition, newest, tablet.limit) { continue }

@@ -1,8 +1,9 @@
 // What a run finds: the index, the ledger, and the state of each file that either names.
 import io
-import ./index { File, Index }
-import ./inspection { Inspected }
+import ./index { File, Index, no_edition }
+import ./inspection { Inspected, sound_files }
 import ./ledger { Ledger, Withdrawal }
+import ./routes { has_chain }
 
 pub type Survey {
   pub readonly index: Index,
@@ -35,6 +36,14 @@ pub spec fn Survey.is_damaged(self, name: Str) -> Bool {
 // What tablets could download before the run.
 pub spec fn Survey.usable_files(self) -> [File] {
   @index.files.filter(file => not @is_damaged(file.name))
+}
+
+// Whether a full catalog leads to the newest edition, through sound files that are listed or
+// waiting.
+pub spec fn Survey.has_fresh_start(self) -> Bool {
+  any budget: i128 {
+    has_chain(sound_files(@inspected), no_edition, @index.newest, budget)
+  }
 }
 
 // Whether this entry's file is still out of the index, and nobody has written it since the last
