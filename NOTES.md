@@ -1,11 +1,7 @@
 # Notes
 
 ## Open questions about the spec
-- **Should a gap in the updates be allowed to empty the folder?** Today it can. Say that the last
-  catalog is edition 4, and update 5-6 is listed but 4-5 never was. No tablet has a route, so every
-  file is withdrawn at once. Each run warns and exits with 1, but after the grace period they're all
-  deleted, even the last catalog and 5-6. The alternative is to delete nothing while no full catalog
-  leads to the newest edition, and let the disk fill meanwhile.
+None.
 
 ## Rules that must always hold
 1. Every tablet that had a route within its download limit still has one afterward.
@@ -33,6 +29,10 @@
   twice, both reports count.
 - A tablet that reports an edition later than the newest can only use a full catalog.
 - Between routes that cost the same, a full catalog wins, and then the file that leads furthest.
+- For rule 8, a catalog leads to the newest edition if its route is made of sound files, listed or
+  waiting. So a run that restores such a route doesn't warn, and prunes as usual.
+- A run that warns still restores what a tablet needs. Waiting files keep their dates, so the first
+  run without the warning deletes those that are due and not needed.
 - Only the cheapest repairable route is held, even if its damaged file is lost for good. A dearer
   one is pruned as usual, and damage to its waiting files isn't reported.
 - A file is never deleted by the run that withdraws it, even with `--grace-days 0`. The grace period

@@ -57,8 +57,8 @@ listed: 2 files, 3,905 bytes; waiting: 0 files, 0 bytes; deleted: 1 file, 3,893 
 | `withdraw`, `restore`, `delete` | A file left the index, went back into it, or was deleted. |
 | `damaged` | A file is missing, or has the wrong size or checksum, so it's kept out of the index. A withdrawn file is only reported if it's held. |
 | `stranded` | A tablet can't afford any route. Its cheapest is kept anyway, if it has one. |
-| `hold` | A file won't be deleted, because it's on the cheapest route that repairs would give a stranded tablet, or a new one that has no catalog. Put a good copy of the damaged file in place, and run again. |
-| `warning` | No full catalog leads to the newest edition. Mend that within the grace period, or even the last catalog may be deleted. |
+| `hold` | A file is out of the index but won't be deleted, because it's on the cheapest route that repairs would give a stranded tablet, or a new one that has no catalog. Put a good copy of the damaged file in place, and run again. |
+| `warning` | No full catalog leads to the newest edition. Until that's mended, nothing is deleted and only damaged files are withdrawn, so the folder grows. |
 
 It exits with 0 if all is well, with 1 if it did its work but printed `damaged`, `stranded` or
 `warning`, and with 2 if it failed or couldn't write its report. It's always safe to run again after
@@ -76,10 +76,12 @@ a failure or a crash.
   or rewritten.
 - A file is in the ledger before it leaves the index. The index is synced before a file is deleted
   or the ledger is saved.
-- The new index has only whole routes, with one full catalog and one update from each edition at
-  most. A route begins with that catalog or at a tablet's edition.
-- Unless it fails or is a dry run, a run withdraws and dates every other listed file, and deletes
-  every due one that isn't held.
+- While no full catalog leads to the newest edition, no file is deleted, and no sound file leaves
+  the index.
+- Otherwise, the new index has only whole routes, with one full catalog and one update from each
+  edition at most. A route begins with that catalog or at a tablet's edition.
+- Unless it fails or is a dry run, a run withdraws and dates every other listed file. If a full
+  catalog leads to the newest edition, it also deletes every due one that isn't held.
 - A tablet counts as stranded just if the new index has no route that it can afford. If repairs
   would give it a route or a cheaper one, the files of an affordable or the cheapest such route
   aren't deleted. Nothing is held unless a file is damaged, and a tablet is stranded or there's no

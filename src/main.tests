@@ -384,7 +384,7 @@ test "a broken chain is held until it's repaired, however long that takes" with 
   })
 }
 
-test "the updates after a damaged catalog are held, if it's the only one" with scenarios {
+test "the updates after a damaged catalog stay listed, if it's the only one" with scenarios {
   with_server(() => {
     write_index(4, [catalog(1, 90), update(1, 2, 5), update(2, 3, 5), update(2, 4, 10)])
     write_tablet(4, 0)
@@ -393,7 +393,7 @@ test "the updates after a damaged catalog are held, if it's the only one" with s
       expect run_command("{command} --grace-days 0").exit_code == 1
     }
 
-    expect waiting() == ["1-2", "2-4", "full-1"]
+    expect listed() == ["1-2", "2-3", "2-4"] and waiting() == ["full-1"]
   })
 }
 

@@ -51,6 +51,10 @@ pub fn needed(files: [File], newest: Int, tablets: [Tablet]) -> List<File> {
     }
   }
 
+  claim if result.any(file => file.start() == no_edition) {
+    any budget: i128 { has_chain(files, no_edition, newest, budget) }
+  }
+
   // What's kept is whole chains, at most one from each edition, which begin where they're needed.
   claim routes.are_single_chains(result, newest)
   claim every file in result {
@@ -82,6 +86,7 @@ pub fn needed(files: [File], newest: Int, tablets: [Tablet]) -> List<File> {
     routes.chain_is_kept(found, files, on_route, kept, starts[i], budget)
   }
 
+  proof routes.chain_exists(found, files, no_edition, found.cost(no_edition) else 0)
   prove every file in on_route { kept.has(file) }
   proof routes.hops_are_single_chains(found, files, on_route, kept)
   prove every file in kept {

@@ -145,7 +145,7 @@ pub fn make(survey: Survey, tablets: [Tablet], grace: Duration, now: Moment) -> 
     }
   }
 
-  claim if succeeds {
+  claim if succeeds and result.has_fresh_start {
     every entry in result.ledger.entries {
       if entry.since is some(since) and now - since >= grace {
         result.to_delete.has(entry) or result.held.has(entry.file)
@@ -154,7 +154,7 @@ pub fn make(survey: Survey, tablets: [Tablet], grace: Duration, now: Moment) -> 
   }
 
   // Rule 6: the new index has just one chain from each edition that needs one.
-  claim if succeeds {
+  claim if succeeds and result.has_fresh_start {
     routes.are_single_chains(result.index.files, survey.index.newest)
   }
 
@@ -163,6 +163,23 @@ pub fn make(survey: Survey, tablets: [Tablet], grace: Duration, now: Moment) -> 
       file.start() == no_edition
         or result.index.files.any(earlier => earlier.to == file.start())
         or tablets.any(tablet => tablet.edition == file.start())
+        or (not result.has_fresh_start and survey.index.lists(file.name))
+    }
+  }
+
+  // Rule 8: without a fresh start, nothing is deleted, and every sound file stays listed.
+  claim if succeeds { result.has_fresh_start == survey.has_fresh_start() }
+  claim if succeeds and not result.has_fresh_start {
+    result.to_delete.is_empty()
+      and every file in survey.usable_files() { result.index.files.has(file) }
+  }
+
+  // Only a file that's listed anyway is kept without being on the way to the newest edition.
+  claim if succeeds {
+    every file in result.index.files {
+      file.to == survey.index.newest
+        or result.index.files.any(next => next.start() == file.to)
+        or survey.index.lists(file.name)
     }
   }
 
@@ -202,10 +219,6 @@ pub fn make(survey: Survey, tablets: [Tablet], grace: Duration, now: Moment) -> 
     }
   }
 
-  claim if succeeds {
-    result.has_fresh_start == result.index.files.any(file => file.kind is :catalog)
-  }
-
   claim if succeeds and not result.has_fresh_start {
     every budget: i128 {
       if has_chain(survey.all_files(), no_edition, survey.index.newest, budget) {
@@ -237,7 +250,20 @@ pub fn make(survey: Survey, tablets: [Tablet], grace: Duration, now: Moment) -> 
   sound = sound_files(survey.inspected)
   if not sound.any(file => file.to == newest) { fail NewestIsUnreachable { newest } }
 
-  kept = Index { newest, files: needs.needed(sound, newest, tablets) }
+  needed = needs.needed(sound, newest, tablets)
+  has_fresh_start = needed.any(file => file.start() == no_edition)
+  kept = next_index(survey, needed, has_fresh_start)
+
+  prove every tablet in tablets {
+    every budget: i128 {
+      if has_route(sound, tablet.edition, newest, budget) {
+        has_route(kept.files, tablet.edition, newest, budget)
+      }
+    }
+  } by {
+    needs.more_files_keep_route(needed, kept.files, tablet.edition, newest, budget)
+  }
+
   prove every tablet in tablets {
     every budget: i128 {
       if has_route(survey.usable_files(), tablet.edition, newest, budget) {
@@ -251,7 +277,6 @@ pub fn make(survey: Survey, tablets: [Tablet], grace: Duration, now: Moment) -> 
   (old_names, new_names) = (survey.index.names(), kept.names())
   next = next_ledger(survey, kept)
   stranded = needs.stranded(sound, newest, tablets)
-  has_fresh_start = kept.files.any(file => file.start() == no_edition)
 
   // One damaged file mustn't cost a tablet the rest of its chain, or a repair would come too late.
   all_files = survey.inspected.map(found => found.file)
@@ -263,7 +288,9 @@ pub fn make(survey: Survey, tablets: [Tablet], grace: Duration, now: Moment) -> 
     ledger: next,
     to_withdraw: survey.index.files.filter(file => not new_names.has(file.name)),
     to_restore: kept.files.filter(file => not old_names.has(file.name)),
-    to_delete: next.entries.filter(entry => entry.is_due(now, grace) and not held.has(entry.file)),
+    to_delete: next.entries.filter(
+      entry => has_fresh_start and entry.is_due(now, grace) and not held.has(entry.file)
+    ),
     held: all_files.filter(file => held.has(file) and not new_names.has(file.name)),
     damaged: survey.inspected.filter(found => {
       found.damage is not none and (old_names.has(found.file.name) or held.has(found.file))
@@ -309,6 +336,37 @@ pub fn make(survey: Survey, tablets: [Tablet], grace: Duration, now: Moment) -> 
   }
 
   plan
+}
+
+// Without a fresh start, a file may only look unneeded because an update after it is missing. So
+// every sound file that's listed then stays.
+fn next_index(survey: Survey, needed: [File], has_fresh_start: Bool) -> Index {
+  proved require index.names_differ(needed)
+  proved require every file in needed { sound_files(survey.inspected).has(file) }
+
+  claim result.newest == survey.index.newest and index.names_differ(result.files)
+  claim if has_fresh_start { result.files == needed }
+  claim every file in needed { result.files.has(file) }
+  claim has_fresh_start or every file in survey.usable_files() { result.files.has(file) }
+  claim every file in result.files {
+    sound_files(survey.inspected).has(file) and (needed.has(file) or survey.index.lists(file.name))
+  }
+
+  if has_fresh_start {
+    return Index { newest: survey.index.newest, files: copy needed }
+  }
+
+  sound = sound_files(survey.inspected)
+  prove every file in survey.usable_files() { sound.has(file) }
+  prove every file in survey.usable_files() { survey.index.lists(file.name) }
+
+  (on_route, old_names) = (Set.of(needed), survey.index.names())
+  files = sound.filter(file => on_route.has(file) or old_names.has(file.name))
+  prove every file in sound {
+    if survey.index.lists(file.name) { files.has(file) }
+  }
+
+  Index { newest: survey.index.newest, files }
 }
 
 // Has an entry for each file that's out of the old index or the new. A file that's in either has no
