@@ -171,6 +171,21 @@ test "a newest edition that no file leads to stops the run" with scenarios {
   })
 }
 
+test "a run that finds no sound file for the newest edition names the damaged ones" with scenarios {
+  options = each("", "--dry-run")
+  with_folder(3, [update(1, 2, 9), catalog(2, 17), update(2, 3, 8)], () => {
+    remove_file("srv/1-2")
+    write_file("srv/2-3", contents(4))
+    before = main_host().edit_disk(disk => copy disk.files)
+    expect run_command("{command} {options}") == CommandResult {
+      ..refusal("no sound file leads to edition 3, so nothing was changed"),
+      stdout: lines(["damaged 1-2: it's missing", "damaged 2-3: its size is wrong"]),
+    }
+
+    expect main_host().edit_disk(disk => copy disk.files) == before
+  })
+}
+
 test "a file that can't be read stops the run, and isn't taken for damaged" with scenarios {
   with_server(() => {
     main_host().edit_disk(disk => disk.denied = ["srv/2-4"])
