@@ -67,6 +67,12 @@ fn waiting() -> List<File> {
 fn is_stored(file: File) -> Bool { read_file("srv/{file.name}") is not none }
 fn is_sound(file: File) -> Bool { read_file("srv/{file.name}") == contents(file.size) }
 
+// The report's line for a file that isn't sound.
+fn damage_line(file: File) -> Text {
+  stored = read_file("srv/{file.name}") else return "damaged {file.name}: it's missing"
+  "damaged {file.name}: its {if stored.size == file.size { "checksum" } else { "size" }} is wrong"
+}
+
 fn Server.start(history: History) -> Server {
   var server = Server {}
   for release in history.releases { server.apply(:publish(release)) }
@@ -181,9 +187,14 @@ pub fn compare_with_model(history: History) {
     (was_listed, was_waiting, was_stored) = (listed(), waiting(), server.stored())
     known = server.known()
     sound = known.filter(is_sound)
+    listed_damage = was_listed.filter(file => not sound.has(file)).map(damage_line)
     result = run_command(command)
+
+    // However a run ends, it begins by naming each listed file that's damaged.
+    expect result.stdout.starts_with(listed_damage.map(line => "{line}\n").join(""))
     if not sound.any(file => file.to == server.newest) {
       expect result.exit_code == 2 and result.stderr.contains("no sound file")
+      expect result.stdout.lines().size == listed_damage.size
       expect (listed(), waiting(), server.stored()) == (was_listed, was_waiting, was_stored)
       continue
     }
