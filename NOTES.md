@@ -17,9 +17,12 @@ None.
 ## Other rules
 - A run changes nothing, and fails, if no sound file leads to the newest edition, if no tablets are
   listed, or if the index, the ledger or the tablets' file is invalid.
-- It does the same if a listed or withdrawn file can't be read, or is a link or anything else but a
-  regular file, even if nobody needs it. Tablets may still be able to download it, so it isn't
-  called damaged.
+- If no sound file leads to the newest edition, the run first prints the `damaged` line of each
+  listed file that's damaged, in the index's order, and nothing else on standard output. It gives
+  the same message whether or not those lines could be written.
+- A run also changes nothing, and fails, if a listed or withdrawn file can't be read, or is a link
+  or anything else but a regular file, even if nobody needs it. Tablets may still be able to
+  download it, so it isn't called damaged.
 - An index is invalid if it has an unknown field, a name twice, a hidden name, an update that
   doesn't lead forward, or a file that leads past `newest`.
 - An edition never changes, so any sound file that leads to it will do. To make sure that a

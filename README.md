@@ -62,7 +62,8 @@ listed: 2 files, 3,905 bytes; waiting: 0 files, 0 bytes; deleted: 1 file, 3,893 
 
 It exits with 0 if all is well, with 1 if it did its work but printed `damaged`, `stranded` or
 `warning`, and with 2 if it failed or couldn't write its report. It's always safe to run again after
-a failure or a crash.
+a failure or a crash. If no sound file leads to the newest edition, it names the listed files that
+are damaged, changes nothing, and exits with 2.
 
 ## How far it's checked
 **Proved** of a whole run, for any options, index, ledger and tablets:

@@ -153,9 +153,13 @@ fn run(options: Options) -> Outcome {
   folder = Folder.open(options.folder.path(), options.dry_run)
   fleet = read_tablets(options.tablets.path())
   survey = folder.survey()
-  planned = plan.make(survey, fleet, 24h * options.grace_days, Clock.now())
 
   var report = Report.new()
+  planned = plan.make(survey, fleet, 24h * options.grace_days, Clock.now()) catch refusal {
+    report.damage(refusal.damaged)
+    fail refusal
+  }
+
   report.findings(planned)
   if options.dry_run {
     prune.preview(planned, edit report)

@@ -20,8 +20,9 @@ pub data Plan {
   has_fresh_start: Bool,
 }
 
-// With a mistyped edition, or an upload that failed, no file would seem to be needed.
-pub data NewestIsUnreachable { newest: Int }
+// With a mistyped edition, or an upload that failed, no file would seem to be needed. `damaged` has
+// the listed files that are damaged, since one of them may be the cause.
+pub data NewestIsUnreachable { newest: Int, damaged: List<Inspected> }
 
 pub NewestIsUnreachable is Shown {
   fn text(self) -> LogLine {
@@ -248,7 +249,9 @@ pub fn make(survey: Survey, tablets: [Tablet], grace: Duration, now: Moment) -> 
 
   newest = survey.index.newest
   sound = sound_files(survey.inspected)
-  if not sound.any(file => file.to == newest) { fail NewestIsUnreachable { newest } }
+  if not sound.any(file => file.to == newest) {
+    fail NewestIsUnreachable { newest, damaged: survey.listed_damage() }
+  }
 
   needed = needs.needed(sound, newest, tablets)
   has_fresh_start = needed.any(file => file.start() == no_edition)

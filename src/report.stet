@@ -3,6 +3,7 @@ import error
 import io
 import printf
 import ./index { File }
+import ./inspection { Inspected }
 import ./plan { Plan }
 
 pub type Action = hold | delete | restore | withdraw
@@ -26,12 +27,15 @@ fn Report.print(edit self, lines: [Text]) {
   io.write_stdout(lines.join("\n") + "\n") catch cause { @loss = cause }
 }
 
-pub fn Report.findings(edit self, plan: Plan) {
-  @print(plan.damaged.map(found => {
+pub fn Report.damage(edit self, damaged: [Inspected]) {
+  @print(damaged.map(found => {
     damage = found.damage else panic("only damaged files are listed")
     "damaged {found.file.name}: {damage.reason}"
   }))
+}
 
+pub fn Report.findings(edit self, plan: Plan) {
+  @damage(plan.damaged)
   @print(plan.stranded.map(stranded => {
     tablet = stranded.tablet
     reason = if stranded.cost is some(cost) {

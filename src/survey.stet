@@ -54,6 +54,12 @@ pub spec fn Survey.is_undisturbed(self, entry: Withdrawal) -> Bool {
   }
 }
 
+// The listed files that are damaged, in the index's order.
+pub fn Survey.listed_damage(self) -> List<Inspected> {
+  names = @index.names()
+  @inspected.filter(found => found.damage is not none and names.has(found.file.name))
+}
+
 pub fn Survey.of(folder: io.Folder, listed: Index, withdrawn: Ledger) -> Survey {
   proved require index.names_differ(listed.files), withdrawn.names_differ()
   claim if succeeds { result.index == listed and result.ledger == withdrawn }

@@ -84,3 +84,11 @@ with open("/dev/full", "wb") as full:
     for settings in (dict(stdout=full), dict(stdout=writer), dict(preexec_fn=lambda: os.close(1))):
         expect_loss(run(**settings), finished)
         expect_loss(run("--dry-run", **settings), untouched)
+
+print("A refusal still gives its own message, if its `damaged` lines are lost.")
+for name in ("full-5", "3-5", "4-5"):
+    os.truncate(f"prepared/{name}", 1)
+with open("/dev/full", "wb") as full:
+    result = run(stdout=full)
+assert result.returncode == 2 and b"no sound file leads to edition 5" in result.stderr, result
+assert folder_state() == untouched
