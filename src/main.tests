@@ -129,13 +129,19 @@ test "a route goes around a damaged file" with scenarios {
       :wrong_checksum => write_file("srv/2-4", contents(9) + "y")
     }
 
+    waiting_bytes = match damage {
+      :missing => 90
+      :wrong_size => 99
+      :wrong_checksum => 100
+    }
+
     expect run_command(command) == CommandResult {
       exit_code: 1,
       stdout: lines([
         "damaged 2-4: {damage.reason}",
         "withdraw full-1",
         "withdraw 2-4",
-        "listed: 4 files, 119 bytes; waiting: 2 files, 100 bytes; deleted: 0 files, 0 bytes",
+        "listed: 4 files, 119 bytes; waiting: 2 files, {waiting_bytes} bytes; deleted: 0 files, 0 bytes",
       ]),
     }
   })
@@ -389,7 +395,7 @@ test "a broken chain is held until it's repaired, however long that takes" with 
         "stranded recife at edition 1: its cheapest route is 100 bytes, and its limit is 20",
         "hold 1-2",
         "hold 2-4",
-        "listed: 1 file, 100 bytes; waiting: 2 files, 15 bytes; deleted: 0 files, 0 bytes",
+        "listed: 1 file, 100 bytes; waiting: 2 files, 5 bytes; deleted: 0 files, 0 bytes",
       ]),
     }
 
@@ -473,6 +479,47 @@ test "a damaged file that nobody needs is deleted like any other" with scenarios
     expect run_command("{command} --grace-days 0").exit_code == 1
     expect run_command("{command} --grace-days 0").exit_code == 0
     expect stored() == listed() and waiting().is_empty()
+  })
+}
+
+test "the summary counts the bytes that are on the disk, and none for a missing file"
+    with scenarios {
+  files: List<File> = [
+    catalog(1, 17),
+    catalog(2, 17),
+    catalog(3, 17),
+    update(1, 2, 9),
+    update(2, 3, 8),
+  ]
+  with_folder(3, files, () => {
+    remove_file("srv/full-1")
+    write_file("srv/full-2", contents(4))
+    write_file(
+      "tablets.json",
+      `{"tablets":[{"id":"natal","edition":1,"limit":100},{"id":"olinda","edition":2,"limit":100}]}`,
+    )
+
+    expect preview_and_run() == CommandResult {
+      exit_code: 1,
+      stdout: lines([
+        "damaged full-1: it's missing",
+        "damaged full-2: its size is wrong",
+        "withdraw full-1",
+        "withdraw full-2",
+        "withdraw 1-2",
+        "listed: 2 files, 25 bytes; waiting: 3 files, 13 bytes; deleted: 0 files, 0 bytes",
+      ]),
+    }
+
+    move_clock(day * 30)
+    expect preview_and_run() == CommandResult {
+      stdout: lines([
+        "delete full-1",
+        "delete full-2",
+        "delete 1-2",
+        "listed: 2 files, 25 bytes; waiting: 0 files, 0 bytes; deleted: 3 files, 13 bytes",
+      ]),
+    }
   })
 }
 
