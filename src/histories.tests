@@ -67,6 +67,10 @@ fn waiting() -> List<File> {
 fn is_stored(file: File) -> Bool { read_file("srv/{file.name}") is not none }
 fn is_sound(file: File) -> Bool { read_file("srv/{file.name}") == contents(file.size) }
 
+fn stored_size(file: File) -> Int {
+  (read_file("srv/{file.name}") else panic("the file is stored")).size
+}
+
 // The report's line for a file that isn't sound.
 fn damage_line(file: File) -> Text {
   stored = read_file("srv/{file.name}") else return "damaged {file.name}: it's missing"
@@ -179,6 +183,12 @@ fn headings(output: Str) -> List<Text> {
   output.lines().map(line => line.words().list().first_items(2).join(" ").replace(":", "")).sorted()
 }
 
+// The summary's words for these files, given the size of each one that was on the disk.
+fn amount(files: [File], sizes: Map<Text, Int>) -> Text {
+  bytes = files.filter_map(file => sizes.get(file.name)).sum()
+  "{files.size.with_noun("file", "files")}, {bytes} bytes"
+}
+
 // Checks each run's index, ledger, deletions, report and exit code against the model's.
 pub fn compare_with_model(history: History) {
   var server = Server.start(history)
@@ -188,6 +198,7 @@ pub fn compare_with_model(history: History) {
     known = server.known()
     sound = known.filter(is_sound)
     listed_damage = was_listed.filter(file => not sound.has(file)).map(damage_line)
+    sizes = Map.of(was_stored, file => (Text(file.name), stored_size(file)))
     result = run_command(command)
 
     // However a run ends, it begins by naming each listed file that's damaged.
@@ -228,6 +239,8 @@ pub fn compare_with_model(history: History) {
       + labeled("withdraw", was_listed.filter(file => not choice.kept.has(file)))
       + ["listed {choice.kept.size}"]
     expect headings(result.stdout) == expected.sorted()
+    expect result.stdout.lines().last()
+      == "listed: {amount(choice.kept, sizes)}; waiting: {amount(waiting(), sizes)}; deleted: {amount(deleted, sizes)}"
     expect result.exit_code == if alarms.is_empty() { 0 } else { 1 }
 
     server.withdrawn_on = withdrawn_on
