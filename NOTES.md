@@ -48,8 +48,8 @@ None.
   it, and no run saves the ledger in between.
 - A file that takes a withdrawn file's name is that file, damaged. So unless it's listed, it's
   deleted after a new grace period, or on the old date if it has the same modification time.
-- The summary adds up the sizes that the index gave, so it counts a missing file as waiting and then
-  as deleted, though that frees no space.
+- The summary adds up the sizes that this run found on the disk, in a dry run too. A missing file
+  adds no bytes, but still counts as a file.
 - A file that neither the index nor the ledger names is never touched. So if the ledger is lost, the
   files that it named stay for good.
 - Files that are due are deleted before anything is saved, so that a run can free a full disk. One

@@ -12,8 +12,8 @@ pub table Damage | reason: Str {
   wrong_checksum | "its checksum is wrong"
 }
 
-// `modified` is none if the file is missing.
-pub data Inspected { file: File, damage: Damage?, modified: FileTime? }
+// If the file is missing, `size_on_disk` is 0 and `modified` is none.
+pub data Inspected { file: File, damage: Damage?, size_on_disk: Int, modified: FileTime? }
 
 // Fails if a file can't be read, or is a link or anything else but a regular file. Tablets may
 // still be able to download that, so it can't be called either sound or damaged.
@@ -29,7 +29,7 @@ fn inspect(folder: io.Folder, file: File) -> Inspected {
   claim if succeeds { result.file == file }
 
   opened = folder.open(file.name) catch io.Error { reason: :missing, .. } {
-    return Inspected { file, damage: :missing, modified: none }
+    return Inspected { file, damage: :missing, size_on_disk: 0, modified: none }
   }
 
   opened.fail_if_changed(() => {
@@ -42,7 +42,7 @@ fn inspect(folder: io.Folder, file: File) -> Inspected {
       none
     }
 
-    Inspected { file, damage, modified: stat.modified }
+    Inspected { file, damage, size_on_disk: stat.size, modified: stat.modified }
   })
 }
 

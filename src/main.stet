@@ -162,7 +162,7 @@ fn run(options: Options) -> Outcome {
 
   report.findings(planned)
   if options.dry_run {
-    prune.preview(planned, edit report)
+    prune.preview(survey, planned, edit report)
   } else {
     prune.carry_out(folder, survey, planned, edit report)
   }

@@ -126,7 +126,7 @@ pub fn carry_out(folder: Folder, survey: Survey, plan: Plan, edit report: Report
   settled = remaining.outside(plan.index).dated(Clock.now())
   prove is_settled(settled, plan)
   if has_work { folder.save_ledger(settled) }
-  report.summary(plan.index.files, settled.files(), deleted)
+  report.summary(survey, plan.index.files, settled.files(), deleted)
   if deleted.size < plan.to_delete.size {
     fail NotAllDeleted { count: plan.to_delete.size - deleted.size }
   }
@@ -169,10 +169,11 @@ fn delete_all(folder: Folder, due: [Withdrawal], edit report: Report) -> List<Fi
 }
 
 // Prints what `carry_out` would.
-pub fn preview(plan: Plan, edit report: Report) {
+pub fn preview(survey: Survey, plan: Plan, edit report: Report) {
   due = plan.to_delete.map(entry => entry.file)
   report.actions(:delete, due)
   report.index_changes(plan)
-  report.summary(plan.index.files, plan.ledger.without(due).outside(plan.index).files(), due)
+  waiting = plan.ledger.without(due).outside(plan.index).files()
+  report.summary(survey, plan.index.files, waiting, due)
   report.dry_run_notice()
 }

@@ -5,6 +5,7 @@ import printf
 import ./index { File }
 import ./inspection { Inspected }
 import ./plan { Plan }
+import ./survey { Survey }
 
 pub type Action = hold | delete | restore | withdraw
 
@@ -62,13 +63,19 @@ pub fn Report.index_changes(edit self, plan: Plan) {
   @actions(:withdraw, plan.to_withdraw)
 }
 
-pub fn Report.summary(edit self, listed: [File], waiting: [File], deleted: [File]) {
-  @print(["listed: {amount(listed)}; waiting: {amount(waiting)}; deleted: {amount(deleted)}"])
+pub fn Report.summary(edit self, survey: Survey, listed: [File], waiting: [File], deleted: [File]) {
+  parts = [
+    "listed: {amount(survey, listed)}",
+    "waiting: {amount(survey, waiting)}",
+    "deleted: {amount(survey, deleted)}",
+  ]
+
+  @print([parts.join("; ")])
 }
 
 pub fn Report.dry_run_notice(edit self) { @print(["dry run: nothing was changed"]) }
 
-fn amount(files: [File]) -> Text {
-  bytes = files.sum(file => i128(file.size))
+fn amount(survey: Survey, files: [File]) -> Text {
+  bytes = survey.bytes_on_disk(files)
   "{files.size.with_noun("file", "files")}, {"{bytes}".with_commas()} bytes"
 }

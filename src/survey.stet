@@ -60,6 +60,12 @@ pub fn Survey.listed_damage(self) -> List<Inspected> {
   @inspected.filter(found => found.damage is not none and names.has(found.file.name))
 }
 
+// The bytes that these files were found to take up, whatever sizes the index gave them.
+pub fn Survey.bytes_on_disk(self, files: [File]) -> i128 {
+  names = Set.of(files.map(file => Text(file.name)))
+  @inspected.sum(found => if names.has(found.file.name) { i128(found.size_on_disk) } else { 0 })
+}
+
 pub fn Survey.of(folder: io.Folder, listed: Index, withdrawn: Ledger) -> Survey {
   proved require index.names_differ(listed.files), withdrawn.names_differ()
   claim if succeeds { result.index == listed and result.ledger == withdrawn }
