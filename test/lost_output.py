@@ -77,18 +77,28 @@ for count, line in enumerate(lines):
         with open("log", "rb") as log:
             assert log.read()[LOG_LIMIT - room :] == whole[:room]
 
-print("A full device, a pipe with no reader, and no standard output at all.")
 reader, writer = os.pipe()
 os.close(reader)
-with open("/dev/full", "wb") as full:
-    for settings in (dict(stdout=full), dict(stdout=writer), dict(preexec_fn=lambda: os.close(1))):
-        expect_loss(run(**settings), finished)
-        expect_loss(run("--dry-run", **settings), untouched)
+full = os.open("/dev/full", os.O_WRONLY)
+losses = (dict(stdout=full), dict(stdout=writer), dict(preexec_fn=lambda: os.close(1)))
+
+print("A full device, a pipe with no reader, and no standard output at all.")
+for settings in losses:
+    expect_loss(run(**settings), finished)
+    expect_loss(run("--dry-run", **settings), untouched)
+
+print("Help that's lost is like any other output.")
+for option in ("--help", "-h"):
+    result = run(option, stdout=subprocess.PIPE)
+    assert result.returncode == 0 and result.stderr == b"", result
+    assert result.stdout.startswith(b"usage: prune-updates") and result.stdout.endswith(b"--help\n")
+    for settings in losses:
+        expect_loss(run(option, **settings), untouched)
 
 print("A refusal still gives its own message, if its `damaged` lines are lost.")
 for name in ("full-5", "3-5", "4-5"):
     os.truncate(f"prepared/{name}", 1)
-with open("/dev/full", "wb") as full:
-    result = run(stdout=full)
-assert result.returncode == 2 and b"no sound file leads to edition 5" in result.stderr, result
-assert folder_state() == untouched
+for settings in losses:
+    result = run(**settings)
+    assert result.returncode == 2 and b"no sound file leads to edition 5" in result.stderr, result
+    assert folder_state() == untouched
