@@ -30,6 +30,11 @@ claim never uses files except [
   OpenFile.sync,
 ]
 
+// All output goes through `write_stdout`, whose failure has to be handled. Any other print that's
+// lost would end the program with the runtime's exit code.
+claim never uses Console except [io.write_stdout, cli.read]
+claim before cli.read<Options>(_, _, _, _, prints_help) { not prints_help }
+
 // Rules 1 to 3: a saved index costs no tablet its route, and names no damaged or deleted file.
 claim before Folder.save_index(_, saved) {
   any Folder.survey returned found {
