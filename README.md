@@ -61,7 +61,7 @@ listed: 2 files, 3,905 bytes; waiting: 0 files, 0 bytes; deleted: 1 file, 3,893 
 | `warning` | No full catalog leads to the newest edition. Until that's mended, nothing is deleted and only damaged files are withdrawn, so the folder grows. |
 
 It exits with 0 if all is well, with 1 if it did its work but printed `damaged`, `stranded` or
-`warning`, and with 2 if it failed or couldn't write its report. It's always safe to run again after
+`warning`, and with 2 if it failed or couldn't write its output. It's always safe to run again after
 a failure or a crash. If no sound file leads to the newest edition, it names the listed files that
 are damaged, changes nothing, and exits with 2.
 

@@ -176,14 +176,29 @@ fn run(options: Options) -> Outcome {
   if planned.needs_attention() { :needs_attention } else { :done }
 }
 
+fn print_help(lines: [LogLine]) -> u8 {
+  io.write_stdout(lines.map(line => line.unquoted() + "\n").join("")) catch cause {
+    return io.report(Outcome.failed.exit_code, "prune-updates: its output was lost: {cause}")
+  }
+
+  Outcome.done.exit_code
+}
+
 fn main() -> u8 {
   claim before run(options) {
     any cli.read<Options>(_, _, _, _, _) returned given { given == options }
   }
 
-  claim result == 2 or run returned _
+  claim result == 2
+    or run returned _
+    or (cli.read<Options>(_, _, _, _, _) failed cli.Error { reason: :help, .. }
+      and io.write_stdout returned _)
 
-  options = cli.read<Options>("prune-updates") catch e { return cli.report(e) }
+  options = cli.read<Options>("prune-updates", prints_help: false) catch e {
+    if e.reason is :help { return print_help(e.help) }
+    return io.report(Outcome.failed.exit_code, "prune-updates: {e} (see --help)")
+  }
+
   outcome = run(options) catch e {
     return io.report(Outcome.failed.exit_code, "prune-updates: {e}")
   }

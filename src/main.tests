@@ -210,6 +210,13 @@ test "input that can't be used stops the run" with scenarios {
   })
 }
 
+test "a wrong command line is refused, with a pointer to the help" with scenarios {
+  with_server(() => {
+    expect run_command("{command} --dearest") == refusal("unknown option --dearest (see --help)")
+    expect listed() == names(history())
+  })
+}
+
 test "a second run has nothing to do, and writes nothing" with scenarios {
   with_server(() => {
     _ = run_command(command)
