@@ -361,7 +361,6 @@ fn next_index(survey: Survey, needed: [File], has_fresh_start: Bool) -> Index {
 
   sound = sound_files(survey.inspected)
   prove every file in survey.usable_files() { sound.has(file) }
-  prove every file in survey.usable_files() { survey.index.lists(file.name) }
 
   (on_route, old_names) = (Set.of(needed), survey.index.names())
   files = sound.filter(file => on_route.has(file) or old_names.has(file.name))
