@@ -34,8 +34,8 @@ None.
 - Between routes that cost the same, a full catalog wins, and then the file that leads furthest.
 - For rule 8, a catalog leads to the newest edition if its route is made of sound files, listed or
   waiting. So a run that restores such a route doesn't warn, and prunes as usual.
-- A run that warns still restores what a tablet needs. Waiting files keep their dates, so the first
-  run without the warning deletes those that are due and not needed.
+- A run that warns still withdraws damaged files, and restores what a tablet needs. Waiting files
+  keep their dates, so the first run without the warning deletes those that are due and not needed.
 - Only the cheapest repairable route is held, even if its damaged file is lost for good. A dearer
   one is pruned as usual, and damage to its waiting files isn't reported.
 - A file is never deleted by the run that withdraws it, even with `--grace-days 0`. The grace period

@@ -77,16 +77,16 @@ are damaged, changes nothing, and exits with 2.
   or rewritten.
 - A file is in the ledger before it leaves the index. The index is synced before a file is deleted
   or the ledger is saved.
-- While no full catalog leads to the newest edition, no file is deleted, and no sound file leaves
-  the index.
-- Otherwise, the new index has only whole routes, with one full catalog and one update from each
+- While no full catalog leads to the newest edition through sound files, listed or waiting, no file
+  is deleted, and no sound file leaves the index.
+- If one does, the new index has only whole routes, with one full catalog and one update from each
   edition at most. A route begins with that catalog or at a tablet's edition.
-- Unless it fails or is a dry run, a run withdraws and dates every other listed file. If a full
-  catalog leads to the newest edition, it also deletes every due one that isn't held.
+- Unless it fails or is a dry run, a run withdraws and dates every listed file that it doesn't keep.
+  If a full catalog leads to the newest edition, it also deletes every due file that isn't held.
 - A tablet counts as stranded just if the new index has no route that it can afford. If repairs
   would give it a route or a cheaper one, the files of an affordable or the cheapest such route
-  aren't deleted. Nothing is held unless a file is damaged, and a tablet is stranded or there's no
-  full catalog.
+  aren't deleted. Nothing is held unless a file is damaged, and a tablet is stranded or no full
+  catalog leads to the newest edition.
 - A dry run saves and deletes nothing. Any other run makes its changes through an open folder, and
   never by a path.
 
@@ -100,11 +100,12 @@ being listed again for a while when no run saves the ledger.
 - Finding damage, and reading and writing the JSON and the command line.
 - That the rules hold from run to run, and after a kill, a power cut or a disk error. Those are
   simulated at each file operation, as are two runs at once. Generated histories add new editions,
-  three tablets, damage, repairs and several failed runs in a row.
-- Just which files are kept and held, including ties, and what's reported. In generated histories
-  each run is compared with a plain model. Another test shows that no kept file could be spared.
+  gaps, three tablets, damage, repairs and several failed runs in a row.
+- Just which files are kept and held, including ties, and what's reported, including a refusal's
+  `damaged` lines and the summary's sizes. In generated histories each run is compared with a plain
+  model. Another test shows that the kept routes have no file to spare.
 - That a run holds the lock throughout, and notices when another folder takes FOLDER's place.
-- The exit codes, including when the output is cut off at any line.
+- The exit codes, including when the output is cut off at any line, or the help is lost.
 
 **Checked at run time:** that the index, the ledger and the tablets' file are valid, and that the
 index and the folder haven't been replaced without the lock.
