@@ -10,9 +10,11 @@ None.
 4. No file is deleted until it has been out of the index for the whole grace period.
 5. Nothing is deleted but files that this program withdrew, and a dry run changes nothing.
 6. A file that no tablet needs does get withdrawn, and then deleted, except as rule 8 says.
-7. No run makes any tablet's cheapest route cost more.
+7. No run makes the cheapest route cost more from any edition that a tablet may hold.
 8. While no full catalog leads to the newest edition, no file is deleted, and no sound file leaves
    the index.
+9. If every report's `at_most` is its own `edition`, a run does and prints just what the reported
+   editions call for: no other route is kept or held, and there's no `risk` or `reserve` line.
 
 ## Other rules
 - A run changes nothing, and fails, if no sound file leads to the newest edition, if no tablets are
@@ -28,16 +30,28 @@ None.
 - An edition never changes, so any sound file that leads to it will do. To make sure that a
   withdrawn file never comes back, delete it by hand.
 - A download limit is for the total bytes of a route, and not for each file.
-- A tablet never ages out. Its route is kept for as long as it's in the tablets' file. If it's there
-  twice, both reports count.
-- A tablet that reports an edition later than the newest can only use a full catalog.
+- A tablet may hold its reported edition, or a later one up to the newest and its `at_most`. A later
+  one counts only if a listed or waiting file, sound or not, starts from it or leads to it as the run
+  begins. So a `risk` line can end when the last file that names its edition is deleted.
+- A tablet that reports 0, or an edition later than the newest, can only use a full catalog, and
+  holds no later edition, whatever its `at_most`.
+- `at_most` is read like `edition` and `limit`, so it's invalid with an exponent or above 2^63 - 1.
+- A tablet never ages out. Its routes are kept for as long as it's in the tablets' file. If it's
+  there twice, each report counts by itself, with its own limit and `at_most`.
+- A report that isn't stranded gets one `risk` line at most, for the earliest edition that it may
+  hold and can't afford a route from. These come after the `stranded` lines and before `hold`, in the
+  order of the tablets' file.
+- Files are held for every edition that a tablet may hold and can't afford a route from, as if it
+  were stranded there. `risk` doesn't change the exit code, but a held file's `damaged` line does.
+- `reserve` counts the files in the new index that this run wouldn't have listed if each tablet held
+  only its reported edition. So under the warning, it counts only files that the run restores.
 - Between routes that cost the same, a full catalog wins, and then the file that leads furthest.
 - For rule 8, a catalog leads to the newest edition if its route is made of sound files, listed or
   waiting. So a run that restores such a route doesn't warn, and prunes as usual.
 - A run that warns still withdraws damaged files, and restores what a tablet needs. Waiting files
   keep their dates, so the first run without the warning deletes those that are due and not needed.
-- Only the cheapest repairable route is held, even if its damaged file is lost for good. A dearer
-  one is pruned as usual, and damage to its waiting files isn't reported.
+- Only the cheapest repairable route from an edition is held, even if its damaged file is lost for
+  good. A dearer one is pruned as usual, and damage to its waiting files isn't reported.
 - A file is never deleted by the run that withdraws it, even with `--grace-days 0`. The grace period
   is the one that's given to the run that deletes.
 - A withdrawn file's grace period starts again if a run finds it listed again, or finds a new
