@@ -9,7 +9,7 @@ import ./histories { Faults, History }
 import ./index { File, Index }
 import ./inspection
 import ./ledger
-import ./samples { catalog, contents, names, update }
+import ./samples { catalog, contents, names, tablet_entry, tablets_file, update }
 
 const command = "srv tablets.json"
 
@@ -29,11 +29,8 @@ fn write_index(newest: index.Edition, files: [File]) {
   write_file("srv/index.json", Index { newest, files }.encode())
 }
 
-fn write_tablet(edition: Int, limit: Int) {
-  write_file(
-    "tablets.json",
-    "\{\"tablets\":[\{\"id\":\"recife\",\"edition\":{edition},\"limit\":{limit}}]}",
-  )
+fn write_tablet(edition: Int, limit: Int, at_most: Int? = none) {
+  write_file("tablets.json", tablets_file([tablet_entry("recife", edition, limit, at_most)]))
 }
 
 fn with_folder(newest: index.Edition, files: [File], scene: fn()) {
@@ -207,6 +204,15 @@ test "input that can't be used stops the run" with scenarios {
       == refusal(`"srv/index.json": "full-4" leads past the newest edition`)
     write_file("tablets.json", `{"tablets":[]}`)
     expect run_command(command) == refusal(`"tablets.json": no tablets are listed`)
+  })
+}
+
+test "a report whose `at_most` is before its edition stops the run" with scenarios {
+  with_server(() => {
+    write_tablet(3, 20, at_most: 2)
+    expect run_command(command)
+      == refusal("\"tablets.json\": \"tablets[0]\": `at_most` can't be less than `edition`")
+    expect listed() == names(history())
   })
 }
 

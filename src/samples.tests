@@ -16,3 +16,11 @@ pub fn contents(size: Size) -> Text { "x".repeat(size) }
 fn checksum(size: Size) -> Text { codec.hex(sha256.sha256(contents(size))) }
 
 pub fn names(files: [File]) -> List<Text> { files.map(file => Text(file.name)).sorted() }
+
+// One tablet's entry in the tablets' file.
+pub fn tablet_entry(id: Str, edition: Int, limit: Int, at_most: Int? = none) -> Text {
+  bound = if at_most is some(latest) { ",\"at_most\":{latest}" } else { "" }
+  "\{\"id\":\"{id}\",\"edition\":{edition},\"limit\":{limit}{bound}}"
+}
+
+pub fn tablets_file(reports: [Text]) -> Text { "\{\"tablets\":[{reports.join(",")}]}" }
