@@ -6,7 +6,7 @@ import ./index { File, Index }
 import ./inspection { Damage }
 import ./ledger
 import ./model
-import ./samples { catalog, contents, names, update }
+import ./samples { catalog, contents, names, tablet_entry, tablets_file, update }
 import ./tablets { Tablet }
 
 // Sizes and limits are close together, so that ties and exact fits are common.
@@ -14,11 +14,12 @@ type UpdateSize = Int where 1 <= it <= 4
 type CatalogSize = Int where 6 <= it <= 9
 type Limit = Int where 0 <= it <= 9
 type Behind = Int where -1 <= it <= 4
+type Leeway = Int where 0 <= it <= 3  // from a report's edition to its `at_most`
 type Who = Int where 0 <= it < 3
 type Which = Int where 0 <= it < 12  // counts back from the latest file
 
 data Release { catalog: CatalogSize?, step: UpdateSize, skip: UpdateSize? }
-data Report { behind: Behind, limit: Limit }
+data Report { behind: Behind, limit: Limit, leeway: Leeway? }
 
 type Change =
   | nothing
@@ -139,16 +140,11 @@ fn Server.apply(edit self, change: Change) {
       @apply(:publish(release))
     }
     :report(who, report) => {
-      @fleet[who] = Tablet {
-        id: "t{who}",
-        edition: max(@newest - report.behind, 0),
-        limit: report.limit,
-      }
-
-      reports = @fleet.map(
-        tablet => "\{\"id\":\"{tablet.id}\",\"edition\":{tablet.edition},\"limit\":{tablet.limit}}"
-      )
-      write_file("tablets.json", "\{\"tablets\":[{reports.join(",")}]}")
+      edition = max(@newest - report.behind, 0)
+      at_most = report.leeway.map(leeway => edition + leeway)
+      @fleet[who] = Tablet { id: "t{who}", edition, limit: report.limit, at_most }
+      entries = @fleet.map(one => tablet_entry(one.id, one.edition, one.limit, one.at_most))
+      write_file("tablets.json", tablets_file(entries))
     }
     :damage(which, damage) => {
       file = @pick(which)
@@ -305,10 +301,13 @@ pub fn survive_faults(history: History, faults: Faults) {
     }
 
     for tablet in server.fleet {
-      (edition, limit) = (tablet.edition, tablet.limit)
-      if not is_undone and model.cost(was_usable, edition, server.newest) is some(before) {
-        expect model.can_afford(listed().filter(is_sound), edition, server.newest, before)
+      for edition in model.may_hold(tablet, was_known, server.newest) {
+        if not is_undone and model.cost(was_usable, edition, server.newest) is some(before) {
+          expect model.can_afford(listed().filter(is_sound), edition, server.newest, before)
+        }
       }
+
+      (edition, limit) = (tablet.edition, tablet.limit)
 
       // A repair would do as much for it as before the run.
       if model.cost(was_known, edition, server.newest) is some(repaired) {
@@ -335,6 +334,6 @@ pub fn publish_between_faults(first_error: Changes) {
   var steps = [quiet; 12], faults: Faults = [:no_fault; 12]
   (steps[5].change, steps[6].change) = (:publish(release), :publish(release))
   (faults[5], faults[6], faults[7]) = (:disk_error(first_error), :disk_error(0), :power_cut(0))
-  reports = [Report { behind: 0, limit: 0 }; 3]
+  reports = [Report { behind: 0, limit: 0, leeway: none }; 3]
   survive_faults(History { releases: [release; 4], reports, steps }, faults)
 }

@@ -13,7 +13,7 @@ import ./samples { catalog, contents, names, tablet_entry, tablets_file, update 
 
 const command = "srv tablets.json"
 
-// The tablet at edition 1 needs 1-2 and 2-4, and new tablets need full-4.
+// A tablet that's known to be at edition 1 needs 1-2 and 2-4, and new tablets need full-4.
 fn history() -> List<File> {
   [
     catalog(1, 90),
@@ -29,15 +29,17 @@ fn write_index(newest: index.Edition, files: [File]) {
   write_file("srv/index.json", Index { newest, files }.encode())
 }
 
+fn write_tablets(entries: [Text]) { write_file("tablets.json", tablets_file(entries)) }
+
 fn write_tablet(edition: Int, limit: Int, at_most: Int? = none) {
-  write_file("tablets.json", tablets_file([tablet_entry("recife", edition, limit, at_most)]))
+  write_tablets([tablet_entry("recife", edition, limit, at_most)])
 }
 
 fn with_folder(newest: index.Edition, files: [File], scene: fn()) {
   scenarios.run(main, autostart: false, () => {
     for file in files { write_file("srv/{file.name}", contents(file.size)) }
     write_index(newest, files)
-    write_tablet(1, 20)
+    write_tablet(1, 20, at_most: 1)
     scene()
   })
 }
@@ -94,7 +96,7 @@ test "--cheapest is accepted, and changes nothing" with scenarios {
     write_tablet(1, 100)
     expect run_command("{command} --dry-run --cheapest") == run_command("{command} --dry-run")
     expect run_command("{command} --cheapest").exit_code == 0
-    expect listed() == ["1-2", "2-4", "full-4"]
+    expect listed() == ["1-2", "2-4", "3-4", "full-4"]
   })
 }
 
@@ -536,6 +538,85 @@ test "the summary counts the bytes that are on the disk, and none for a missing 
   })
 }
 
+// The scene begins with only full-4 and 1-4 listed, and the other updates due to be deleted.
+fn with_later_routes_due(scene: fn()) {
+  files: List<File> = [
+    catalog(4, 40),
+    update(1, 4, 17),
+    update(1, 2, 9),
+    update(2, 3, 8),
+    update(2, 4, 9),
+    update(3, 4, 8),
+  ]
+
+  with_folder(4, files, () => {
+    write_tablets([
+      tablet_entry("natal", 1, 20, at_most: 1),
+      tablet_entry("recife", 0, 100),
+      tablet_entry("olinda", 9, 100),
+    ])
+
+    expect preview_and_run() == CommandResult {
+      stdout: lines([
+        "withdraw 1-2",
+        "withdraw 2-3",
+        "withdraw 2-4",
+        "withdraw 3-4",
+        "listed: 2 files, 57 bytes; waiting: 4 files, 34 bytes; deleted: 0 files, 0 bytes",
+      ]),
+    }
+
+    move_clock(day * 30)
+    scene()
+  })
+}
+
+test "the route from each later edition is restored, even if it's due" with scenarios {
+  with_later_routes_due(() => {
+    write_tablet(1, 20)
+    expect preview_and_run() == CommandResult {
+      stdout: lines([
+        "delete 1-2",
+        "delete 2-3",
+        "restore 2-4",
+        "restore 3-4",
+        "listed: 4 files, 74 bytes; waiting: 0 files, 0 bytes; deleted: 2 files, 17 bytes",
+      ]),
+    }
+  })
+}
+
+test "no route is kept from an edition after `at_most`" with scenarios {
+  with_later_routes_due(() => {
+    write_tablet(1, 20, at_most: 2)
+    expect preview_and_run() == CommandResult {
+      stdout: lines([
+        "delete 1-2",
+        "delete 2-3",
+        "delete 3-4",
+        "restore 2-4",
+        "listed: 3 files, 66 bytes; waiting: 0 files, 0 bytes; deleted: 3 files, 25 bytes",
+      ]),
+    }
+  })
+}
+
+test "a run that warns restores the routes from later editions too" with scenarios {
+  with_later_routes_due(() => {
+    write_index(4, [update(1, 4, 17)])
+    write_tablet(1, 20)
+    expect preview_and_run() == CommandResult {
+      exit_code: 1,
+      stdout: lines([
+        "warning: no full catalog leads to edition 4",
+        "restore 2-4",
+        "restore 3-4",
+        "listed: 3 files, 34 bytes; waiting: 2 files, 17 bytes; deleted: 0 files, 0 bytes",
+      ]),
+    }
+  })
+}
+
 // The next run has every kind of work: it deletes full-1 and 2-3, restores 3-4, and withdraws 1-2
 // and 2-4.
 fn with_busy_run(scene: fn()) {
@@ -577,7 +658,7 @@ test "whatever fails, a restored file doesn't keep its old date" with scenarios 
   with_busy_run(() => {
     simulate(() => _ = run_command(command))
     was_restored = listed().has("3-4")
-    write_tablet(1, 20)
+    write_tablet(1, 20, at_most: 1)
     for _ in 0..2 { expect run_command(command).exit_code == 0 }
     if was_restored { expect stored().has("3-4") }
   })
@@ -794,6 +875,7 @@ test "the rules hold through any history of reports, damage and repairs" (events
     with scenarios {
   with_server(() => {
     var edition = 1, limit = 20, today = 0
+    write_tablet(edition, limit)
     var last_listed = Map<Text, Int>()
     for event in events.first_items(20) {
       for name in listed() { last_listed[name] = today }
@@ -820,7 +902,7 @@ test "the rules hold through any history of reports, damage and repairs" (events
 
       if event is not :prune and event is not :pass_days(_) { continue }
       (was_listed, was_stored) = (listed(), stored())
-      cost_before = model_cost(intact(was_listed + waiting()), edition)
+      was_intact = intact(was_listed + waiting())
       result = run_command(command)
       if result.exit_code == 2 {
         expect result.stderr.contains("no sound file")
@@ -830,7 +912,9 @@ test "the rules hold through any history of reports, damage and repairs" (events
       }
 
       expect names(intact(listed())) == listed()
-      expect model_cost(intact(listed()), edition) == cost_before
+      for held in edition..=(if edition == 0 { 0 } else { 4 }) {
+        expect model_cost(intact(listed()), held) == model_cost(was_intact, held)
+      }
 
       for name in was_stored {
         if not stored().has(name) { expect today - last_listed[name] >= 30 }

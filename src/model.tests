@@ -35,6 +35,18 @@ pub fn can_afford(files: [File], edition: Int, newest: Int, limit: Int) -> Bool 
   cost(files, edition, newest) is some(total) and total <= limit
 }
 
+// The editions that this tablet may hold, earliest first.
+pub fn may_hold(tablet: Tablet, known: [File], newest: Int) -> List<Int> {
+  var editions: List<Int> = [tablet.edition]
+  if tablet.edition == 0 { return editions }
+  for later in tablet.edition + 1..=newest {
+    if tablet.at_most is some(bound) and later > bound { break }
+    if known.any(file => file.from == later or file.to == later) { editions.push(later) }
+  }
+
+  editions
+}
+
 pub fn choose(
   known: [File],
   listed: [File],
@@ -47,7 +59,10 @@ pub fn choose(
   var held: List<File> = if fresh is none { best_route(known, 0, newest) else [] } else { [] }
   if fresh is none { kept.extend(listed.filter(file => sound.has(file))) }
   for tablet in fleet {
-    kept.extend(best_route(sound, tablet.edition, newest) else [])
+    for edition in may_hold(tablet, known, newest) {
+      kept.extend(best_route(sound, edition, newest) else [])
+    }
+
     if can_afford(sound, tablet.edition, newest, tablet.limit) { continue }
     stranded.push(tablet.id)
     if cost(known, tablet.edition, newest) != cost(sound, tablet.edition, newest) {

@@ -1,4 +1,5 @@
 // Works out all that a run will do, before it does any of it.
+import ./holdings
 import ./index { File, Index, no_edition }
 import ./inspection { Inspected, sound_files }
 import ./ledger { Ledger, Withdrawal }
@@ -163,7 +164,7 @@ pub fn make(survey: Survey, tablets: [Tablet], grace: Duration, now: Moment) -> 
     every file in result.index.files {
       file.start() == no_edition
         or result.index.files.any(earlier => earlier.to == file.start())
-        or tablets.any(tablet => tablet.edition == file.start())
+        or (any tablet in tablets { survey.may_hold(tablet, file.start()) })
         or (not result.has_fresh_start and survey.index.lists(file.name))
     }
   }
@@ -253,7 +254,9 @@ pub fn make(survey: Survey, tablets: [Tablet], grace: Duration, now: Moment) -> 
     fail NewestIsUnreachable { newest, damaged: survey.listed_damage() }
   }
 
-  needed = needs.needed(sound, newest, tablets)
+  all_files = survey.inspected.map(found => found.file)
+  moved = holdings.unreported(tablets, holdings.editions(all_files, newest))
+  needed = needs.needed(sound, newest, tablets + moved)
   has_fresh_start = needed.any(file => file.start() == no_edition)
   kept = next_index(survey, needed, has_fresh_start)
 
@@ -282,7 +285,6 @@ pub fn make(survey: Survey, tablets: [Tablet], grace: Duration, now: Moment) -> 
   stranded = needs.stranded(sound, newest, tablets)
 
   // One damaged file mustn't cost a tablet the rest of its chain, or a repair would come too late.
-  all_files = survey.inspected.map(found => found.file)
   prove if survey.inspected.all(found => found.damage is none) { sound == all_files }
   held = needs.awaiting_repair(all_files, newest, stranded, has_fresh_start)
 

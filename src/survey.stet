@@ -1,9 +1,11 @@
 // What a run finds: the index, the ledger, and the state of each file that either names.
 import io
+import ./holdings
 import ./index { File, Index, no_edition }
 import ./inspection { Inspected, sound_files }
 import ./ledger { Ledger, Withdrawal }
 import ./routes { has_chain }
+import ./tablets { Tablet }
 
 pub type Survey {
   pub readonly index: Index,
@@ -28,6 +30,10 @@ pub type Survey {
 
 // The listed and waiting files, damaged or not.
 pub spec fn Survey.all_files(self) -> [File] { @inspected.map(found => found.file) }
+
+pub spec fn Survey.may_hold(self, tablet: Tablet, edition: Int) -> Bool {
+  holdings.may_hold(tablet, edition, @all_files(), @index.newest)
+}
 
 pub spec fn Survey.is_damaged(self, name: Str) -> Bool {
   any found in @inspected { found.file.name == name and found.damage is not none }

@@ -18,7 +18,7 @@ def publish(name, size, **fields):
 
 
 def write_tablets(*reports):
-    tablets = [dict(id="recife", edition=edition, limit=limit) for edition, limit in reports]
+    tablets = [dict(zip(("edition", "limit", "at_most"), report), id="recife") for report in reports]
     with open("tablets.json", "w") as file:
         json.dump(dict(tablets=tablets), file)
 
@@ -54,9 +54,9 @@ for start, to in [(1, 2), (2, 5), (3, 5), (4, 5)]:
 with open("srv/index.json", "w") as file:
     json.dump(dict(newest=5, files=files), file)
 
-write_tablets((1, 20), (3, 20))
+write_tablets((1, 20, 1), (3, 20, 3))
 subprocess.run(COMMAND, check=True, stdout=subprocess.DEVNULL)
-write_tablets((1, 20), (4, 20))
+write_tablets((1, 20, 1), (4, 20))
 os.remove("srv/2-5")
 shutil.copytree("srv", "prepared")
 untouched = folder_state()

@@ -29,6 +29,11 @@ def cheapest_costs(usable):
     return [min(cost, chain[0]) for cost in chain]
 
 
+def may_hold(tablet):
+    latest = min(tablet.get("at_most", NEWEST), NEWEST) if tablet["edition"] else 0
+    return range(tablet["edition"], latest + 1)
+
+
 def prune():
     began = time.monotonic()
     command = [os.environ["PROGRAM"], "srv", "tablets.json", "--grace-days", "0"]
@@ -60,6 +65,8 @@ tablets = [
     )
     for number in range(5000)
 ]
+for tablet in rng.sample(tablets, 2500):
+    tablet["at_most"] = tablet["edition"] + rng.choice([0, 5, 500])
 
 with open("srv/index.json", "w") as file:
     json.dump(dict(newest=NEWEST, files=files), file)
@@ -76,11 +83,12 @@ names = {file["name"] for file in listed}
 held = {line.split()[1] for line in lines if line.startswith("hold ")}
 assert not names & damaged
 assert set(os.listdir("srv")) == names | held | {"index.json", ".withdrawn.json"}
-assert len(names | held) < len(files) / 4
+assert len({file.get("from") for file in listed}) == len(listed)  # one at most from each edition
+assert len(held) < len(files) / 20
 
 after = cheapest_costs(listed)
 for tablet in tablets:
-    assert after[tablet["edition"]] == before[tablet["edition"]], tablet
+    assert all(after[edition] == before[edition] for edition in may_hold(tablet)), tablet
 
 stranded = {line.split()[1] for line in lines if line.startswith("stranded ")}
 assert stranded == {tablet["id"] for tablet in tablets if before[tablet["edition"]] > tablet["limit"]}
