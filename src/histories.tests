@@ -305,13 +305,12 @@ pub fn survive_faults(history: History, faults: Faults) {
         if not is_undone and model.cost(was_usable, edition, server.newest) is some(before) {
           expect model.can_afford(listed().filter(is_sound), edition, server.newest, before)
         }
-      }
 
-      (edition, limit) = (tablet.edition, tablet.limit)
-
-      // A repair would do as much for it as before the run.
-      if model.cost(was_known, edition, server.newest) is some(repaired) {
-        expect model.can_afford(server.known(), edition, server.newest, max(repaired, limit))
+        // A repair would do as much for it as before the run.
+        if model.cost(was_known, edition, server.newest) is some(repaired) {
+          budget = max(repaired, tablet.limit)
+          expect model.can_afford(server.known(), edition, server.newest, budget)
+        }
       }
     }
   }

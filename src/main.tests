@@ -617,6 +617,55 @@ test "a run that warns restores the routes from later editions too" with scenari
   })
 }
 
+// The cheap route from edition 2 is broken, and the one from edition 1 isn't.
+fn with_later_damage(scene: fn()) {
+  with_folder(4, [catalog(4, 40), update(1, 4, 17), update(2, 3, 8), update(3, 4, 8)], () => {
+    write_file("srv/3-4", contents(4))
+    scene()
+  })
+}
+
+test "a later edition's route is held for repair, though no tablet is stranded" with scenarios {
+  with_later_damage(() => {
+    write_tablet(1, 20)
+    expect preview_and_run() == CommandResult {
+      exit_code: 1,
+      stdout: lines([
+        "damaged 3-4: its size is wrong",
+        "hold 2-3",
+        "hold 3-4",
+        "withdraw 2-3",
+        "withdraw 3-4",
+        "listed: 2 files, 57 bytes; waiting: 2 files, 12 bytes; deleted: 0 files, 0 bytes",
+      ]),
+    }
+
+    move_clock(day * 365)
+    expect run_command(command).exit_code == 1 and waiting() == ["2-3", "3-4"]
+    write_file("srv/3-4", contents(8))
+    expect run_command(command).exit_code == 0
+    expect listed() == ["1-4", "2-3", "3-4", "full-4"]
+  })
+}
+
+fn holds(result: CommandResult) -> List<Text> {
+  result.stdout.lines().filter_map(line => line.strip_prefix("hold ").map(name => Text(name)))
+}
+
+test "files are held for a stranded tablet's later editions too" with scenarios {
+  with_later_damage(() => {
+    write_tablet(1, 5)
+    expect holds(run_command(command)) == ["2-3", "3-4"]
+  })
+}
+
+test "a report's limit holds nothing for an edition that's past its own bound" with scenarios {
+  with_later_damage(() => {
+    write_tablets([tablet_entry("natal", 1, 20, at_most: 1), tablet_entry("natal", 1, 40)])
+    expect holds(run_command(command)).is_empty()
+  })
+}
+
 // The next run has every kind of work: it deletes full-1 and 2-3, restores 3-4, and withdraws 1-2
 // and 2-4.
 fn with_busy_run(scene: fn()) {

@@ -61,12 +61,11 @@ pub fn choose(
   for tablet in fleet {
     for edition in may_hold(tablet, known, newest) {
       kept.extend(best_route(sound, edition, newest) else [])
-    }
-
-    if can_afford(sound, tablet.edition, newest, tablet.limit) { continue }
-    stranded.push(tablet.id)
-    if cost(known, tablet.edition, newest) != cost(sound, tablet.edition, newest) {
-      held.extend(best_route(known, tablet.edition, newest) else [])
+      if can_afford(sound, edition, newest, tablet.limit) { continue }
+      if edition == tablet.edition { stranded.push(tablet.id) }
+      if cost(known, edition, newest) != cost(sound, edition, newest) {
+        held.extend(best_route(known, edition, newest) else [])
+      }
     }
   }
 

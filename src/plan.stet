@@ -229,10 +229,19 @@ pub fn make(survey: Survey, tablets: [Tablet], grace: Duration, now: Moment) -> 
     }
   }
 
-  // Nothing is held unless a file is damaged, and a tablet is stranded or there's no catalog.
+  // Nothing is held unless a file is damaged, and there's no catalog or a tablet can't afford a
+  // route from an edition that it may hold.
   claim if succeeds and not result.held.is_empty() {
-    (not result.stranded.is_empty() or not result.has_fresh_start)
-      and any found in survey.inspected { found.damage is not none }
+    any found in survey.inspected { found.damage is not none }
+  }
+
+  claim if succeeds and not result.held.is_empty() and result.has_fresh_start {
+    any tablet in tablets {
+      any edition: Int {
+        survey.may_hold(tablet, edition)
+          and not has_route(result.index.files, edition, survey.index.newest, tablet.limit)
+      }
+    }
   }
 
   // A tablet is called stranded just if the new index has no route that it can afford.
@@ -286,7 +295,8 @@ pub fn make(survey: Survey, tablets: [Tablet], grace: Duration, now: Moment) -> 
 
   // One damaged file mustn't cost a tablet the rest of its chain, or a repair would come too late.
   prove if survey.inspected.all(found => found.damage is none) { sound == all_files }
-  held = needs.awaiting_repair(all_files, newest, stranded, has_fresh_start)
+  stuck = stranded + needs.stranded(sound, newest, moved)
+  held = needs.awaiting_repair(all_files, newest, stuck, has_fresh_start)
 
   plan = Plan {
     index: kept,
