@@ -229,12 +229,15 @@ pub fn compare_with_model(history: History) {
     var alarms = labeled("damaged", damaged) + choice.stranded.map(id => "stranded {id}")
     if not choice.has_catalog { alarms.push("warning no") }
     expected = alarms
+      + headings(choice.risks.join("\n"))
       + labeled("hold", choice.held)
       + labeled("delete", deleted)
       + labeled("restore", choice.kept.filter(file => not was_listed.has(file)))
       + labeled("withdraw", was_listed.filter(file => not choice.kept.has(file)))
       + ["listed {choice.kept.size}"]
     expect headings(result.stdout) == expected.sorted()
+    expect result.stdout.lines().filter(line => line.starts_with("risk ")).join("\n")
+      == choice.risks.join("\n")
     expect result.stdout.lines().last()
       == "listed: {amount(choice.kept, sizes)}; waiting: {amount(waiting(), sizes)}; deleted: {amount(deleted, sizes)}"
     expect result.exit_code == if alarms.is_empty() { 0 } else { 1 }

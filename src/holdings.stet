@@ -31,6 +31,24 @@ pub fn unreported(tablets: [Tablet], known: [Int]) -> List<Tablet> {
   moved
 }
 
+// The bytes in the cheapest route from an edition, or none if there's no route.
+pub data Price { edition: Int, cost: i128? }
+
+pub fn Price.fits(self, limit: Int) -> Bool { @cost is some(cost) and cost <= limit }
+
+// For each tablet, the first of these editions that it may have moved on to and can't afford.
+pub fn first_unaffordable(tablets: [Tablet], prices: [Price]) -> List<Price?> {
+  var sweep = Sweep.new(tablets), firsts = List<Price?>.filled(tablets.size, none)
+  for price in prices {
+    while sweep.tightest_at(price.edition) is some(span) and not price.fits(span.limit) {
+      firsts[span.position] = price
+      sweep.drop_tightest()
+    }
+  }
+
+  firsts
+}
+
 // The tablet at `position` may have moved on to any edition after `reported`, up to `latest`.
 data Span { position: Int, reported: Int, latest: Int, limit: Int }
 
@@ -65,6 +83,8 @@ fn Sweep.tightest_at(edit self, edition: Int) -> Span? {
     _ = @ahead.pop()
   }
 
-  while @begun.peek() is some(span) and span.latest < edition { @begun.pop(is_tighter) }
+  while @begun.peek() is some(span) and span.latest < edition { @drop_tightest() }
   @begun.peek()
 }
+
+fn Sweep.drop_tightest(edit self) { @begun.pop(is_tighter) }

@@ -45,3 +45,19 @@ test "each edition gets the lowest limit of the tablets that may have moved on t
     limits.min().map(lowest => (edition, lowest))
   })
 }
+
+test "each tablet gets the first edition that it may have moved on to and can't afford" (
+  reports: List<Report>,
+  costs: List<Small?>,
+) {
+  fleet = fleet_of(reports)
+  prices = List.filled_by(costs.size, at => Price {
+    edition: at + 1,
+    cost: costs[at].map(cost => i128(cost)),
+  })
+
+  expect first_unaffordable(fleet, prices) == fleet.map(one => {
+    within_reach = prices.filter(price => may_reach(one, price.edition))
+    within_reach.filter(price => (price.cost else 99) > one.limit).first()
+  })
+}

@@ -1,5 +1,6 @@
 // These tests run the real main on a simulated machine.
 import io
+import printf
 import sim
 import server/scenarios {
   check_concurrent, power_loss, CommandResult, main_host, move_clock, read_file, remove_file,
@@ -617,6 +618,72 @@ test "a run that warns restores the routes from later editions too" with scenari
   })
 }
 
+test "a tablet that can't afford a later edition is at risk, unless it's stranded" with scenarios {
+  files: List<File> = [
+    catalog(40, 40),
+    update(10, 40, 17),
+    update(10, 20, 9),
+    update(20, 30, 17),
+    update(30, 40, 8),
+  ]
+
+  with_folder(40, files, () => {
+    write_tablets([
+      `{"id":"natal","edition":10,"limit":20,"at_most":null}`,
+      tablet_entry("recife", 10, 25, at_most: 99),
+    ])
+
+    expect preview_and_run() == CommandResult {
+      stdout: lines([
+        "risk natal at edition 20: its cheapest route is 25 bytes, and its limit is 20",
+        "withdraw 10-20",
+        "listed: 4 files, 82 bytes; waiting: 1 file, 9 bytes; deleted: 0 files, 0 bytes",
+      ]),
+    }
+
+    write_tablets([
+      tablet_entry("natal", 10, 20),
+      tablet_entry("olinda", 10, 5),
+      tablet_entry("recife", 30, 8),
+      tablet_entry("natal", 10, 20, at_most: 19),
+    ])
+
+    expect preview_and_run() == CommandResult {
+      exit_code: 1,
+      stdout: lines([
+        "stranded olinda at edition 10: its cheapest route is 17 bytes, and its limit is 5",
+        "risk natal at edition 20: its cheapest route is 25 bytes, and its limit is 20",
+        "listed: 4 files, 82 bytes; waiting: 1 file, 9 bytes; deleted: 0 files, 0 bytes",
+      ]),
+    }
+  })
+}
+
+test "a tablet is at risk at a dead end" with scenarios {
+  with_folder(4, [update(1, 4, 17), update(1, 2, 9), update(3, 4, 8)], () => {
+    write_tablet(1, 20)
+    expect preview_and_run() == CommandResult {
+      exit_code: 1,
+      stdout: lines([
+        "risk recife at edition 2: it has no route",
+        "warning: no full catalog leads to edition 4",
+        "listed: 3 files, 34 bytes; waiting: 0 files, 0 bytes; deleted: 0 files, 0 bytes",
+      ]),
+    }
+  })
+}
+
+test "an id can't add a line to the report" with scenarios {
+  with_folder(4, [catalog(4, 40), update(1, 4, 17), update(1, 2, 9)], () => {
+    write_tablets([tablet_entry(`a\nb`, 1, 5), tablet_entry(`a\nb`, 1, 20)])
+    id = printf.replace_control_chars("a\nb")
+    expect run_command(command).stdout.lines().first_items(2) == [
+      "stranded {id} at edition 1: its cheapest route is 17 bytes, and its limit is 5",
+      "risk {id} at edition 2: its cheapest route is 40 bytes, and its limit is 20",
+    ]
+  })
+}
+
 // The cheap route from edition 2 is broken, and the one from edition 1 isn't.
 fn with_later_damage(scene: fn()) {
   with_folder(4, [catalog(4, 40), update(1, 4, 17), update(2, 3, 8), update(3, 4, 8)], () => {
@@ -632,6 +699,7 @@ test "a later edition's route is held for repair, though no tablet is stranded" 
       exit_code: 1,
       stdout: lines([
         "damaged 3-4: its size is wrong",
+        "risk recife at edition 2: its cheapest route is 40 bytes, and its limit is 20",
         "hold 2-3",
         "hold 3-4",
         "withdraw 2-3",

@@ -3,7 +3,14 @@
 import ./index { File }
 import ./tablets { Tablet }
 
-pub data Choice { kept: List<File>, held: List<File>, stranded: List<Text>, has_catalog: Bool }
+// `stranded` has the tablets' ids, and `risks` has the report's whole lines.
+pub data Choice {
+  kept: List<File>,
+  held: List<File>,
+  stranded: List<Text>,
+  risks: List<Text>,
+  has_catalog: Bool,
+}
 
 // Every sequence of downloads that takes a tablet to the newest edition. Edition 0 has nothing.
 fn all_routes(files: [File], edition: Int, newest: Int, is_first: Bool = true) -> List<List<File>> {
@@ -47,6 +54,15 @@ pub fn may_hold(tablet: Tablet, known: [File], newest: Int) -> List<Int> {
   editions
 }
 
+fn risk_line(tablet: Tablet, known: [File], sound: [File], newest: Int) -> Text? {
+  editions = may_hold(tablet, known, newest)
+  edition = try editions.first_where(one => not can_afford(sound, one, newest, tablet.limit))
+  if edition == tablet.edition { return none }
+  start = "risk {tablet.id} at edition {edition}"
+  total = cost(sound, edition, newest) else return "{start}: it has no route"
+  "{start}: its cheapest route is {total} bytes, and its limit is {tablet.limit}"
+}
+
 pub fn choose(
   known: [File],
   listed: [File],
@@ -73,6 +89,7 @@ pub fn choose(
     kept: known.filter(file => kept.has(file)),
     held: known.filter(file => held.has(file) and not kept.has(file)),
     stranded,
+    risks: fleet.filter_map(tablet => risk_line(tablet, known, sound, newest)),
     has_catalog: fresh is not none,
   }
 }

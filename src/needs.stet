@@ -2,6 +2,7 @@
 //
 // A tablet's route is a chain of updates from its own edition, or a full catalog and the updates
 // after it. The second kind is called a fresh start.
+import ./holdings { Price }
 import ./index { File, no_edition }
 import ./routes { Routes, has_chain }
 import ./tablets { Tablet }
@@ -127,6 +128,23 @@ pub fn stranded(files: [File], newest: Int, tablets: [Tablet]) -> List<Stranded>
     if is_affordable(found, start, tablet) { return none }
     Stranded { tablet, cost: found.cost(start) }
   })
+}
+
+// The tablets that aren't stranded, but would be at one of the `known` editions that they may have
+// moved on to. Each is given as if it had reported the earliest of those.
+pub fn at_risk(files: [File], newest: Int, tablets: [Tablet], known: [Int]) -> List<Stranded> {
+  found = routes.cheapest(files, newest)
+  prices = known.map(edition => Price { edition, cost: found.cost(cheapest_start(found, edition)) })
+  firsts = holdings.first_unaffordable(tablets, prices)
+
+  var risks = List<Stranded>()
+  for position, tablet in tablets {
+    first = firsts[position] else continue
+    if not is_affordable(found, cheapest_start(found, tablet.edition), tablet) { continue }
+    risks.push(Stranded { tablet: Tablet { ..tablet, edition: first.edition }, cost: first.cost })
+  }
+
+  risks
 }
 
 // The files on the routes that stranded tablets would have if every one of `files` were sound,

@@ -18,6 +18,7 @@ pub data Plan {
   held: List<File>,
   damaged: List<Inspected>,
   stranded: List<Stranded>,
+  at_risk: List<Stranded>,  // each at the earliest later edition where it would be stranded
   has_fresh_start: Bool,
 }
 
@@ -264,7 +265,8 @@ pub fn make(survey: Survey, tablets: [Tablet], grace: Duration, now: Moment) -> 
   }
 
   all_files = survey.inspected.map(found => found.file)
-  moved = holdings.unreported(tablets, holdings.editions(all_files, newest))
+  editions = holdings.editions(all_files, newest)
+  moved = holdings.unreported(tablets, editions)
   needed = needs.needed(sound, newest, tablets + moved)
   has_fresh_start = needed.any(file => file.start() == no_edition)
   kept = next_index(survey, needed, has_fresh_start)
@@ -311,6 +313,7 @@ pub fn make(survey: Survey, tablets: [Tablet], grace: Duration, now: Moment) -> 
       found.damage is not none and (old_names.has(found.file.name) or held.has(found.file))
     }),
     stranded,
+    at_risk: needs.at_risk(sound, newest, tablets, editions),
     has_fresh_start,
   }
 

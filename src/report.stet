@@ -4,6 +4,7 @@ import io
 import printf
 import ./index { File }
 import ./inspection { Inspected }
+import ./needs { Stranded }
 import ./plan { Plan }
 import ./survey { Survey }
 
@@ -37,21 +38,23 @@ pub fn Report.damage(edit self, damaged: [Inspected]) {
 
 pub fn Report.findings(edit self, plan: Plan) {
   @damage(plan.damaged)
-  @print(plan.stranded.map(stranded => {
-    tablet = stranded.tablet
-    reason = if stranded.cost is some(cost) {
-      "its cheapest route is {cost} bytes, and its limit is {tablet.limit}"
-    } else {
-      "it has no route"
-    }
-
-    "stranded {printf.replace_control_chars(tablet.id)} at edition {tablet.edition}: {reason}"
-  }))
-
+  @print(plan.stranded.map(stranded => "stranded {shortfall(stranded)}"))
+  @print(plan.at_risk.map(stranded => "risk {shortfall(stranded)}"))
   @actions(:hold, plan.held)
   if not plan.has_fresh_start {
     @print(["warning: no full catalog leads to edition {plan.index.newest}"])
   }
+}
+
+fn shortfall(stranded: Stranded) -> Text {
+  tablet = stranded.tablet
+  reason = if stranded.cost is some(cost) {
+    "its cheapest route is {cost} bytes, and its limit is {tablet.limit}"
+  } else {
+    "it has no route"
+  }
+
+  "{printf.replace_control_chars(tablet.id)} at edition {tablet.edition}: {reason}"
 }
 
 pub fn Report.actions(edit self, action: Action, files: [File]) {

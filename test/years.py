@@ -92,3 +92,10 @@ for tablet in tablets:
 
 stranded = {line.split()[1] for line in lines if line.startswith("stranded ")}
 assert stranded == {tablet["id"] for tablet in tablets if before[tablet["edition"]] > tablet["limit"]}
+
+risks = []
+for tablet in tablets:
+    edition = next((one for one in may_hold(tablet) if before[one] > tablet["limit"]), None)
+    if edition not in (None, tablet["edition"]):
+        risks.append(f"risk {tablet['id']} at edition {edition}")
+assert risks and risks == [line.split(":")[0] for line in lines if line.startswith("risk ")]
