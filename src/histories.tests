@@ -207,6 +207,9 @@ pub fn compare_with_model(history: History) {
     }
 
     choice = model.choose(known, was_listed, sound, server.newest, server.fleet)
+    as_reported = server.fleet.map(tablet => Tablet { ..tablet, at_most: tablet.edition })
+    kept_anyway = model.choose(known, was_listed, sound, server.newest, as_reported).kept
+    reserve = choice.kept.filter(file => not kept_anyway.has(file))
     var deleted = List<File>(), withdrawn_on = Map<Text, Int>()
     for file in known.filter(file => not choice.kept.has(file)) {
       if was_listed.has(file) or (server.written.has(file.name) and was_stored.has(file)) {
@@ -228,13 +231,18 @@ pub fn compare_with_model(history: History) {
       known.filter(file => not sound.has(file) and (was_listed.has(file) or choice.held.has(file)))
     var alarms = labeled("damaged", damaged) + choice.stranded.map(id => "stranded {id}")
     if not choice.has_catalog { alarms.push("warning no") }
-    expected = alarms
+    var expected = alarms
       + headings(choice.risks.join("\n"))
       + labeled("hold", choice.held)
       + labeled("delete", deleted)
       + labeled("restore", choice.kept.filter(file => not was_listed.has(file)))
       + labeled("withdraw", was_listed.filter(file => not choice.kept.has(file)))
       + ["listed {choice.kept.size}"]
+    if not reserve.is_empty() {
+      expected.push("reserve {reserve.size}")
+      expect result.stdout.contains("reserve: {amount(reserve, sizes)}\nlisted: ")
+    }
+
     expect headings(result.stdout) == expected.sorted()
     expect result.stdout.lines().filter(line => line.starts_with("risk ")).join("\n")
       == choice.risks.join("\n")

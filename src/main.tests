@@ -581,6 +581,7 @@ test "the route from each later edition is restored, even if it's due" with scen
         "delete 2-3",
         "restore 2-4",
         "restore 3-4",
+        "reserve: 2 files, 17 bytes",
         "listed: 4 files, 74 bytes; waiting: 0 files, 0 bytes; deleted: 2 files, 17 bytes",
       ]),
     }
@@ -596,6 +597,7 @@ test "no route is kept from an edition after `at_most`" with scenarios {
         "delete 2-3",
         "delete 3-4",
         "restore 2-4",
+        "reserve: 1 file, 9 bytes",
         "listed: 3 files, 66 bytes; waiting: 0 files, 0 bytes; deleted: 3 files, 25 bytes",
       ]),
     }
@@ -612,9 +614,13 @@ test "a run that warns restores the routes from later editions too" with scenari
         "warning: no full catalog leads to edition 4",
         "restore 2-4",
         "restore 3-4",
+        "reserve: 2 files, 17 bytes",
         "listed: 3 files, 34 bytes; waiting: 2 files, 17 bytes; deleted: 0 files, 0 bytes",
       ]),
     }
+
+    // Now that they're listed, the warning would keep them anyway.
+    expect not run_command(command).stdout.contains("reserve")
   })
 }
 
@@ -637,6 +643,7 @@ test "a tablet that can't afford a later edition is at risk, unless it's strande
       stdout: lines([
         "risk natal at edition 20: its cheapest route is 25 bytes, and its limit is 20",
         "withdraw 10-20",
+        "reserve: 2 files, 25 bytes",
         "listed: 4 files, 82 bytes; waiting: 1 file, 9 bytes; deleted: 0 files, 0 bytes",
       ]),
     }
@@ -653,6 +660,7 @@ test "a tablet that can't afford a later edition is at risk, unless it's strande
       stdout: lines([
         "stranded olinda at edition 10: its cheapest route is 17 bytes, and its limit is 5",
         "risk natal at edition 20: its cheapest route is 25 bytes, and its limit is 20",
+        "reserve: 1 file, 17 bytes",
         "listed: 4 files, 82 bytes; waiting: 1 file, 9 bytes; deleted: 0 files, 0 bytes",
       ]),
     }

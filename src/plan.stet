@@ -14,6 +14,7 @@ pub data Plan {
   to_withdraw: List<File>,
   to_restore: List<File>,  // withdrawn earlier, and needed again
   to_delete: List<Withdrawal>,
+  reserve: List<File>,  // in the new index only because a tablet may have moved on
   // out of the index, but not to be deleted while a repair would make them useful
   held: List<File>,
   damaged: List<Inspected>,
@@ -308,6 +309,7 @@ pub fn make(survey: Survey, tablets: [Tablet], grace: Duration, now: Moment) -> 
     to_delete: next.entries.filter(
       entry => has_fresh_start and entry.is_due(now, grace) and not held.has(entry.file)
     ),
+    reserve: reserve(survey, tablets, kept, has_fresh_start),
     held: all_files.filter(file => held.has(file) and not new_names.has(file.name)),
     damaged: survey.inspected.filter(found => {
       found.damage is not none and (old_names.has(found.file.name) or held.has(found.file))
@@ -384,6 +386,13 @@ fn next_index(survey: Survey, needed: [File], has_fresh_start: Bool) -> Index {
   }
 
   Index { newest: survey.index.newest, files }
+}
+
+// The files of the new index that it wouldn't have if each tablet held just its reported edition.
+fn reserve(survey: Survey, tablets: [Tablet], kept: Index, has_fresh_start: Bool) -> List<File> {
+  needed = needs.needed(sound_files(survey.inspected), survey.index.newest, tablets)
+  kept_anyway = next_index(survey, needed, has_fresh_start).names()
+  kept.files.filter(file => not kept_anyway.has(file.name))
 }
 
 // Has an entry for each file that's out of the old index or the new. A file that's in either has no

@@ -126,7 +126,7 @@ pub fn carry_out(folder: Folder, survey: Survey, plan: Plan, edit report: Report
   settled = remaining.outside(plan.index).dated(Clock.now())
   prove is_settled(settled, plan)
   if has_work { folder.save_ledger(settled) }
-  report.summary(survey, plan.index.files, settled.files(), deleted)
+  report.summary(survey, plan, settled.files(), deleted)
   if deleted.size < plan.to_delete.size {
     fail NotAllDeleted { count: plan.to_delete.size - deleted.size }
   }
@@ -174,6 +174,6 @@ pub fn preview(survey: Survey, plan: Plan, edit report: Report) {
   report.actions(:delete, due)
   report.index_changes(plan)
   waiting = plan.ledger.without(due).outside(plan.index).files()
-  report.summary(survey, plan.index.files, waiting, due)
+  report.summary(survey, plan, waiting, due)
   report.dry_run_notice()
 }

@@ -66,9 +66,11 @@ pub fn Report.index_changes(edit self, plan: Plan) {
   @actions(:withdraw, plan.to_withdraw)
 }
 
-pub fn Report.summary(edit self, survey: Survey, listed: [File], waiting: [File], deleted: [File]) {
+pub fn Report.summary(edit self, survey: Survey, plan: Plan, waiting: [File], deleted: [File]) {
+  if not plan.reserve.is_empty() { @print(["reserve: {amount(survey, plan.reserve)}"]) }
+
   parts = [
-    "listed: {amount(survey, listed)}",
+    "listed: {amount(survey, plan.index.files)}",
     "waiting: {amount(survey, waiting)}",
     "deleted: {amount(survey, deleted)}",
   ]

@@ -50,13 +50,13 @@ def limit_file_size():
 os.mkdir("srv")
 files = [publish(f"full-{to}", 100, kind="catalog", to=to) for to in (1, 2, 5)]
 for start, to in [(1, 2), (2, 5), (3, 5), (4, 5)]:
-    files.append(publish(f"{start}-{to}", 5, kind="update", to=to, **{"from": start}))
+    files.append(publish(f"{start}-{to}", start + 2, kind="update", to=to, **{"from": start}))
 with open("srv/index.json", "w") as file:
     json.dump(dict(newest=5, files=files), file)
 
 write_tablets((1, 20, 1), (3, 20, 3))
 subprocess.run(COMMAND, check=True, stdout=subprocess.DEVNULL)
-write_tablets((1, 20, 1), (4, 20))
+write_tablets((1, 20, 1), (3, 5))
 os.remove("srv/2-5")
 shutil.copytree("srv", "prepared")
 untouched = folder_state()
@@ -65,7 +65,7 @@ whole = run(stdout=subprocess.PIPE).stdout
 finished = folder_state()
 lines = whole.splitlines(keepends=True)
 kinds = {line.split()[0].decode() for line in lines}
-assert kinds == {"damaged", "stranded", "hold", "delete", "restore", "withdraw", "listed:"}, whole
+assert kinds == set("damaged stranded risk hold delete restore withdraw reserve: listed:".split()), whole
 
 print("A log that fills up before a line, or in the middle of one.")
 for count, line in enumerate(lines):
