@@ -12,17 +12,93 @@ pub spec fn may_hold(tablet: Tablet, edition: Int, files: [File], newest: Int) -
       and any file in files { file.from == edition or file.to == edition })
 }
 
+pub spec fn are_all_exact(tablets: [Tablet]) -> Bool {
+  every tablet in tablets { tablet.at_most == tablet.edition }
+}
+
+// Whether its report leaves it open that this tablet has moved on to this edition.
+pub spec fn may_reach(tablet: Tablet, edition: Int) -> Bool {
+  no_edition < tablet.edition < edition and edition <= (tablet.at_most else edition)
+}
+
 // The editions up to the newest that these files start from or lead to, earliest first.
 pub fn editions(files: [File], newest: Int) -> List<Int> {
+  claim result.is_sorted()
+  claim every edition: Int {
+    result.has(edition)
+      == (edition <= newest and any file in files { file.from == edition or file.to == edition })
+  }
+
   ends = files.map(file => file.start()) + files.map(file => Int(file.to))
   Set.of(ends).keys().filter(edition => no_edition < edition <= newest).sorted()
 }
 
+// Whether `reports` has just the editions that the tablets may hold, each with its lowest limit.
+pub spec fn stand_for(reports: [Tablet], tablets: [Tablet], files: [File], newest: Int) -> Bool {
+  opaque
+
+  (every one in reports {
+    any tablet in tablets {
+      may_hold(tablet, one.edition, files, newest) and tablet.limit == one.limit
+    }
+  })
+    and every tablet in tablets {
+      every edition: Int {
+        if may_hold(tablet, edition, files, newest) {
+          any one in reports { one.edition == edition and one.limit <= tablet.limit }
+        }
+      }
+    }
+}
+
+// The tablets' own reports, and others that stand for every later edition that they may hold.
+pub fn possible_reports(tablets: [Tablet], files: [File], newest: Int) -> List<Tablet> {
+  claim every tablet in tablets { result.has(tablet) }
+  claim stand_for(result, tablets, files, newest)
+  claim if are_all_exact(tablets) { result == tablets }
+
+  tablets + unreported(tablets, editions(files, newest))
+}
+
 // A report for each of these editions that some tablet may have moved on to. It's from the tablet
 // with the lowest limit, so if that one can afford a route from there, they all can.
-pub fn unreported(tablets: [Tablet], known: [Int]) -> List<Tablet> {
+fn unreported(tablets: [Tablet], known: [Int]) -> List<Tablet> {
+  proved require known.is_sorted()
+
+  claim every one in result {
+    known.has(one.edition)
+      and any tablet in tablets { may_reach(tablet, one.edition) and tablet.limit == one.limit }
+  }
+
+  claim every tablet in tablets {
+    every edition in known {
+      if may_reach(tablet, edition) {
+        any one in result { one.edition == edition and one.limit <= tablet.limit }
+      }
+    }
+  }
+
   var sweep = Sweep.new(tablets), moved = List<Tablet>()
-  for edition in known {
+  for done, edition in known {
+    invariant sweep.is_made_of(tablets)
+    invariant every i in done..known.size { sweep.at <= known[i] }
+    invariant every position in 0..tablets.size {
+      sweep.has_unless_ended(span_of(tablets, position))
+    }
+
+    invariant every one in moved {
+      known.has(one.edition)
+        and any tablet in tablets { may_reach(tablet, one.edition) and tablet.limit == one.limit }
+    }
+
+    invariant every tablet in tablets {
+      every i in 0..done {
+        if may_reach(tablet, known[i]) {
+          any one in moved { one.edition == known[i] and one.limit <= tablet.limit }
+        }
+      }
+    }
+
     if sweep.tightest_at(edition) is some(span) {
       moved.push(Tablet { ..tablets[span.position], edition })
     }
@@ -36,12 +112,53 @@ pub data Price { edition: Int, cost: i128? }
 
 pub fn Price.fits(self, limit: Int) -> Bool { @cost is some(cost) and cost <= limit }
 
+spec fn is_unaffordable(price: Price, tablet: Tablet) -> Bool {
+  may_reach(tablet, price.edition) and not price.fits(tablet.limit)
+}
+
+// Whether `first` is the earliest of these that the tablet may reach and can't afford, if any is.
+pub spec fn is_first_unaffordable(first: Price?, prices: [Price], tablet: Tablet) -> Bool {
+  (if first is some(price) { prices.has(price) and is_unaffordable(price, tablet) })
+    and every other in prices {
+      if is_unaffordable(other, tablet) { first is some(price) and price.edition <= other.edition }
+    }
+}
+
 // For each tablet, the first of these editions that it may have moved on to and can't afford.
 pub fn first_unaffordable(tablets: [Tablet], prices: [Price]) -> List<Price?> {
+  proved require prices.is_sorted_by(price => price.edition)
+
+  claim result.size == tablets.size
+  claim every position, tablet in tablets {
+    is_first_unaffordable(result[position], prices, tablet)
+  }
+
   var sweep = Sweep.new(tablets), firsts = List<Price?>.filled(tablets.size, none)
-  for price in prices {
+  for done, price in prices {
+    invariant sweep.is_made_of(tablets) and firsts.size == tablets.size
+    invariant every i in done..prices.size { sweep.at <= prices[i].edition }
+    invariant every position, tablet in tablets {
+      if firsts[position] is some(first) {
+        is_first_unaffordable(first, prices, tablet)
+      } else {
+        sweep.has_unless_ended(span_of(tablets, position))
+          and every i in 0..done { not is_unaffordable(prices[i], tablet) }
+      }
+    }
+
     while sweep.tightest_at(price.edition) is some(span) and not price.fits(span.limit) {
-      firsts[span.position] = price
+      invariant sweep.is_made_of(tablets) and firsts.size == tablets.size
+      invariant sweep.at <= price.edition
+      invariant every position, tablet in tablets {
+        if firsts[position] is some(first) {
+          is_first_unaffordable(first, prices, tablet)
+        } else {
+          sweep.has_unless_ended(span_of(tablets, position))
+            and every i in 0..done { not is_unaffordable(prices[i], tablet) }
+        }
+      }
+
+      if firsts[span.position] is none { firsts[span.position] = price }
       sweep.drop_tightest()
     }
   }
@@ -51,6 +168,8 @@ pub fn first_unaffordable(tablets: [Tablet], prices: [Price]) -> List<Price?> {
 
 // The tablet at `position` may have moved on to any edition after `reported`, up to `latest`.
 data Span { position: Int, reported: Int, latest: Int, limit: Int }
+
+spec fn Span.covers(self, edition: Int) -> Bool { @reported < edition <= @latest }
 
 fn span_of(tablets: [Tablet], position: Int) -> Span {
   tablet = tablets[position]
@@ -67,24 +186,86 @@ fn is_tighter(one: Span, other: Span) -> Bool { one.limit < other.limit }
 
 // Passes through the editions, earliest first. Each span begins once and ends once, so the work
 // doesn't grow with how far behind the tablets are.
+// - `at`: the edition that it has come to.
 // - `ahead`: the spans that haven't begun, with the next one last.
 // - `begun`: the others. One that has ended stays until it's the tightest.
-type Sweep { ahead: List<Span>, begun: Heap<Span> }
+type Sweep { at: Int, ahead: List<Span>, begun: Heap<Span> }
+  claim every i in 0..@ahead.size {
+    every j in 0..i { @ahead[j].reported >= @ahead[i].reported }
+  }
+
+  claim is_heap(@begun.items(), is_tighter)
+  claim every span in @begun.items() { span.reported < @at }
+
+spec fn Sweep.has(self, span: Span) -> Bool { @ahead.has(span) or @begun.items().has(span) }
+
+spec fn Sweep.has_unless_ended(self, span: Span) -> Bool { @has(span) or span.latest < @at }
+
+spec fn Sweep.is_made_of(self, tablets: [Tablet]) -> Bool {
+  every span: Span {
+    if @has(span) {
+      0 <= span.position < tablets.size and span == span_of(tablets, span.position)
+    }
+  }
+}
 
 fn Sweep.new(tablets: [Tablet]) -> Sweep {
+  claim result.at == Int.min_value() and result.is_made_of(tablets)
+  claim every position in 0..tablets.size { result.has(span_of(tablets, position)) }
+
   spans = List.filled_by(tablets.size, position => span_of(tablets, position))
-  Sweep { ahead: spans.sorted_by(span => -span.reported), begun: Heap() }
+  Sweep { at: Int.min_value(), ahead: spans.sorted_by(span => -span.reported), begun: Heap() }
 }
 
 // Moves on to this edition, and returns the span with the lowest limit that covers it.
 fn Sweep.tightest_at(edit self, edition: Int) -> Span? {
+  proved require @at <= edition
+
+  claim @at == edition
+  claim every span: Span {
+    if @has(span) {
+      (old self).has(span)
+    } else {
+      not (old self).has(span) or span.latest < edition
+    }
+  }
+
+  claim result == @begun.items().first()
+  claim if result is some(tightest) { @has(tightest) and tightest.covers(edition) }
+  claim every span: Span {
+    if @has(span) and span.covers(edition) {
+      result is some(tightest) and tightest.limit <= span.limit
+    }
+  }
+
+  @at = edition
   while @ahead.last() is some(span) and span.reported < edition {
+    invariant every one: Span { @has(one) == (old self).has(one) }
+
     @begun.push(span, is_tighter)
     _ = @ahead.pop()
   }
 
-  while @begun.peek() is some(span) and span.latest < edition { @drop_tightest() }
+  while @begun.peek() is some(span) and span.latest < edition {
+    invariant every one: Span {
+      if @has(one) { (old self).has(one) } else { not (old self).has(one) or one.latest < edition }
+    }
+
+    @drop_tightest()
+  }
+
   @begun.peek()
 }
 
-fn Sweep.drop_tightest(edit self) { @begun.pop(is_tighter) }
+fn Sweep.drop_tightest(edit self) {
+  claim @at == old @at and @ahead == old @ahead
+  claim every span: Span {
+    if @has(span) {
+      (old self).has(span)
+    } else {
+      not (old self).has(span) or (old self).begun.items().first() == span
+    }
+  }
+
+  @begun.pop(is_tighter)
+}

@@ -52,11 +52,13 @@ claim before Folder.save_index(_, saved) {
   every Folder.delete(_, entry) returned _ { not saved.lists(entry.file.name) }
 }
 
-// Rule 7: a saved index makes no tablet's cheapest route cost more, whatever its limit.
+// Rule 7: a saved index makes the cheapest route cost no more from any edition that a tablet may
+// hold, whatever its limit.
 claim before Folder.save_index(_, saved) {
   any Folder.survey returned found {
     any read_tablets(_) returned fleet {
-      needs.keeps_cheapest(found.usable_files(), saved.files, saved.newest, fleet)
+      saved.newest == found.index.newest
+        and found.keeps_cheapest(found.usable_files(), saved.files, fleet)
     }
   }
 }

@@ -5,7 +5,7 @@
 import ./holdings { Price }
 import ./index { File, no_edition }
 import ./routes { Routes, has_chain }
-import ./tablets { Tablet }
+import ./tablets { NonNegative, Tablet }
 
 // A tablet that can't afford any route, with the cost of its cheapest if it has one.
 pub data Stranded { tablet: Tablet, cost: i128? }
@@ -130,15 +130,65 @@ pub fn stranded(files: [File], newest: Int, tablets: [Tablet]) -> List<Stranded>
   })
 }
 
+// Whether this tablet isn't stranded, but would be at an edition that it may have moved on to.
+pub spec fn is_at_risk(tablet: Tablet, edition: Int, files: [File], newest: Int) -> Bool {
+  holdings.may_reach(tablet, edition)
+    and has_route(files, tablet.edition, newest, tablet.limit)
+    and not has_route(files, edition, newest, tablet.limit)
+}
+
+pub spec fn Stranded.is_about(self, tablet: Tablet) -> Bool {
+  @tablet.id == tablet.id and @tablet.limit == tablet.limit and @tablet.at_most == tablet.at_most
+}
+
 // The tablets that aren't stranded, but would be at one of the `known` editions that they may have
 // moved on to. Each is given as if it had reported the earliest of those.
 pub fn at_risk(files: [File], newest: Int, tablets: [Tablet], known: [Int]) -> List<Stranded> {
+  proved require known.is_sorted() and every edition in known { edition > no_edition }
+
+  claim every one in result {
+    known.has(one.tablet.edition) and any tablet in tablets {
+      one.is_about(tablet) and is_at_risk(tablet, one.tablet.edition, files, newest)
+    }
+  }
+
+  claim every tablet in tablets {
+    every edition in known {
+      if is_at_risk(tablet, edition, files, newest) {
+        any one in result { one.is_about(tablet) and one.tablet.edition <= edition }
+      }
+    }
+  }
+
   found = routes.cheapest(files, newest)
+  prove every edition: NonNegative {
+    every budget: i128 {
+      has_route(files, edition, newest, budget)
+        == (found.cost(cheapest_start(found, edition)) is some(cost) and cost <= budget)
+    }
+  } by {
+    cheapest_start_is_exact(found, files, edition, budget)
+  }
+
   prices = known.map(edition => Price { edition, cost: found.cost(cheapest_start(found, edition)) })
   firsts = holdings.first_unaffordable(tablets, prices)
 
   var risks = List<Stranded>()
   for position, tablet in tablets {
+    invariant every one in risks {
+      known.has(one.tablet.edition) and any other in tablets {
+        one.is_about(other) and is_at_risk(other, one.tablet.edition, files, newest)
+      }
+    }
+
+    invariant every i in 0..position {
+      every edition in known {
+        if is_at_risk(tablets[i], edition, files, newest) {
+          any one in risks { one.is_about(tablets[i]) and one.tablet.edition <= edition }
+        }
+      }
+    }
+
     first = firsts[position] else continue
     if not is_affordable(found, cheapest_start(found, tablet.edition), tablet) { continue }
     risks.push(Stranded { tablet: Tablet { ..tablet, edition: first.edition }, cost: first.cost })
@@ -227,12 +277,7 @@ fn better_start(repaired: Routes, one: Stranded) -> Int? {
   if one.cost is some(cost) and cost <= repaired_cost { none } else { start }
 }
 
-proof fn cheapest_start_is_exact(
-  found: Routes,
-  files: [File],
-  edition: tablets.NonNegative,
-  budget: Int,
-) {
+proof fn cheapest_start_is_exact(found: Routes, files: [File], edition: NonNegative, budget: Int) {
   require found.is_made_of(files), every file in files { found.is_no_worse_than(file) }
   claim has_route(files, edition, found.newest, budget)
     == (found.cost(cheapest_start(found, edition)) is some(cost) and cost <= budget)
@@ -244,12 +289,7 @@ proof fn cheapest_start_is_exact(
   }
 }
 
-proof fn cheapest_start_fits(
-  found: Routes,
-  files: [File],
-  edition: tablets.NonNegative,
-  budget: Int,
-) {
+proof fn cheapest_start_fits(found: Routes, files: [File], edition: NonNegative, budget: Int) {
   require every file in files { found.is_no_worse_than(file) }
   require has_route(files, edition, found.newest, budget)
   claim found.cost(cheapest_start(found, edition)) is some(cost) and cost <= budget

@@ -47,8 +47,59 @@ pub spec fn is_carried_over(survey: Survey, entry: Withdrawal) -> Bool {
 }
 
 // The files that are safe from deletion.
-pub spec fn Plan.protected(self, survey: Survey) -> [File] {
-  survey.all_files().filter(file => @index.files.has(file) or @held.has(file))
+spec fn protected(survey: Survey, kept: Index, held: [File]) -> [File] {
+  survey.all_files().filter(file => kept.files.has(file) or held.has(file))
+}
+
+// Whether repairs to these files would give each tablet an affordable route or its cheapest, from
+// every edition that it may hold.
+spec fn allow_repairs(files: [File], survey: Survey, tablets: [Tablet]) -> Bool {
+  opaque
+
+  every tablet in tablets {
+    every edition: Int {
+      every budget: i128 {
+        if survey.may_hold(tablet, edition)
+            and budget >= tablet.limit
+            and has_route(survey.all_files(), edition, survey.index.newest, budget) {
+          has_route(files, edition, survey.index.newest, budget)
+        }
+      }
+    }
+  }
+}
+
+// Whether some tablet can't afford a route through `kept` from an edition that it may hold.
+spec fn may_strand(kept: Index, survey: Survey, tablets: [Tablet]) -> Bool {
+  opaque
+
+  any tablet in tablets {
+    any edition: Int {
+      survey.may_hold(tablet, edition)
+        and not has_route(kept.files, edition, survey.index.newest, tablet.limit)
+    }
+  }
+}
+
+// Whether `risks` has just the tablets that are at risk, each at the earliest such edition.
+spec fn are_all_risks(risks: [Stranded], survey: Survey, tablets: [Tablet]) -> Bool {
+  opaque
+
+  (sound, newest) = (sound_files(survey.inspected), survey.index.newest)
+  (every one in risks {
+    any tablet in tablets {
+      one.is_about(tablet)
+        and survey.may_hold(tablet, one.tablet.edition)
+        and needs.is_at_risk(tablet, one.tablet.edition, sound, newest)
+    }
+  })
+    and every tablet in tablets {
+      every edition: Int {
+        if survey.may_hold(tablet, edition) and needs.is_at_risk(tablet, edition, sound, newest) {
+          any one in risks { one.is_about(tablet) and one.tablet.edition <= edition }
+        }
+      }
+    }
 }
 
 pub fn make(survey: Survey, tablets: [Tablet], grace: Duration, now: Moment) -> Plan {
@@ -78,19 +129,14 @@ pub fn make(survey: Survey, tablets: [Tablet], grace: Duration, now: Moment) -> 
     }
   }
 
-  // Rule 7: no tablet's cheapest route costs more than it did, or than withdrawn files could make
-  // it.
+  // Rule 7: from no edition that a tablet may hold does the cheapest route cost more than it did,
+  // or than withdrawn files could make it.
   claim if succeeds {
-    needs.keeps_cheapest(survey.usable_files(), result.index.files, survey.index.newest, tablets)
+    survey.keeps_cheapest(survey.usable_files(), result.index.files, tablets)
   }
 
   claim if succeeds {
-    needs.keeps_cheapest(
-      sound_files(survey.inspected),
-      result.index.files,
-      survey.index.newest,
-      tablets,
-    )
+    survey.keeps_cheapest(sound_files(survey.inspected), result.index.files, tablets)
   }
 
   // A new or wiped tablet can start as cheaply as before.
@@ -211,22 +257,20 @@ pub fn make(survey: Survey, tablets: [Tablet], grace: Duration, now: Moment) -> 
     }
   }
 
-  // A repair never comes too late: with it, each tablet has an affordable route or its cheapest.
+  // A repair never comes too late.
   claim if succeeds {
-    every tablet in tablets {
-      every budget: i128 {
-        if budget >= tablet.limit
-            and has_route(survey.all_files(), tablet.edition, survey.index.newest, budget) {
-          has_route(result.protected(survey), tablet.edition, survey.index.newest, budget)
-        }
-      }
-    }
+    allow_repairs(protected(survey, result.index, result.held), survey, tablets)
   }
 
   claim if succeeds and not result.has_fresh_start {
     every budget: i128 {
       if has_chain(survey.all_files(), no_edition, survey.index.newest, budget) {
-        has_chain(result.protected(survey), no_edition, survey.index.newest, budget)
+        has_chain(
+          protected(survey, result.index, result.held),
+          no_edition,
+          survey.index.newest,
+          budget,
+        )
       }
     }
   }
@@ -234,16 +278,8 @@ pub fn make(survey: Survey, tablets: [Tablet], grace: Duration, now: Moment) -> 
   // Nothing is held unless a file is damaged, and there's no catalog or a tablet can't afford a
   // route from an edition that it may hold.
   claim if succeeds and not result.held.is_empty() {
-    any found in survey.inspected { found.damage is not none }
-  }
-
-  claim if succeeds and not result.held.is_empty() and result.has_fresh_start {
-    any tablet in tablets {
-      any edition: Int {
-        survey.may_hold(tablet, edition)
-          and not has_route(result.index.files, edition, survey.index.newest, tablet.limit)
-      }
-    }
+    (not result.has_fresh_start or may_strand(result.index, survey, tablets))
+      and any found in survey.inspected { found.damage is not none }
   }
 
   // A tablet is called stranded just if the new index has no route that it can afford.
@@ -252,6 +288,13 @@ pub fn make(survey: Survey, tablets: [Tablet], grace: Duration, now: Moment) -> 
       has_route(result.index.files, tablet.edition, survey.index.newest, tablet.limit)
         != any one in result.stranded { one.tablet == tablet }
     }
+  }
+
+  claim if succeeds { are_all_risks(result.at_risk, survey, tablets) }
+
+  // Rule 9. The claims about what's kept and held then speak only of the reported editions.
+  claim if succeeds and holdings.are_all_exact(tablets) {
+    result.at_risk.is_empty() and result.reserve.is_empty()
   }
 
   // The next run would refuse an index or a ledger that had a name twice.
@@ -266,40 +309,28 @@ pub fn make(survey: Survey, tablets: [Tablet], grace: Duration, now: Moment) -> 
   }
 
   all_files = survey.inspected.map(found => found.file)
-  editions = holdings.editions(all_files, newest)
-  moved = holdings.unreported(tablets, editions)
-  needed = needs.needed(sound, newest, tablets + moved)
+  possible = holdings.possible_reports(tablets, all_files, newest)
+  needed = needs.needed(sound, newest, possible)
   has_fresh_start = needed.any(file => file.start() == no_edition)
   kept = next_index(survey, needed, has_fresh_start)
 
-  prove every tablet in tablets {
-    every budget: i128 {
-      if has_route(sound, tablet.edition, newest, budget) {
-        has_route(kept.files, tablet.edition, newest, budget)
-      }
-    }
-  } by {
-    needs.more_files_keep_route(needed, kept.files, tablet.edition, newest, budget)
+  proof more_files_keep_cheapest(survey, tablets, possible, needed, kept.files)
+  prove every file in needed {
+    file.to == newest or kept.files.any(later => later.start() == file.to)
   }
 
-  prove every tablet in tablets {
-    every budget: i128 {
-      if has_route(survey.usable_files(), tablet.edition, newest, budget) {
-        has_route(sound, tablet.edition, newest, budget)
-      }
-    }
-  } by {
-    needs.more_files_keep_route(survey.usable_files(), sound, tablet.edition, newest, budget)
+  prove every file in kept.files {
+    file.to == newest
+      or kept.files.any(later => later.start() == file.to)
+      or survey.index.lists(file.name)
   }
 
   (old_names, new_names) = (survey.index.names(), kept.names())
   next = next_ledger(survey, kept)
+  prove every file in survey.index.files { kept.files.has(file) or next.has(file) }
   stranded = needs.stranded(sound, newest, tablets)
-
-  // One damaged file mustn't cost a tablet the rest of its chain, or a repair would come too late.
-  prove if survey.inspected.all(found => found.damage is none) { sound == all_files }
-  stuck = stranded + needs.stranded(sound, newest, moved)
-  held = needs.awaiting_repair(all_files, newest, stuck, has_fresh_start)
+  held = held_for_repair(survey, tablets, possible, kept, has_fresh_start)
+  is_held = Set.of(held)
 
   plan = Plan {
     index: kept,
@@ -307,40 +338,16 @@ pub fn make(survey: Survey, tablets: [Tablet], grace: Duration, now: Moment) -> 
     to_withdraw: survey.index.files.filter(file => not new_names.has(file.name)),
     to_restore: kept.files.filter(file => not old_names.has(file.name)),
     to_delete: next.entries.filter(
-      entry => has_fresh_start and entry.is_due(now, grace) and not held.has(entry.file)
+      entry => has_fresh_start and entry.is_due(now, grace) and not is_held.has(entry.file)
     ),
     reserve: reserve(survey, tablets, kept, has_fresh_start),
-    held: all_files.filter(file => held.has(file) and not new_names.has(file.name)),
+    held,
     damaged: survey.inspected.filter(found => {
-      found.damage is not none and (old_names.has(found.file.name) or held.has(found.file))
+      found.damage is not none and (old_names.has(found.file.name) or is_held.has(found.file))
     }),
     stranded,
-    at_risk: needs.at_risk(sound, newest, tablets, editions),
+    at_risk: at_risk(survey, tablets),
     has_fresh_start,
-  }
-
-  spec protected = plan.protected(survey)
-  spec repaired = all_files.filter(file => held.has(file))
-  prove every file in plan.index.files { protected.has(file) }
-  prove every file in repaired { protected.has(file) }
-  prove every tablet in tablets {
-    every budget: i128 {
-      if budget >= tablet.limit and has_route(all_files, tablet.edition, newest, budget) {
-        has_route(protected, tablet.edition, newest, budget)
-      }
-    }
-  } by {
-    needs.more_budget_keeps_route(sound, tablet.edition, newest, tablet.limit, budget)
-    needs.more_files_keep_route(plan.index.files, protected, tablet.edition, newest, budget)
-    needs.more_files_keep_route(repaired, protected, tablet.edition, newest, budget)
-  }
-
-  prove every budget: i128 {
-    if not plan.has_fresh_start and has_chain(all_files, no_edition, newest, budget) {
-      has_chain(protected, no_edition, newest, budget)
-    }
-  } by {
-    routes.more_files_keep_chain(repaired, protected, no_edition, newest, budget)
   }
 
   prove every tablet in tablets {
@@ -388,8 +395,94 @@ fn next_index(survey: Survey, needed: [File], has_fresh_start: Bool) -> Index {
   Index { newest: survey.index.newest, files }
 }
 
+// The files out of the new index that repairs would make useful. One damaged file mustn't cost a
+// tablet the rest of its chain, or a repair would come too late.
+fn held_for_repair(
+  survey: Survey,
+  tablets: [Tablet],
+  possible: [Tablet],
+  kept: Index,
+  has_fresh_start: Bool,
+) -> List<File> {
+  proved require holdings.stand_for(possible, tablets, survey.all_files(), survey.index.newest)
+  proved require every file in kept.files { sound_files(survey.inspected).has(file) }
+  proved require needs.keeps_cheapest(
+    sound_files(survey.inspected),
+    kept.files,
+    survey.index.newest,
+    possible,
+  )
+  proved require has_fresh_start == survey.has_fresh_start()
+
+  claim allow_repairs(protected(survey, kept, result), survey, tablets)
+  claim every budget: i128 {
+    if not has_fresh_start
+        and has_chain(survey.all_files(), no_edition, survey.index.newest, budget) {
+      has_chain(protected(survey, kept, result), no_edition, survey.index.newest, budget)
+    }
+  }
+
+  claim if not result.is_empty() {
+    (not has_fresh_start or may_strand(kept, survey, tablets))
+      and any found in survey.inspected { found.damage is not none }
+  }
+
+  newest = survey.index.newest
+  sound = sound_files(survey.inspected)
+  all_files = survey.inspected.map(found => found.file)
+  prove if survey.inspected.all(found => found.damage is none) { sound == all_files }
+  stuck = needs.stranded(sound, newest, possible)
+  on_route = needs.awaiting_repair(all_files, newest, stuck, has_fresh_start)
+  listed = Set.of(kept.files)
+  held = all_files.filter(file => on_route.has(file) and not listed.has(file))
+
+  spec safe = protected(survey, kept, held)
+  spec repaired = all_files.filter(file => on_route.has(file))
+  prove every file in kept.files { safe.has(file) }
+  prove every file in repaired { safe.has(file) }
+  prove every one in possible {
+    every budget: i128 {
+      if budget >= one.limit and has_route(all_files, one.edition, newest, budget) {
+        has_route(safe, one.edition, newest, budget)
+      }
+    }
+  } by {
+    needs.more_budget_keeps_route(sound, one.edition, newest, one.limit, budget)
+    needs.more_files_keep_route(kept.files, safe, one.edition, newest, budget)
+    needs.more_files_keep_route(repaired, safe, one.edition, newest, budget)
+  }
+
+  prove every budget: i128 {
+    if not has_fresh_start and has_chain(all_files, no_edition, newest, budget) {
+      has_chain(safe, no_edition, newest, budget)
+    }
+  } by {
+    routes.more_files_keep_chain(repaired, safe, no_edition, newest, budget)
+  }
+
+  prove every one in stuck {
+    not has_route(kept.files, one.tablet.edition, newest, one.tablet.limit)
+  } by {
+    needs.more_files_keep_route(kept.files, sound, one.tablet.edition, newest, one.tablet.limit)
+  }
+
+  held
+}
+
+fn at_risk(survey: Survey, tablets: [Tablet]) -> List<Stranded> {
+  claim are_all_risks(result, survey, tablets)
+  claim if holdings.are_all_exact(tablets) { result.is_empty() }
+
+  newest = survey.index.newest
+  known = holdings.editions(survey.inspected.map(found => found.file), newest)
+  needs.at_risk(sound_files(survey.inspected), newest, tablets, known)
+}
+
 // The files of the new index that it wouldn't have if each tablet held just its reported edition.
 fn reserve(survey: Survey, tablets: [Tablet], kept: Index, has_fresh_start: Bool) -> List<File> {
+  spec as_reported = needs.needed(sound_files(survey.inspected), survey.index.newest, tablets)
+  claim if kept == next_index(survey, as_reported, has_fresh_start) { result.is_empty() }
+
   needed = needs.needed(sound_files(survey.inspected), survey.index.newest, tablets)
   kept_anyway = next_index(survey, needed, has_fresh_start).names()
   kept.files.filter(file => not kept_anyway.has(file.name))
@@ -458,4 +551,37 @@ fn next_ledger(survey: Survey, kept: Index) -> Ledger {
 
 pub fn Plan.needs_attention(self) -> Bool {
   not @damaged.is_empty() or not @stranded.is_empty() or not @has_fresh_start
+}
+
+// Files that keep the cheapest route for each possible report keep it from every edition that a
+// tablet may hold, and so does any list that has them all.
+proof fn more_files_keep_cheapest(
+  survey: Survey,
+  tablets: [Tablet],
+  possible: [Tablet],
+  needed: [File],
+  kept: [File],
+) {
+  require holdings.stand_for(possible, tablets, survey.all_files(), survey.index.newest)
+  require needs.keeps_cheapest(sound_files(survey.inspected), needed, survey.index.newest, possible)
+  require every file in needed { kept.has(file) }
+  claim needs.keeps_cheapest(sound_files(survey.inspected), kept, survey.index.newest, possible)
+  claim needs.keeps_cheapest(survey.usable_files(), kept, survey.index.newest, possible)
+  claim survey.keeps_cheapest(sound_files(survey.inspected), kept, tablets)
+  claim survey.keeps_cheapest(survey.usable_files(), kept, tablets)
+
+  (sound, usable, newest) =
+    (sound_files(survey.inspected), survey.usable_files(), survey.index.newest)
+  prove every file in usable { sound.has(file) }
+  prove every one in possible {
+    every budget: i128 {
+      if has_route(sound, one.edition, newest, budget)
+          or has_route(usable, one.edition, newest, budget) {
+        has_route(kept, one.edition, newest, budget)
+      }
+    }
+  } by {
+    needs.more_files_keep_route(usable, sound, one.edition, newest, budget)
+    needs.more_files_keep_route(needed, kept, one.edition, newest, budget)
+  }
 }

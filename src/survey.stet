@@ -4,6 +4,7 @@ import ./holdings
 import ./index { File, Index, no_edition }
 import ./inspection { Inspected, sound_files }
 import ./ledger { Ledger, Withdrawal }
+import ./needs { has_route }
 import ./routes { has_chain }
 import ./tablets { Tablet }
 
@@ -33,6 +34,22 @@ pub spec fn Survey.all_files(self) -> [File] { @inspected.map(found => found.fil
 
 pub spec fn Survey.may_hold(self, tablet: Tablet, edition: Int) -> Bool {
   holdings.may_hold(tablet, edition, @all_files(), @index.newest)
+}
+
+// From each edition that a tablet may hold, the cheapest route through `files` costs no more
+// through `kept`.
+pub spec fn Survey.keeps_cheapest(self, files: [File], kept: [File], tablets: [Tablet]) -> Bool {
+  opaque
+
+  every tablet in tablets {
+    every edition: Int {
+      every budget: i128 {
+        if @may_hold(tablet, edition) and has_route(files, edition, @index.newest, budget) {
+          has_route(kept, edition, @index.newest, budget)
+        }
+      }
+    }
+  }
 }
 
 pub spec fn Survey.is_damaged(self, name: Str) -> Bool {
