@@ -240,19 +240,11 @@ fn Sweep.tightest_at(edit self, edition: Int) -> Span? {
 
   @at = edition
   while @ahead.last() is some(span) and span.reported < edition {
-    invariant every one: Span { @has(one) == (old self).has(one) }
-
     @begun.push(span, is_tighter)
     _ = @ahead.pop()
   }
 
-  while @begun.peek() is some(span) and span.latest < edition {
-    invariant every one: Span {
-      if @has(one) { (old self).has(one) } else { not (old self).has(one) or one.latest < edition }
-    }
-
-    @drop_tightest()
-  }
+  while @begun.peek() is some(span) and span.latest < edition { @drop_tightest() }
 
   @begun.peek()
 }

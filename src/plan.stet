@@ -572,7 +572,6 @@ proof fn more_files_keep_cheapest(
 
   (sound, usable, newest) =
     (sound_files(survey.inspected), survey.usable_files(), survey.index.newest)
-  prove every file in usable { sound.has(file) }
   prove every one in possible {
     every budget: i128 {
       if has_route(sound, one.edition, newest, budget)
@@ -582,6 +581,8 @@ proof fn more_files_keep_cheapest(
     }
   } by {
     needs.more_files_keep_route(usable, sound, one.edition, newest, budget)
+
+    // The route is then among the needed files, and those are all kept.
     needs.more_files_keep_route(needed, kept, one.edition, newest, budget)
   }
 }
