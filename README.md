@@ -11,8 +11,13 @@ other files from the index, and a later run deletes them once they've been out f
 `--grace-days`. Until then, a file goes back into the index if a tablet turns out to need it.
 
 A route is a chain of updates from the tablet's edition, or a full catalog and any updates after it.
-Every tablet's cheapest route is kept, and so is the cheapest of the second kind, for new tablets.
+The cheapest route is kept from every edition that a tablet may hold, affordable or not, and so is
+the cheapest of the second kind, for new tablets.
 `--cheapest` is accepted so that existing jobs run, and changes nothing.
+
+A tablet can catch up and lose its signal before it reports. So it may hold its reported edition, or
+any later one up to the newest that a listed or waiting file starts from or leads to, even a damaged
+file. One that reports 0, or an edition later than the newest, only has the catalog's route kept.
 
 ## Try it
 Build it with `stet build -o tmp/prune-updates`, and then run:
@@ -48,7 +53,10 @@ listed: 2 files, 3,905 bytes; waiting: 0 files, 0 bytes; deleted: 1 file, 3,893 
 - **An edition never changes.** The publisher has to issue corrected prices as a new edition, since
   a withdrawn file with the old ones could otherwise come back.
 - **TABLETS** has each tablet's last reported edition, which is 0 if it has none, and the most bytes
-  that it may download in all to catch up. Other fields are ignored.
+  that it may download in all to catch up. A report may also have `at_most`, the latest edition that
+  the tablet can be holding, as in `{"id": "natal-11", "edition": 10, "limit": 500, "at_most": 10}`
+  for one that's in a drawer. If that's absent or null there's no bound. Otherwise it has to be a
+  whole number no less than `edition`, and may be later than the newest. Other fields are ignored.
 - **FOLDER/.withdrawn.json** is the program's own ledger of what's waiting to be deleted.
 
 ## What it reports
@@ -56,9 +64,11 @@ listed: 2 files, 3,905 bytes; waiting: 0 files, 0 bytes; deleted: 1 file, 3,893 
 |-|-|
 | `withdraw`, `restore`, `delete` | A file left the index, went back into it, or was deleted. |
 | `damaged` | A file is missing, or has the wrong size or checksum, so it's kept out of the index. A withdrawn file is only reported if it's held. |
-| `stranded` | A tablet can't afford any route. Its cheapest is kept anyway, if it has one. |
-| `hold` | A file is out of the index but won't be deleted, because it's on the cheapest route that repairs would give a stranded tablet, or a new one that has no catalog. Put a good copy of the damaged file in place, and run again. |
+| `stranded` | A tablet can't afford any route from its reported edition. Its cheapest is kept anyway, if it has one. |
+| `risk` | A tablet isn't stranded, but would be at a later edition that it may hold. The line names the earliest, as in `risk natal-11 at edition 20: it has no route`. It doesn't change the exit code, since the tablet may well not be there. |
+| `hold` | A file is out of the index but won't be deleted, because it's on the cheapest route that repairs would give a tablet from an edition that it may hold and can't afford a route from, or a new tablet that has no catalog. Put a good copy of the damaged file in place, and run again. |
 | `warning` | No full catalog leads to the newest edition. Until that's mended, nothing is deleted and only damaged files are withdrawn, so the folder grows. |
+| `reserve` | The files in the new index that wouldn't be there if each tablet held only its reported edition, as in `reserve: 2 files, 17 bytes`. It comes just before the summary, which counts them as listed, and is left out if there are none. |
 
 It exits with 0 if all is well, with 1 if it did its work but printed `damaged`, `stranded` or
 `warning`, and with 2 if it failed or couldn't write its output. It's always safe to run again after
@@ -69,7 +79,8 @@ are damaged, changes nothing, and exits with 2.
 **Proved** of a whole run, for any options, index, ledger and tablets:
 - Every listed or waiting file is inspected, once. A saved index lists only files that were found to
   be sound, and every tablet that had a route of those within its limit still has one.
-- No tablet's cheapest route costs more afterward, and nor does a new tablet's.
+- The cheapest route costs no more afterward from any edition that a tablet may hold, and nor does a
+  new tablet's.
 - A file is only deleted if neither the old index nor the new one names it, the ledger dates its
   withdrawal at least `--grace-days` ago, and its modification time is the same as when last seen.
 - A date in the ledger is either the one that the file had, or was read from the clock after an
@@ -80,13 +91,17 @@ are damaged, changes nothing, and exits with 2.
 - While no full catalog leads to the newest edition through sound files, listed or waiting, no file
   is deleted, and no sound file leaves the index.
 - If one does, the new index has only whole routes, with one full catalog and one update from each
-  edition at most. A route begins with that catalog or at a tablet's edition.
+  edition at most. A route begins with that catalog or at an edition that a tablet may hold.
 - Unless it fails or is a dry run, a run withdraws and dates every listed file that it doesn't keep.
   If a full catalog leads to the newest edition, it also deletes every due file that isn't held.
-- A tablet counts as stranded just if the new index has no route that it can afford. If repairs
-  would give it a route or a cheaper one, the files of an affordable or the cheapest such route
-  aren't deleted. Nothing is held unless a file is damaged, and a tablet is stranded or no full
-  catalog leads to the newest edition.
+- A tablet counts as stranded just if the new index has no route that it can afford from its reported
+  edition. One that isn't counts as at risk just if the sound files have none from a later edition
+  that it may hold, and the earliest such edition is named.
+- If repairs would give a tablet a route or a cheaper one from an edition that it may hold, the files
+  of an affordable or the cheapest such route aren't deleted. Nothing is held unless a file is
+  damaged, and either a tablet can't afford a route from such an edition or no full catalog leads to
+  the newest.
+- If every report's `at_most` is its own `edition`, no tablet is at risk and there's no reserve.
 - A dry run saves and deletes nothing. Any other run makes its changes through an open folder, and
   never by a path.
 
@@ -100,10 +115,11 @@ being listed again for a while when no run saves the ledger.
 - Finding damage, and reading and writing the JSON and the command line.
 - That the rules hold from run to run, and after a kill, a power cut or a disk error. Those are
   simulated at each file operation, as are two runs at once. Generated histories add new editions,
-  gaps, three tablets, damage, repairs and several failed runs in a row.
+  gaps, three tablets with and without bounds, damage, repairs and several failed runs in a row.
 - Just which files are kept and held, including ties, and what's reported, including a refusal's
-  `damaged` lines and the summary's sizes. In generated histories each run is compared with a plain
-  model. Another test shows that the kept routes have no file to spare.
+  `damaged` lines, the `risk` lines' number, order and costs, the reserve and the summary's sizes. In
+  generated histories each run is compared with a plain model. Another test shows that the kept
+  routes have no file to spare.
 - That a run holds the lock throughout, and notices when another folder takes FOLDER's place.
 - The exit codes, including when the output is cut off at any line, or the help is lost.
 
@@ -111,4 +127,4 @@ being listed again for a while when no run saves the ledger.
 index and the folder haven't been replaced without the lock.
 
 A run that checks 146,000 files (2.5 GB, already in memory) for 100,000 tablets takes about 2 s,
-and about 7 s if it deletes nine in ten of them.
+however far behind they are, and about 7 s if it deletes nine in ten of the files.
