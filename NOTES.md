@@ -31,16 +31,16 @@ None.
   withdrawn file never comes back, delete it by hand.
 - A download limit is for the total bytes of a route, and not for each file.
 - A tablet may hold its reported edition, or a later one up to the newest and its `at_most`. A later
-  one counts only if a listed or waiting file, sound or not, starts from it or leads to it as the run
-  begins. So a `risk` line can end when the last file that names its edition is deleted.
+  one counts only if a listed or waiting file, sound or not, starts from it or leads to it as the
+  run begins. So a `risk` line can end when the last file that names its edition is deleted.
 - A tablet that reports 0, or an edition later than the newest, can only use a full catalog, and
   holds no later edition, whatever its `at_most`.
 - `at_most` is read like `edition` and `limit`, so it's invalid with an exponent or above 2^63 - 1.
 - A tablet never ages out. Its routes are kept for as long as it's in the tablets' file. If it's
   there twice, each report counts by itself, with its own limit and `at_most`.
 - A report that isn't stranded gets one `risk` line at most, for the earliest edition that it may
-  hold and can't afford a route from. These come after the `stranded` lines and before `hold`, in the
-  order of the tablets' file.
+  hold and can't afford a route from. These come after the `stranded` lines and before `hold`, in
+  the order of the tablets' file.
 - Files are held for every edition that a tablet may hold and can't afford a route from, as if it
   were stranded there. `risk` doesn't change the exit code, but a held file's `damaged` line does.
 - `reserve` counts the files in the new index that this run wouldn't have listed if each tablet held

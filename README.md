@@ -94,11 +94,11 @@ are damaged, changes nothing, and exits with 2.
   edition at most. A route begins with that catalog or at an edition that a tablet may hold.
 - Unless it fails or is a dry run, a run withdraws and dates every listed file that it doesn't keep.
   If a full catalog leads to the newest edition, it also deletes every due file that isn't held.
-- A tablet counts as stranded just if the new index has no route that it can afford from its reported
-  edition. One that isn't counts as at risk just if the sound files have none from a later edition
-  that it may hold, and the earliest such edition is named.
-- If repairs would give a tablet a route or a cheaper one from an edition that it may hold, the files
-  of an affordable or the cheapest such route aren't deleted. Nothing is held unless a file is
+- A tablet counts as stranded just if the new index has no route that it can afford from its
+  reported edition. One that isn't counts as at risk just if the sound files have none from a later
+  edition that it may hold, and the earliest such edition is named.
+- If repairs would give a tablet a route or a cheaper one from an edition that it may hold, the
+  files of an affordable or the cheapest such route aren't deleted. Nothing is held unless a file is
   damaged, and either a tablet can't afford a route from such an edition or no full catalog leads to
   the newest.
 - If every report's `at_most` is its own `edition`, no tablet is at risk and there's no reserve.
@@ -117,8 +117,8 @@ being listed again for a while when no run saves the ledger.
   simulated at each file operation, as are two runs at once. Generated histories add new editions,
   gaps, three tablets with and without bounds, damage, repairs and several failed runs in a row.
 - Just which files are kept and held, including ties, and what's reported, including a refusal's
-  `damaged` lines, the `risk` lines' number, order and costs, the reserve and the summary's sizes. In
-  generated histories each run is compared with a plain model. Another test shows that the kept
+  `damaged` lines, the `risk` lines' number, order and costs, the reserve and the summary's sizes.
+  In generated histories each run is compared with a plain model. Another test shows that the kept
   routes have no file to spare.
 - That a run holds the lock throughout, and notices when another folder takes FOLDER's place.
 - The exit codes, including when the output is cut off at any line, or the help is lost.
