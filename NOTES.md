@@ -1,7 +1,9 @@
 # Notes
 
 ## Open questions about the spec
-None.
+- Should `--keep` list a file that's damaged? The ticket says that a named file stays in the index,
+  but tablets would then take it for part of a route, against rule 2. So it's kept out of the index,
+  and held: it's reported as `damaged` and `hold`, and isn't deleted.
 
 ## Rules that must always hold
 1. Every tablet that had a route within its download limit still has one afterward.
@@ -9,12 +11,16 @@ None.
 3. The index never names a file that has been deleted, even after a crash or a power cut.
 4. No file is deleted until it has been out of the index for the whole grace period.
 5. Nothing is deleted but files that this program withdrew, and a dry run changes nothing.
-6. A file that no tablet needs does get withdrawn, and then deleted, except as rule 8 says.
+6. A file that no tablet needs does get withdrawn, and then deleted, except as rules 8 and 10 say.
 7. No run makes the cheapest route cost more from any edition that a tablet may hold.
 8. While no full catalog leads to the newest edition, no file is deleted, and no sound file leaves
    the index.
 9. If every report's `at_most` is its own `edition`, a run does and prints just what the reported
-   editions call for: no other route is kept or held, and there's no `risk` or `reserve` line.
+   editions and `--keep` call for: no other route is kept or held, and there's no `risk` or
+   `reserve` line.
+10. A run never deletes a file that it was told to keep.
+11. `--keep` affects only the files that it names, and only in that run. Without it, a run does and
+    prints just what the other rules call for.
 
 ## Other rules
 - A run changes nothing, and fails, if no sound file leads to the newest edition, if no tablets are
@@ -44,7 +50,18 @@ None.
 - Files are held for every edition that a tablet may hold and can't afford a route from, as if it
   were stranded there. `risk` doesn't change the exit code, but a held file's `damaged` line does.
 - `reserve` counts the files in the new index that this run wouldn't have listed if each tablet held
-  only its reported edition. So under the warning, it counts only files that the run restores.
+  only its reported edition. So under the warning, it counts only files that the run restores, and
+  it never counts a named file.
+- A named file is held, and not listed, if it's damaged or leads past `newest`, which would make the
+  index invalid. It has no date while it's named, so its grace period starts with the first run that
+  doesn't name it.
+- A named catalog that doesn't lead to the newest edition doesn't end the warning.
+- A named file is still a listed or waiting file, so its editions count among those that a tablet
+  may hold for as long as it's kept.
+- A name that's neither listed nor waiting is refused even if no sound file leads to the newest
+  edition, so no `damaged` line is printed then. An input that's invalid or can't be read is
+  reported ahead of it.
+- The argument after `--keep` is always taken as a name, even if it begins with a dash.
 - Between routes that cost the same, a full catalog wins, and then the file that leads furthest.
 - For rule 8, a catalog leads to the newest edition if its route is made of sound files, listed or
   waiting. So a run that restores such a route doesn't warn, and prunes as usual.
