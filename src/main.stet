@@ -103,15 +103,16 @@ claim before Folder.save_ledger(_, saved) {
 // Withdraws the catalogs and updates that no tablet needs, and deletes those whose grace period is
 // over.
 data Options {
-  folder: cli.File,      // the folder that has index.json and the files that it lists
-  tablets: cli.File,     // a JSON file with each tablet's edition and download limit
-  grace_days: u16 = 30,  // delete a file once it has been out of the index for N days
-  dry_run: Bool,         // print what would be done, and change nothing
-  cheapest: Bool,        // changes nothing, since each tablet's cheapest route is always kept
+  folder: cli.File,         // the folder that has index.json and the files that it lists
+  tablets: cli.File,        // a JSON file with each tablet's edition and download limit
+  grace_days: u16 = 30,     // delete a file once it has been out of the index for N days
+  keep: List<cli.AnyText>,  // keep this listed or waiting file in this run (may be repeated)
+  dry_run: Bool,            // print what would be done, and change nothing
+  cheapest: Bool,           // changes nothing, since each tablet's cheapest route is always kept
 }
 
 Options is cli.Cli {
-  folder as "FOLDER", tablets as "TABLETS", dry_run as "-n --dry-run"
+  folder as "FOLDER", tablets as "TABLETS", keep as "--keep NAME", dry_run as "-n --dry-run"
 }
 
 table Outcome     | exit_code: u8 {
@@ -140,7 +141,7 @@ fn run(options: Options) -> Outcome {
   }
 
   // The plan is given what was asked for and what was found, and it's that plan that's carried out.
-  claim before plan.make(survey, fleet, grace, now) {
+  claim before plan.make(survey, fleet, _, grace, now) {
     Folder.survey returned survey
       and read_tablets(options.tablets.path()) returned fleet
       and grace.seconds() == options.grace_days * 86_400
@@ -160,9 +161,10 @@ fn run(options: Options) -> Outcome {
   folder = Folder.open(options.folder.path(), options.dry_run)
   fleet = read_tablets(options.tablets.path())
   survey = folder.survey()
+  named = Set.of(options.keep.map(name => name.text()))
 
   var report = Report.new()
-  planned = plan.make(survey, fleet, 24h * options.grace_days, Clock.now()) catch refusal {
+  planned = plan.make(survey, fleet, named, 24h * options.grace_days, Clock.now()) catch refusal {
     report.damage(refusal.damaged)
     fail refusal
   }

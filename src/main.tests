@@ -237,12 +237,12 @@ test "a second run has nothing to do, and writes nothing" with scenarios {
 }
 
 // Checks that a dry run leaves the disk alone and prints what a real run then does.
-fn preview_and_run() -> CommandResult {
+fn preview_and_run(options: Str = "") -> CommandResult {
   before = main_host().edit_disk(disk => copy disk.files)
-  preview = run_command("{command} --dry-run")
+  preview = run_command("{command} {options} --dry-run")
   expect main_host().edit_disk(disk => copy disk.files) == before
 
-  result = run_command(command)
+  result = run_command("{command} {options}")
   expect preview
     == CommandResult { ..result, stdout: result.stdout + "dry run: nothing was changed\n" }
   result
@@ -740,6 +740,128 @@ test "a report's limit holds nothing for an edition that's past its own bound" w
     write_tablets([tablet_entry("natal", 1, 20, at_most: 1), tablet_entry("natal", 1, 40)])
     expect holds(run_command(command)).is_empty()
   })
+}
+
+// The tablet is up to date, so only full-3 is needed. The scene begins after a run that kept
+// full-1.
+fn with_disputed_catalog(scene: fn()) {
+  files: List<File> = [
+    catalog(1, 10),
+    catalog(2, 11),
+    catalog(3, 12),
+    update(1, 2, 3),
+    update(2, 3, 4),
+  ]
+
+  with_folder(3, files, () => {
+    write_tablet(3, 20)
+    expect preview_and_run("--keep full-1") == CommandResult {
+      stdout: lines([
+        "withdraw full-2",
+        "withdraw 1-2",
+        "withdraw 2-3",
+        "listed: 2 files, 22 bytes; waiting: 3 files, 18 bytes; deleted: 0 files, 0 bytes",
+      ]),
+    }
+
+    scene()
+  })
+}
+
+test "a named file stays listed, without a route onward from it" with scenarios {
+  with_disputed_catalog(() => { expect listed() == ["full-1", "full-3"] })
+}
+
+test "a named file is restored even if it's due, and naming it twice changes nothing"
+    with scenarios {
+  named = each("--keep full-1 --keep 1-2 --keep full-1", "--keep 1-2 --keep full-1")
+  with_disputed_catalog(() => {
+    expect preview_and_run("{named} --grace-days 0") == CommandResult {
+      stdout: lines([
+        "delete full-2",
+        "delete 2-3",
+        "restore 1-2",
+        "listed: 3 files, 25 bytes; waiting: 0 files, 0 bytes; deleted: 2 files, 15 bytes",
+      ]),
+    }
+  })
+}
+
+test "a file that's no longer named is withdrawn, with a new grace period" with scenarios {
+  with_disputed_catalog(() => {
+    move_clock(day * 30)
+    _ = run_command("{command} --keep full-1 --keep 1-2")
+    move_clock(day * 30)
+    expect preview_and_run("--keep full-1 --grace-days 0") == CommandResult {
+      stdout: lines([
+        "withdraw 1-2",
+        "listed: 2 files, 22 bytes; waiting: 1 file, 3 bytes; deleted: 0 files, 0 bytes",
+      ]),
+    }
+
+    move_clock(day * 30 - 1s)
+    expect not run_command("{command} --keep full-1").stdout.contains("delete 1-2")
+    move_clock(1s)
+    expect run_command("{command} --keep full-1").stdout.contains("delete 1-2")
+  })
+}
+
+// The tablet needs 1-4, and may need 2-4 and 3-4. The scene begins when full-1 is waiting.
+fn with_named_reserve(scene: fn()) {
+  files: List<File> = [
+    catalog(1, 30),
+    catalog(4, 33),
+    update(1, 4, 6),
+    update(2, 4, 5),
+    update(3, 4, 4),
+  ]
+
+  with_folder(4, files, () => {
+    write_tablet(1, 20)
+    expect preview_and_run("--keep 2-4 --keep 1-4") == CommandResult {
+      stdout: lines([
+        "withdraw full-1",
+        "reserve: 1 file, 4 bytes",
+        "listed: 4 files, 48 bytes; waiting: 1 file, 30 bytes; deleted: 0 files, 0 bytes",
+      ]),
+    }
+
+    scene()
+  })
+}
+
+test "a named file never counts in the reserve" with scenarios {
+  with_named_reserve(() => {
+    expect not run_command("{command} --keep 2-4 --keep 3-4").stdout.contains("reserve")
+  })
+}
+
+test "a run that warns restores a named catalog, and still warns" with scenarios {
+  with_named_reserve(() => {
+    publish(update(5, 6, 2))
+    write_tablet(5, 20)
+    expect preview_and_run("--keep full-1 --grace-days 0") == CommandResult {
+      exit_code: 1,
+      stdout: lines([
+        "warning: no full catalog leads to edition 6",
+        "restore full-1",
+        "listed: 6 files, 80 bytes; waiting: 0 files, 0 bytes; deleted: 0 files, 0 bytes",
+      ]),
+    }
+  })
+}
+
+test "any name that an index can have can be kept" with scenarios {
+  name = each("-n", "--help", "preço,1=2")
+  with_server(() => {
+    publish(File { ..catalog(2, 95), name })
+    expect run_command("{command} --keep {name}").exit_code == 0
+    expect listed().has(name) and waiting() == ["2-3", "3-4", "full-1"]
+  })
+}
+
+test "the help explains --keep" with scenarios {
+  with_server(() => { expect run_command("--help").stdout.contains("--keep NAME") })
 }
 
 // The next run has every kind of work: it deletes full-1 and 2-3, restores 3-4, and withdraws 1-2

@@ -102,7 +102,14 @@ spec fn are_all_risks(risks: [Stranded], survey: Survey, tablets: [Tablet]) -> B
     }
 }
 
-pub fn make(survey: Survey, tablets: [Tablet], grace: Duration, now: Moment) -> Plan {
+// `named` has the names of the files to keep, whether or not a tablet needs them.
+pub fn make(
+  survey: Survey,
+  tablets: [Tablet],
+  named: Set<Text>,
+  grace: Duration,
+  now: Moment,
+) -> Plan {
   claim fails == not sound_files(survey.inspected).any(file => file.to == survey.index.newest)
   claim if succeeds { result.index.newest == survey.index.newest }
 
@@ -312,7 +319,8 @@ pub fn make(survey: Survey, tablets: [Tablet], grace: Duration, now: Moment) -> 
   possible = holdings.possible_reports(tablets, all_files, newest)
   needed = needs.needed(sound, newest, possible)
   has_fresh_start = needed.any(file => file.start() == no_edition)
-  kept = next_index(survey, needed, has_fresh_start)
+  for_tablets = next_index(survey, needed, has_fresh_start)
+  kept = with_named(survey, for_tablets, named)
 
   proof more_files_keep_cheapest(survey, tablets, possible, needed, kept.files)
   prove every file in needed {
@@ -340,7 +348,8 @@ pub fn make(survey: Survey, tablets: [Tablet], grace: Duration, now: Moment) -> 
     to_delete: next.entries.filter(
       entry => has_fresh_start and entry.is_due(now, grace) and not is_held.has(entry.file)
     ),
-    reserve: reserve(survey, tablets, kept, has_fresh_start),
+    reserve: reserve(survey, tablets, for_tablets, has_fresh_start)
+      .filter(file => not named.has(file.name)),
     held,
     damaged: survey.inspected.filter(found => {
       found.damage is not none and (old_names.has(found.file.name) or is_held.has(found.file))
@@ -393,6 +402,17 @@ fn next_index(survey: Survey, needed: [File], has_fresh_start: Bool) -> Index {
   }
 
   Index { newest: survey.index.newest, files }
+}
+
+// Adds the named files that can be listed. No route may have a damaged file, and the next run would
+// refuse an index with a file that leads past the newest edition.
+fn with_named(survey: Survey, for_tablets: Index, named: Set<Text>) -> Index {
+  if named.is_empty() { return for_tablets }
+
+  (newest, anyway) = (survey.index.newest, Set.of(for_tablets.files))
+  files = sound_files(survey.inspected)
+    .filter(file => anyway.has(file) or (named.has(file.name) and file.to <= newest))
+  Index { newest, files }
 }
 
 // The files out of the new index that repairs would make useful. One damaged file mustn't cost a

@@ -18,7 +18,7 @@ fn list_and_prune(files: [File]) {
   opened = Folder.open("srv", false)
   found = opened.survey()
   fleet = [Tablet { id: "recife", edition: 2, limit: 0 }]
-  planned = plan.make(found, fleet, 24h, Clock.now())
+  planned = plan.make(found, fleet, Set(), 24h, Clock.now())
   var printed = Report.new()
   carry_out(opened, found, planned, edit printed)
 }
