@@ -161,10 +161,12 @@ fn run(options: Options) -> Outcome {
   folder = Folder.open(options.folder.path(), options.dry_run)
   fleet = read_tablets(options.tablets.path())
   survey = folder.survey()
-  named = Set.of(options.keep.map(name => name.text()))
+  named = options.keep.map(name => name.text())
+  survey.check_known(named)  // A mistyped name mustn't cost the file that was meant.
 
   var report = Report.new()
-  planned = plan.make(survey, fleet, named, 24h * options.grace_days, Clock.now()) catch refusal {
+  grace = 24h * options.grace_days
+  planned = plan.make(survey, fleet, Set.of(named), grace, Clock.now()) catch refusal {
     report.damage(refusal.damaged)
     fail refusal
   }

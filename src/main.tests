@@ -806,6 +806,40 @@ test "a file that's no longer named is withdrawn, with a new grace period" with 
   })
 }
 
+// Checks that a run with these options only complains of this name, in a dry run too.
+fn expect_unknown(options: Str, name: Str) {
+  before = main_host().edit_disk(disk => copy disk.files)
+  for mode in ["", "--dry-run"] {
+    expect run_command("{command} {mode} {options}")
+      == refusal("\"{name}\" is neither listed nor waiting, so nothing was changed")
+    expect main_host().edit_disk(disk => copy disk.files) == before
+  }
+}
+
+test "the first name that's neither listed nor waiting stops the run" with scenarios {
+  name = each("notes.txt", "index.json", "full", "FULL-1", "srv/full-1", "preço", "--dry-run")
+  with_disputed_catalog(() => {
+    write_file("srv/notes.txt", "not in the index")
+    expect_unknown("--keep full-1 --keep {name} --keep 1-3 --grace-days 0", name)
+  })
+}
+
+test "a file that has been deleted can't be kept" with scenarios {
+  with_disputed_catalog(() => {
+    _ = run_command("{command} --keep full-1 --grace-days 0")
+    expect_unknown("--keep full-1 --keep full-2", "full-2")
+  })
+}
+
+test "an unknown name is refused before any damage is reported" with scenarios {
+  with_disputed_catalog(() => {
+    remove_file("srv/full-3")
+    remove_file("srv/2-3")
+    expect run_command(command).stdout == "damaged full-3: it's missing\n"
+    expect_unknown("--keep 1-3", "1-3")
+  })
+}
+
 // The tablet needs 1-4, and may need 2-4 and 3-4. The scene begins when full-1 is waiting.
 fn with_named_reserve(scene: fn()) {
   files: List<File> = [

@@ -29,6 +29,14 @@ pub type Survey {
   claim inspection.names_differ(@inspected)
   claim @ledger.names_differ()
 
+pub data UnknownName { name: Text }
+
+pub UnknownName is Shown {
+  fn text(self) -> LogLine {
+    "{@name} is neither listed nor waiting, so nothing was changed"
+  }
+}
+
 // The listed and waiting files, damaged or not.
 pub spec fn Survey.all_files(self) -> [File] { @inspected.map(found => found.file) }
 
@@ -75,6 +83,14 @@ pub spec fn Survey.is_undisturbed(self, entry: Withdrawal) -> Bool {
   not @index.lists(entry.file.name) and every found in @inspected {
     if found.file == entry.file { found.modified is none or found.modified == entry.modified }
   }
+}
+
+// Fails with the first of these that isn't the name of a listed or waiting file.
+pub fn Survey.check_known(self, names: [Text]) {
+  if names.is_empty() { return }
+
+  known = Set.of(@inspected.map(found => Text(found.file.name)))
+  if names.first_where(name => not known.has(name)) is some(name) { fail UnknownName { name } }
 }
 
 // The listed files that are damaged, in the index's order.
