@@ -8,7 +8,8 @@ import ./index { File, Index }
 
 pub const file_name = ".withdrawn.json"
 
-// - `since`: none until the file is known to be out of the index on the disk.
+// - `since`: none until the file is known to be out of the index on the disk, and while runs are
+//   told to keep it.
 // - `modified`: the file's time when it was last seen, to notice if another takes its name.
 pub data Withdrawal { file: File, since: Moment?, modified: FileTime? }
 
@@ -66,13 +67,25 @@ pub fn Ledger.without(self, deleted: [File]) -> Ledger {
   Ledger { entries: @entries.filter(entry => not gone.has(entry.file)) }
 }
 
-pub fn Ledger.has_undated(self) -> Bool { @entries.any(entry => entry.since is none) }
+// Whether `dated` has a grace period to start.
+pub fn Ledger.has_undated(self, named: Set<Text>) -> Bool {
+  @entries.any(entry => entry.since is none and not named.has(entry.file.name))
+}
 
-// Starts the grace period of each file whose own hasn't started.
-pub fn Ledger.dated(self, now: Moment) -> Ledger {
+// Starts the grace period of each file whose own hasn't started, unless it's named to be kept.
+pub fn Ledger.dated(self, now: Moment, named: Set<Text>) -> Ledger {
   claim every entry in @entries {
-    result.entries.has(Withdrawal { ..entry, since: entry.since else now })
+    if named.has(entry.file.name) {
+      result.entries.has(entry)
+    } else {
+      result.entries.has(Withdrawal { ..entry, since: entry.since else now })
+    }
   }
 
-  Ledger { entries: @entries.map(entry => Withdrawal { ..entry, since: entry.since else now }) }
+  entries = @entries.map(entry => {
+    if named.has(entry.file.name) { return entry }
+    Withdrawal { ..entry, since: entry.since else now }
+  })
+
+  Ledger { entries }
 }

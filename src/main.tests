@@ -806,6 +806,67 @@ test "a file that's no longer named is withdrawn, with a new grace period" with 
   })
 }
 
+test "a named file that's damaged is held, and is listed once it's repaired" with scenarios {
+  with_disputed_catalog(() => {
+    write_file("srv/full-1", contents(4))
+    remove_file("srv/1-2")
+    options = "--keep full-1 --keep 1-2 --grace-days 0"
+    expect preview_and_run(options) == CommandResult {
+      exit_code: 1,
+      stdout: lines([
+        "damaged full-1: its size is wrong",
+        "damaged 1-2: it's missing",
+        "hold full-1",
+        "hold 1-2",
+        "delete full-2",
+        "delete 2-3",
+        "withdraw full-1",
+        "listed: 1 file, 12 bytes; waiting: 2 files, 4 bytes; deleted: 2 files, 15 bytes",
+      ]),
+    }
+
+    move_clock(day * 365)
+    changes = main_host().edit_disk(disk => disk.changes_tried)
+    expect holds(preview_and_run(options)) == ["full-1", "1-2"]
+    expect main_host().edit_disk(disk => disk.changes_tried) == changes
+
+    write_file("srv/full-1", contents(10))
+    write_file("srv/1-2", contents(3))
+    expect run_command("{command} {options}").exit_code == 0
+    expect listed() == ["1-2", "full-1", "full-3"]
+  })
+}
+
+test "a held file's grace period starts with the first run that doesn't name it" with scenarios {
+  with_server(() => {
+    write_file("srv/full-1", "")
+    _ = run_command(command)
+    move_clock(day * 30)
+    expect holds(run_command("{command} --keep full-1")) == ["full-1"]
+    move_clock(day * 30)
+    expect preview_and_run("--grace-days 0") == CommandResult {
+      stdout: "listed: 3 files, 115 bytes; waiting: 1 file, 0 bytes; deleted: 0 files, 0 bytes\n",
+    }
+
+    move_clock(day * 30 - 1s)
+    expect run_command(command).exit_code == 0 and stored().has("full-1")
+    move_clock(1s)
+    expect run_command(command).exit_code == 0 and not stored().has("full-1")
+  })
+}
+
+test "a named file that leads past the newest edition is held, so the index stays valid"
+    with scenarios {
+  with_files_due(() => {
+    write_index(2, [update(1, 2, 5)])  // The publisher has taken back editions 3 and 4.
+    for _ in 0..2 {
+      result = preview_and_run("--keep 3-4")
+      expect result.exit_code == 0 and holds(result) == ["3-4"]
+      expect listed() == ["1-2", "full-1"] and stored().has("3-4")
+    }
+  })
+}
+
 // Checks that a run with these options only complains of this name, in a dry run too.
 fn expect_unknown(options: Str, name: Str) {
   before = main_host().edit_disk(disk => copy disk.files)

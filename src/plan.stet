@@ -15,8 +15,9 @@ pub data Plan {
   to_restore: List<File>,  // withdrawn earlier, and needed again
   to_delete: List<Withdrawal>,
   reserve: List<File>,  // in the new index only because a tablet may have moved on
-  // out of the index, but not to be deleted while a repair would make them useful
+  // out of the index, but not to be deleted while they're named or a repair would make them useful
   held: List<File>,
+  named: Set<Text>,  // the files that the run was told to keep
   damaged: List<Inspected>,
   stranded: List<Stranded>,
   at_risk: List<Stranded>,  // each at the earliest later edition where it would be stranded
@@ -102,7 +103,6 @@ spec fn are_all_risks(risks: [Stranded], survey: Survey, tablets: [Tablet]) -> B
     }
 }
 
-// `named` has the names of the files to keep, whether or not a tablet needs them.
 pub fn make(
   survey: Survey,
   tablets: [Tablet],
@@ -334,10 +334,10 @@ pub fn make(
   }
 
   (old_names, new_names) = (survey.index.names(), kept.names())
-  next = next_ledger(survey, kept)
+  next = next_ledger(survey, kept, named)
   prove every file in survey.index.files { kept.files.has(file) or next.has(file) }
   stranded = needs.stranded(sound, newest, tablets)
-  held = held_for_repair(survey, tablets, possible, kept, has_fresh_start)
+  held = held_files(survey, tablets, possible, kept, named, has_fresh_start)
   is_held = Set.of(held)
 
   plan = Plan {
@@ -351,6 +351,7 @@ pub fn make(
     reserve: reserve(survey, tablets, for_tablets, has_fresh_start)
       .filter(file => not named.has(file.name)),
     held,
+    named,
     damaged: survey.inspected.filter(found => {
       found.damage is not none and (old_names.has(found.file.name) or is_held.has(found.file))
     }),
@@ -415,13 +416,14 @@ fn with_named(survey: Survey, for_tablets: Index, named: Set<Text>) -> Index {
   Index { newest, files }
 }
 
-// The files out of the new index that repairs would make useful. One damaged file mustn't cost a
-// tablet the rest of its chain, or a repair would come too late.
-fn held_for_repair(
+// The files out of the new index that are named, or that repairs would make useful. One damaged
+// file mustn't cost a tablet the rest of its chain, or a repair would come too late.
+fn held_files(
   survey: Survey,
   tablets: [Tablet],
   possible: [Tablet],
   kept: Index,
+  named: Set<Text>,
   has_fresh_start: Bool,
 ) -> List<File> {
   proved require holdings.stand_for(possible, tablets, survey.all_files(), survey.index.newest)
@@ -454,7 +456,8 @@ fn held_for_repair(
   stuck = needs.stranded(sound, newest, possible)
   on_route = needs.awaiting_repair(all_files, newest, stuck, has_fresh_start)
   listed = Set.of(kept.files)
-  held = all_files.filter(file => on_route.has(file) and not listed.has(file))
+  held =
+    all_files.filter(file => (on_route.has(file) or named.has(file.name)) and not listed.has(file))
 
   spec safe = protected(survey, kept, held)
   spec repaired = all_files.filter(file => on_route.has(file))
@@ -509,8 +512,8 @@ fn reserve(survey: Survey, tablets: [Tablet], kept: Index, has_fresh_start: Bool
 }
 
 // Has an entry for each file that's out of the old index or the new. A file that's in either has no
-// date, so its grace period can't run while tablets may see it.
-fn next_ledger(survey: Survey, kept: Index) -> Ledger {
+// date, so its grace period can't run while tablets may see it. Nor has one that's named.
+fn next_ledger(survey: Survey, kept: Index, named: Set<Text>) -> Ledger {
   claim every entry in result.entries {
     if entry.since is not none {
       not kept.lists(entry.file.name) and is_carried_over(survey, entry)
@@ -556,6 +559,7 @@ fn next_ledger(survey: Survey, kept: Index) -> Ledger {
     if old_names.has(name) and new_names.has(name) { continue }
     is_listed = old_names.has(name) or new_names.has(name)
     since = if not is_listed
+        and not named.has(name)
         and earlier.get(name) is some(was)
         and not was.is_replaced(found.modified) {
       was.since

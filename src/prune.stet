@@ -107,7 +107,7 @@ pub fn carry_out(folder: Folder, survey: Survey, plan: Plan, edit report: Report
       or (last Folder.save_ledger(_, saved) returned _ and is_settled(saved, plan))
   }
 
-  must_save_index = plan.index != survey.index or plan.ledger.has_undated()
+  must_save_index = plan.index != survey.index or plan.ledger.has_undated(plan.named)
   has_work = must_save_index or not plan.to_delete.is_empty() or plan.ledger != survey.ledger
   if has_work { folder.confirm_index() }
 
@@ -123,7 +123,7 @@ pub fn carry_out(folder: Folder, survey: Survey, plan: Plan, edit report: Report
   }
 
   // The clock is read only now, when no tablet can get the old index.
-  settled = remaining.outside(plan.index).dated(Clock.now())
+  settled = remaining.outside(plan.index).dated(Clock.now(), plan.named)
   prove is_settled(settled, plan)
   if has_work { folder.save_ledger(settled) }
   report.summary(survey, plan, settled.files(), deleted)
