@@ -43,11 +43,14 @@ table Pause | days: Int {
   a_month   | 29
 }
 
-pub data Step { change: Change, pause: Pause, grace: Grace, says_cheapest: Bool }
+type Keep = no_names | two_names(Which, Which)  // They may be the same.
+
+pub data Step { change: Change, pause: Pause, grace: Grace, says_cheapest: Bool, keep: Keep }
 pub data History { releases: [Release; 4], reports: [Report; 3], steps: [Step; 12] }
 
 // - `withdrawn_on`: the day on which each waiting file's grace period should have started.
 // - `written`: the files that the publisher has written since the last run that changed anything.
+// - `was_named`: the files that that run was told to keep.
 type Server {
   newest: Int = 0,
   published: List<File> = [],
@@ -55,6 +58,7 @@ type Server {
   today: Int = 0,
   withdrawn_on: Map<Text, Int> = Map(),
   written: Set<Text> = Set(),
+  was_named: List<File> = [],
 }
 
 fn listed() -> List<File> {
@@ -164,12 +168,21 @@ fn Server.apply(edit self, change: Change) {
   }
 }
 
+fn Server.named(self, keep: Keep) -> List<File> {
+  match keep {
+    :no_names => []
+    :two_names(one, other) => [@pick(one), @pick(other)]
+  }
+}
+
 // Makes the step's change, lets its days pass, and returns its command line.
 fn Server.prepare(edit self, step: Step) -> Text {
   @apply(step.change)
   move_clock(24h * step.pause.days)
   @today += step.pause.days
-  "srv tablets.json --grace-days {step.grace.days}{if step.says_cheapest { " --cheapest" } else { "" }}"
+  cheapest = if step.says_cheapest { " --cheapest" } else { "" }
+  keep = @named(step.keep).map(file => " --keep {file.name}").join("")
+  "srv tablets.json --grace-days {step.grace.days}{cheapest}{keep}"
 }
 
 fn labeled(action: Str, files: [File]) -> List<Text> { files.map(file => "{action} {file.name}") }
@@ -191,7 +204,7 @@ pub fn compare_with_model(history: History) {
   for step in history.steps {
     command = server.prepare(step)
     (was_listed, was_waiting, was_stored) = (listed(), waiting(), server.stored())
-    known = server.known()
+    (known, named) = (server.known(), server.named(step.keep))
     sound = known.filter(is_sound)
     listed_damage = was_listed.filter(file => not sound.has(file)).map(damage_line)
     sizes = Map.of(was_stored, file => (Text(file.name), stored_size(file)))
@@ -206,13 +219,15 @@ pub fn compare_with_model(history: History) {
       continue
     }
 
-    choice = model.choose(known, was_listed, sound, server.newest, server.fleet)
+    choice = model.choose(known, was_listed, sound, server.newest, server.fleet, named)
     as_reported = server.fleet.map(tablet => Tablet { ..tablet, at_most: tablet.edition })
-    kept_anyway = model.choose(known, was_listed, sound, server.newest, as_reported).kept
+    kept_anyway = model.choose(known, was_listed, sound, server.newest, as_reported, named).kept
     reserve = choice.kept.filter(file => not kept_anyway.has(file))
     var deleted = List<File>(), withdrawn_on = Map<Text, Int>()
     for file in known.filter(file => not choice.kept.has(file)) {
-      if was_listed.has(file) or (server.written.has(file.name) and was_stored.has(file)) {
+      if was_listed.has(file)
+          or server.was_named.has(file)
+          or (server.written.has(file.name) and was_stored.has(file)) {
         withdrawn_on[file.name] = server.today
       } else if not choice.has_catalog
           or choice.held.has(file)
@@ -252,6 +267,7 @@ pub fn compare_with_model(history: History) {
 
     server.withdrawn_on = withdrawn_on
     server.written = Set()
+    server.was_named = named
   }
 }
 
@@ -286,7 +302,7 @@ pub fn survive_faults(history: History, faults: Faults) {
   for at, step in history.steps {
     command = server.prepare(step)
     (was_listed, was_known, was_stored) = (listed(), server.known(), server.stored())
-    was_usable = was_listed.filter(is_sound)
+    (was_usable, named) = (was_listed.filter(is_sound), server.named(step.keep))
     had_catalog = model.cost(was_known.filter(is_sound), 0, server.newest) is not none
     for file in was_listed { last_listed[file.name] = server.today }
     exit_code = run_with_fault(command, faults[at])
@@ -302,7 +318,7 @@ pub fn survive_faults(history: History, faults: Faults) {
     expect is_undone or listed() == was_listed or listed().all(is_sound)
     expect server.stored().all(file => server.known().has(file))
     for file in was_stored.filter(file => not is_stored(file)) {
-      expect not listed().has(file)
+      expect not listed().has(file) and not named.has(file)
       expect server.today - last_listed[file.name] >= step.grace.days
     }
 
@@ -340,7 +356,14 @@ pub fn survive_faults(history: History, faults: Faults) {
 // Two editions are published, and the runs after them meet a disk error each, and then a power cut.
 pub fn publish_between_faults(first_error: Changes) {
   release = Release { catalog: none, step: 1, skip: 1 }
-  quiet = Step { change: :nothing, pause: :a_day, grace: :no_grace, says_cheapest: false }
+  quiet = Step {
+    change: :nothing,
+    pause: :a_day,
+    grace: :no_grace,
+    says_cheapest: false,
+    keep: :no_names,
+  }
+
   var steps = [quiet; 12], faults: Faults = [:no_fault; 12]
   (steps[5].change, steps[6].change) = (:publish(release), :publish(release))
   (faults[5], faults[6], faults[7]) = (:disk_error(first_error), :disk_error(0), :power_cut(0))

@@ -1006,6 +1006,21 @@ test "whatever fails, a restored file doesn't keep its old date" with scenarios 
   })
 }
 
+test "whatever fails, named files that are due survive, and the next run keeps them"
+    with scenarios {
+  with_busy_run(() => {
+    write_file("srv/2-3", "")
+    keeping = "{command} --keep full-1 --keep 2-3 --grace-days 0"
+    simulate(() => _ = run_command(keeping))
+    power_loss()
+    expect stored() == names(history())
+    expect holds(run_command(keeping)) == ["2-3"] and listed() == ["3-4", "full-1", "full-4"]
+
+    expect run_command("{command} --grace-days 0").exit_code == 0
+    expect stored() == ["2-3", "3-4", "full-1", "full-4"]
+  })
+}
+
 // The first run fails after renaming its index, perhaps before the sync. The second sees that
 // index.
 test "a restored file isn't forgotten if two runs in a row are cut off" with scenarios {
@@ -1052,7 +1067,7 @@ test "a run whose reader goes away finishes its work, and then fails" with scena
 }
 
 test "two runs at once act as if one ran after the other" with scenarios {
-  second = each(command, "srv tablets.json --cheapest", "srv tablets.json --dry-run")
+  second = each(command, "{command} --cheapest", "{command} --dry-run", "{command} --keep 1-2")
   with_busy_run(() => check_concurrent(command, second, reads: ["{command} --dry-run"]))
 }
 

@@ -69,6 +69,7 @@ pub fn choose(
   sound: [File],
   newest: Int,
   fleet: [Tablet],
+  named: [File],
 ) -> Choice {
   fresh = best_route(sound, 0, newest)
   var kept: List<File> = fresh else [], stranded = List<Text>()
@@ -85,6 +86,8 @@ pub fn choose(
     }
   }
 
+  kept.extend(named.filter(file => sound.has(file) and file.to <= newest))
+  held.extend(named)
   Choice {
     kept: known.filter(file => kept.has(file)),
     held: known.filter(file => held.has(file) and not kept.has(file)),
