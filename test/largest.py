@@ -75,3 +75,14 @@ assert starting("hold", lines) == [f"hold from-{at}" for at in DAMAGED]
 reported = {one["edition"] for one in tablets}
 reserve = DAMAGED[0] - min(reported) - len(reported)
 assert lines[-2] == f"reserve: {reserve:,} files, {2 * reserve:,} bytes", lines[-2]
+
+# Tens of thousands of names, which is near what a command line holds, add little to the time. Each
+# of these files is waiting or in the reserve, unless a tablet reports its edition.
+named = range(1, 40_000)
+lines, with_names = prune(tablets, "--grace-days=0", *(f"--keep=from-{at}" for at in named))
+assert with_names < 3 * seconds + 1
+assert starting("restore", lines) == [f"restore from-{at}" for at in range(1, min(reported))]
+assert not starting(("delete", "withdraw"), lines)
+
+reserve = DAMAGED[0] - named.stop
+assert lines[-2] == f"reserve: {reserve:,} files, {2 * reserve:,} bytes", lines[-2]
