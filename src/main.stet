@@ -106,7 +106,7 @@ data Options {
   folder: cli.File,         // the folder that has index.json and the files that it lists
   tablets: cli.File,        // a JSON file with each tablet's edition and download limit
   grace_days: u16 = 30,     // delete a file once it has been out of the index for N days
-  keep: List<cli.AnyText>,  // keep this listed or waiting file in this run (may be repeated)
+  keep: List<cli.AnyText>,  // keep the listed or waiting file of this name, for this run only
   dry_run: Bool,            // print what would be done, and change nothing
   cheapest: Bool,           // changes nothing, since each tablet's cheapest route is always kept
 }
