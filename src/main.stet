@@ -100,6 +100,28 @@ claim before Folder.save_ledger(_, saved) {
   }
 }
 
+// Rule 10: a named file is never deleted. It's in a saved index if it can be, and has no date in a
+// saved ledger, so its grace period starts afresh.
+claim before Folder.delete(_, entry) {
+  any cli.read<Options>(_, _, _, _, _) returned options { not options.names(entry.file.name) }
+}
+
+claim before Folder.save_index(_, saved) {
+  any cli.read<Options>(_, _, _, _, _) returned options {
+    any Folder.survey returned found {
+      every file in found.all_files() {
+        if options.names(file.name) and found.can_list(file) { saved.files.has(file) }
+      }
+    }
+  }
+}
+
+claim before Folder.save_ledger(_, saved) {
+  any cli.read<Options>(_, _, _, _, _) returned options {
+    every entry in saved.entries { entry.since is none or not options.names(entry.file.name) }
+  }
+}
+
 // Withdraws the catalogs and updates that no tablet needs, and deletes those whose grace period is
 // over.
 data Options {
@@ -113,6 +135,10 @@ data Options {
 
 Options is cli.Cli {
   folder as "FOLDER", tablets as "TABLETS", keep as "--keep NAME", dry_run as "-n --dry-run"
+}
+
+spec fn Options.names(self, name: Str) -> Bool {
+  any given in @keep { given.text() == name }
 }
 
 table Outcome     | exit_code: u8 {
@@ -141,8 +167,9 @@ fn run(options: Options) -> Outcome {
   }
 
   // The plan is given what was asked for and what was found, and it's that plan that's carried out.
-  claim before plan.make(survey, fleet, _, grace, now) {
+  claim before plan.make(survey, fleet, named, grace, now) {
     Folder.survey returned survey
+      and (every name: Text { named.has(name) == options.names(name) })
       and read_tablets(options.tablets.path()) returned fleet
       and grace.seconds() == options.grace_days * 86_400
       and last Clock.now returned now
@@ -151,6 +178,14 @@ fn run(options: Options) -> Outcome {
   claim before prune.carry_out(folder, survey, planned, _) {
     Folder.open returned folder and plan.make(survey) returned planned
   }
+
+  // With a name that's neither listed nor waiting, there's no plan, and nothing is printed.
+  claim before plan.make(survey, _, _, _, _) {
+    every name in options.keep { survey.knows(name.text()) }
+  }
+
+  claim before io.write_stdout(_) { plan.make called }
+  claim if succeeds { plan.make returned _ }
 
   claim Folder.survey.calls.size <= 1, prune.carry_out.calls.size <= 1
   claim if succeeds and not options.dry_run { prune.carry_out returned _ }

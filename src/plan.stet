@@ -103,6 +103,34 @@ spec fn are_all_risks(risks: [Stranded], survey: Survey, tablets: [Tablet]) -> B
     }
 }
 
+// Whether these files are just one chain from each edition that needs one. Without a fresh start,
+// there may also be files that are listed anyway.
+spec fn has_only_routes(files: [File], survey: Survey, tablets: [Tablet]) -> Bool {
+  opaque
+
+  (if survey.has_fresh_start() { routes.are_single_chains(files, survey.index.newest) })
+    and (every file in files {
+      file.start() == no_edition
+        or files.any(earlier => earlier.to == file.start())
+        or (any tablet in tablets { survey.may_hold(tablet, file.start()) })
+        or (not survey.has_fresh_start() and survey.index.lists(file.name))
+    })
+    and every file in files {
+      file.to == survey.index.newest
+        or files.any(next => next.start() == file.to)
+        or survey.index.lists(file.name)
+    }
+}
+
+// Whether `kept` has the files of `anyway`, the named files that can be listed, and no others.
+spec fn adds_just_named(survey: Survey, anyway: [File], named: Set<Text>, kept: [File]) -> Bool {
+  opaque
+
+  every file: File {
+    kept.has(file) == (anyway.has(file) or (named.has(file.name) and survey.can_list(file)))
+  }
+}
+
 pub fn make(
   survey: Survey,
   tablets: [Tablet],
@@ -110,6 +138,13 @@ pub fn make(
   grace: Duration,
   now: Moment,
 ) -> Plan {
+  spec reports = holdings.possible_reports(
+    tablets,
+    survey.inspected.map(found => found.file),
+    survey.index.newest,
+  )
+  spec if_none_named = index_for_tablets(survey, tablets, reports).0.files
+
   claim fails == not sound_files(survey.inspected).any(file => file.to == survey.index.newest)
   claim if succeeds { result.index.newest == survey.index.newest }
 
@@ -192,11 +227,39 @@ pub fn make(
     }
   }
 
-  // Rule 6: a file that isn't needed keeps its date, and is deleted when it's due, unless it's
-  // held.
+  // Rule 10: a named file is listed or held, and has no date. It isn't deleted, or in the reserve.
+  claim if succeeds { identical(result.named, named) }
+  claim if succeeds {
+    every file in survey.all_files() {
+      if named.has(file.name) { result.index.files.has(file) or result.held.has(file) }
+    }
+  }
+
+  claim if succeeds {
+    every entry in result.ledger.entries { entry.since is none or not named.has(entry.file.name) }
+  }
+
+  claim if succeeds {
+    every entry in result.to_delete { not named.has(entry.file.name) }
+  }
+
+  claim if succeeds {
+    every file in result.reserve { not named.has(file.name) }
+  }
+
+  // Rule 11: names add just their own files to the new index, and take none from it.
+  claim if succeeds and named.is_empty() { result.index.files == if_none_named }
+  claim if succeeds {
+    adds_just_named(survey, if_none_named, named, result.index.files)
+  }
+
+  // Rule 6: a file that isn't needed or named keeps its date, and is deleted when it's due, unless
+  // it's held.
   claim if succeeds {
     every was in survey.ledger.entries {
-      if survey.is_undisturbed(was) and not result.index.lists(was.file.name) {
+      if survey.is_undisturbed(was)
+          and not result.index.lists(was.file.name)
+          and not named.has(was.file.name) {
         any entry in result.ledger.entries { entry.file == was.file and entry.since == was.since }
       }
     }
@@ -210,34 +273,14 @@ pub fn make(
     }
   }
 
-  // Rule 6: the new index has just one chain from each edition that needs one.
-  claim if succeeds and result.has_fresh_start {
-    routes.are_single_chains(result.index.files, survey.index.newest)
-  }
-
-  claim if succeeds {
-    every file in result.index.files {
-      file.start() == no_edition
-        or result.index.files.any(earlier => earlier.to == file.start())
-        or (any tablet in tablets { survey.may_hold(tablet, file.start()) })
-        or (not result.has_fresh_start and survey.index.lists(file.name))
-    }
-  }
+  // Rule 6: besides named files, the new index has only what the tablets call for.
+  claim if succeeds { has_only_routes(if_none_named, survey, tablets) }
 
   // Rule 8: without a fresh start, nothing is deleted, and every sound file stays listed.
   claim if succeeds { result.has_fresh_start == survey.has_fresh_start() }
   claim if succeeds and not result.has_fresh_start {
     result.to_delete.is_empty()
       and every file in survey.usable_files() { result.index.files.has(file) }
-  }
-
-  // Only a file that's listed anyway is kept without being on the way to the newest edition.
-  claim if succeeds {
-    every file in result.index.files {
-      file.to == survey.index.newest
-        or result.index.files.any(next => next.start() == file.to)
-        or survey.index.lists(file.name)
-    }
   }
 
   // `carry_out` syncs these, so that a power cut can't spoil a file that it has just listed.
@@ -282,9 +325,9 @@ pub fn make(
     }
   }
 
-  // Nothing is held unless a file is damaged, and there's no catalog or a tablet can't afford a
-  // route from an edition that it may hold.
-  claim if succeeds and not result.held.is_empty() {
+  // Nothing but a named file is held unless a file is damaged, and there's no catalog or a tablet
+  // can't afford a route from an edition that it may hold.
+  claim if succeeds and result.held.any(file => not named.has(file.name)) {
     (not result.has_fresh_start or may_strand(result.index, survey, tablets))
       and any found in survey.inspected { found.damage is not none }
   }
@@ -317,21 +360,10 @@ pub fn make(
 
   all_files = survey.inspected.map(found => found.file)
   possible = holdings.possible_reports(tablets, all_files, newest)
-  needed = needs.needed(sound, newest, possible)
-  has_fresh_start = needed.any(file => file.start() == no_edition)
-  for_tablets = next_index(survey, needed, has_fresh_start)
+  (for_tablets, has_fresh_start) = index_for_tablets(survey, tablets, possible)
   kept = with_named(survey, for_tablets, named)
 
-  proof more_files_keep_cheapest(survey, tablets, possible, needed, kept.files)
-  prove every file in needed {
-    file.to == newest or kept.files.any(later => later.start() == file.to)
-  }
-
-  prove every file in kept.files {
-    file.to == newest
-      or kept.files.any(later => later.start() == file.to)
-      or survey.index.lists(file.name)
-  }
+  proof more_files_keep_cheapest(survey, tablets, possible, for_tablets.files, kept.files)
 
   (old_names, new_names) = (survey.index.names(), kept.names())
   next = next_ledger(survey, kept, named)
@@ -369,10 +401,48 @@ pub fn make(
   }
 
   prove every budget: i128 {
-    if has_chain(sound, no_edition, newest, budget) { has_fresh_start }
+    if has_chain(for_tablets.files, no_edition, newest, budget) {
+      has_chain(plan.index.files, no_edition, newest, budget)
+    }
+  } by {
+    routes.more_files_keep_chain(for_tablets.files, plan.index.files, no_edition, newest, budget)
   }
 
   plan
+}
+
+// The new index if no file were named, and whether a full catalog leads to the newest edition.
+fn index_for_tablets(survey: Survey, tablets: [Tablet], possible: [Tablet]) -> (Index, Bool) {
+  proved require holdings.stand_for(possible, tablets, survey.all_files(), survey.index.newest)
+
+  spec sound = sound_files(survey.inspected)
+  claim result.0.newest == survey.index.newest and index.names_differ(result.0.files)
+  claim every file in result.0.files { sound.has(file) }
+  claim has_only_routes(result.0.files, survey, tablets)
+  claim needs.keeps_cheapest(sound, result.0.files, survey.index.newest, possible)
+  claim every budget: i128 {
+    if has_chain(sound, no_edition, survey.index.newest, budget) {
+      has_chain(result.0.files, no_edition, survey.index.newest, budget)
+    }
+  }
+
+  claim result.1 == survey.has_fresh_start()
+  claim result.1 or every file in survey.usable_files() { result.0.files.has(file) }
+  claim if possible == tablets {
+    result.0 == next_index(survey, needs.needed(sound, survey.index.newest, tablets), result.1)
+  }
+
+  needed = needs.needed(sound_files(survey.inspected), survey.index.newest, possible)
+  has_fresh_start = needed.any(file => file.start() == no_edition)
+  kept = next_index(survey, needed, has_fresh_start)
+
+  prove has_fresh_start == survey.has_fresh_start()
+  proof more_files_keep_cheapest(survey, tablets, possible, needed, kept.files)
+  prove every file in needed {
+    file.to == survey.index.newest or kept.files.any(later => later.start() == file.to)
+  }
+
+  (kept, has_fresh_start)
 }
 
 // Without a fresh start, a file may only look unneeded because an update after it is missing. So
@@ -408,6 +478,15 @@ fn next_index(survey: Survey, needed: [File], has_fresh_start: Bool) -> Index {
 // Adds the named files that can be listed. No route may have a damaged file, and the next run would
 // refuse an index with a file that leads past the newest edition.
 fn with_named(survey: Survey, for_tablets: Index, named: Set<Text>) -> Index {
+  proved require for_tablets.newest == survey.index.newest and index.names_differ(for_tablets.files)
+  proved require every file in for_tablets.files { sound_files(survey.inspected).has(file) }
+
+  claim result.newest == survey.index.newest and index.names_differ(result.files)
+  claim if named.is_empty() { result == for_tablets }
+  claim adds_just_named(survey, for_tablets.files, named, result.files)
+  claim every file in for_tablets.files { result.files.has(file) }
+  claim every file in result.files { sound_files(survey.inspected).has(file) }
+
   if named.is_empty() { return for_tablets }
 
   (newest, anyway) = (survey.index.newest, Set.of(for_tablets.files))
@@ -444,7 +523,11 @@ fn held_files(
     }
   }
 
-  claim if not result.is_empty() {
+  claim every file in survey.all_files() {
+    if named.has(file.name) { kept.files.has(file) or result.has(file) }
+  }
+
+  claim if result.any(file => not named.has(file.name)) {
     (not has_fresh_start or may_strand(kept, survey, tablets))
       and any found in survey.inspected { found.damage is not none }
   }
@@ -516,12 +599,16 @@ fn reserve(survey: Survey, tablets: [Tablet], kept: Index, has_fresh_start: Bool
 fn next_ledger(survey: Survey, kept: Index, named: Set<Text>) -> Ledger {
   claim every entry in result.entries {
     if entry.since is not none {
-      not kept.lists(entry.file.name) and is_carried_over(survey, entry)
+      not kept.lists(entry.file.name)
+        and not named.has(entry.file.name)
+        and is_carried_over(survey, entry)
     }
   }
 
   claim every was in survey.ledger.entries {
-    if survey.is_undisturbed(was) and not kept.lists(was.file.name) {
+    if survey.is_undisturbed(was)
+        and not kept.lists(was.file.name)
+        and not named.has(was.file.name) {
       any entry in result.entries { entry.file == was.file and entry.since == was.since }
     }
   }
@@ -549,7 +636,8 @@ fn next_ledger(survey: Survey, kept: Index, named: Set<Text>) -> Ledger {
       every i in 0..done {
         if survey.inspected[i].file == was.file
             and survey.is_undisturbed(was)
-            and not kept.lists(was.file.name) {
+            and not kept.lists(was.file.name)
+            and not named.has(was.file.name) {
           any entry in entries { entry.file == was.file and entry.since == was.since }
         }
       }

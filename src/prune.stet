@@ -16,14 +16,14 @@ pub spec fn was_deleted(file: File) -> Bool {
   any Folder.delete(_, entry) returned _ { entry.file == file }
 }
 
-// Whether this ledger has a date for each file that the plan leaves waiting.
+// Whether this ledger has each file that the plan leaves waiting, with a date unless it's named.
 pub spec fn is_settled(settled: Ledger, plan: Plan) -> Bool {
   every planned in plan.ledger.entries {
     plan.index.lists(planned.file.name)
       or was_deleted(planned.file)
       or any entry in settled.entries {
         entry.file == planned.file
-          and entry.since is not none
+          and (entry.since is not none or plan.named.has(entry.file.name))
           and entry.modified == planned.modified
           and (planned.since is none or entry.since == planned.since)
       }
@@ -76,6 +76,7 @@ pub fn carry_out(folder: Folder, survey: Survey, plan: Plan, edit report: Report
       if entry.since is some(since) {
         plan.ledger.entries.has(entry)
           or (not plan.index.lists(entry.file.name)
+            and not plan.named.has(entry.file.name)
             and Folder.save_index(_, plan.index) returned _
             and last Clock.now returned since)
       }
@@ -101,7 +102,7 @@ pub fn carry_out(folder: Folder, survey: Survey, plan: Plan, edit report: Report
     every entry in plan.to_delete { Folder.delete(_, entry) returned _ }
   }
 
-  // Every withdrawn file that's still there is then in the ledger, with a date.
+  // Every withdrawn file that's still there is then in the ledger, with a date unless it's named.
   claim if succeeds or fails NotAllDeleted {
     (Folder.save_ledger never called and is_settled(survey.ledger, plan))
       or (last Folder.save_ledger(_, saved) returned _ and is_settled(saved, plan))

@@ -60,6 +60,15 @@ pub spec fn Survey.keeps_cheapest(self, files: [File], kept: [File], tablets: [T
   }
 }
 
+pub spec fn Survey.knows(self, name: Str) -> Bool {
+  @index.lists(name) or any entry in @ledger.entries { entry.file.name == name }
+}
+
+// Whether the index may have this file.
+pub spec fn Survey.can_list(self, file: File) -> Bool {
+  sound_files(@inspected).has(file) and file.to <= @index.newest
+}
+
 pub spec fn Survey.is_damaged(self, name: Str) -> Bool {
   any found in @inspected { found.file.name == name and found.damage is not none }
 }
@@ -87,6 +96,8 @@ pub spec fn Survey.is_undisturbed(self, entry: Withdrawal) -> Bool {
 
 // Fails with the first of these that isn't the name of a listed or waiting file.
 pub fn Survey.check_known(self, names: [Text]) {
+  claim succeeds == every name in names { @knows(name) }
+
   if names.is_empty() { return }
 
   known = Set.of(@inspected.map(found => Text(found.file.name)))
