@@ -4,7 +4,7 @@ Deletes the full catalogs and update files that no sales tablet needs, and keeps
 route to the newest edition from every version still in use. It's for Linux, and is meant to be run
 daily.
 
-    prune-updates FOLDER TABLETS [--grace-days N] [--dry-run]
+    prune-updates FOLDER TABLETS [--grace-days N] [--keep NAME]... [--dry-run]
 
 Each run checks every file's size and SHA-256, and works out the routes to keep. It withdraws the
 other files from the index, and a later run deletes them once they've been out for 30 days, or
@@ -18,6 +18,23 @@ the cheapest of the second kind, for new tablets.
 A tablet can catch up and lose its signal before it reports. So it may hold its reported edition, or
 any later one up to the newest that a listed or waiting file starts from or leads to, even a damaged
 file. One that reports 0, or an edition later than the newest, only has the catalog's route kept.
+
+## Keeping a file
+To keep a catalog or an update that no tablet needs, as while an old price is disputed, name it in
+the daily job:
+
+    prune-updates srv tablets.json --keep full-212 --keep 212-213
+
+NAME is the file's whole name, exactly as the index has it. A listed file stays in the index, and a
+waiting one is restored, even if it's due or the run warns. Only the file itself is kept, and not a
+route onward from it. A named file that's damaged, or that leads past `newest`, can't be listed, so
+it's held: it stays out of the index, and isn't deleted.
+
+Nothing is remembered between runs. The first run that doesn't name the file prunes it as usual, and
+its grace period starts afresh.
+
+If a name is neither listed nor waiting, even if the folder has a file of that name, the run changes
+nothing, prints nothing on standard output, and exits with 2. Its message gives the first such name.
 
 ## Try it
 Build it with `stet build -o tmp/prune-updates`, and then run:
@@ -66,9 +83,9 @@ listed: 2 files, 3,905 bytes; waiting: 0 files, 0 bytes; deleted: 1 file, 3,893 
 | `damaged` | A file is missing, or has the wrong size or checksum, so it's kept out of the index. A withdrawn file is only reported if it's held. |
 | `stranded` | A tablet can't afford any route from its reported edition. Its cheapest is kept anyway, if it has one. |
 | `risk` | A tablet isn't stranded, but would be at a later edition that it may hold. The line names the earliest, as in `risk natal-11 at edition 20: it has no route`. It doesn't change the exit code, since the tablet may well not be there. |
-| `hold` | A file is out of the index but won't be deleted, because it's on the cheapest route that repairs would give a tablet from an edition that it may hold and can't afford a route from, or a new tablet that has no catalog. Put a good copy of the damaged file in place, and run again. |
+| `hold` | A file is out of the index but won't be deleted, because it's on the cheapest route that repairs would give a tablet from an edition that it may hold and can't afford a route from, or a new tablet that has no catalog. A file that's named with `--keep` and can't be listed is held too. Put a good copy of the damaged file in place, and run again. |
 | `warning` | No full catalog leads to the newest edition. Until that's mended, nothing is deleted and only damaged files are withdrawn, so the folder grows. |
-| `reserve` | The files in the new index that wouldn't be there if each tablet held only its reported edition, as in `reserve: 2 files, 17 bytes`. It comes just before the summary, which counts them as listed, and is left out if there are none. |
+| `reserve` | The files in the new index that wouldn't be there if each tablet held only its reported edition, as in `reserve: 2 files, 17 bytes`. It comes just before the summary, which counts them as listed, and is left out if there are none. A named file never counts. |
 
 It exits with 0 if all is well, with 1 if it did its work but printed `damaged`, `stranded` or
 `warning`, and with 2 if it failed or couldn't write its output. It's always safe to run again after
@@ -90,17 +107,24 @@ are damaged, changes nothing, and exits with 2.
   or the ledger is saved.
 - While no full catalog leads to the newest edition through sound files, listed or waiting, no file
   is deleted, and no sound file leaves the index.
-- If one does, the new index has only whole routes, with one full catalog and one update from each
-  edition at most. A route begins with that catalog or at an edition that a tablet may hold.
-- Unless it fails or is a dry run, a run withdraws and dates every listed file that it doesn't keep.
-  If a full catalog leads to the newest edition, it also deletes every due file that isn't held.
+- If one does, then besides what `--keep` adds, the new index has only whole routes, with one full
+  catalog and one update from each edition at most. A route begins with that catalog or at an
+  edition that a tablet may hold.
+- Unless it fails or is a dry run, a run withdraws every listed file that it doesn't keep, and dates
+  it unless it's named. If a full catalog leads to the newest edition, it also deletes every due
+  file that isn't held.
+- A named file is never deleted, isn't in the reserve, and has no date in a saved ledger. It's in
+  the new index if it's sound and doesn't lead past the newest edition, and is held otherwise. Names
+  add no other file to the index, and take none from it.
+- With a name that's neither listed nor waiting, a run saves and deletes nothing, prints nothing on
+  standard output, and exits with 2.
 - A tablet counts as stranded just if the new index has no route that it can afford from its
   reported edition. One that isn't counts as at risk just if the sound files have none from a later
   edition that it may hold, and the earliest such edition is named.
 - If repairs would give a tablet a route or a cheaper one from an edition that it may hold, the
-  files of an affordable or the cheapest such route aren't deleted. Nothing is held unless a file is
-  damaged, and either a tablet can't afford a route from such an edition or no full catalog leads to
-  the newest.
+  files of an affordable or the cheapest such route aren't deleted. Nothing but a named file is
+  held unless a file is damaged, and either a tablet can't afford a route from such an edition or no
+  full catalog leads to the newest.
 - If every report's `at_most` is its own `edition`, no tablet is at risk and there's no reserve.
 - A dry run saves and deletes nothing. Any other run makes its changes through an open folder, and
   never by a path.
@@ -115,11 +139,13 @@ being listed again for a while when no run saves the ledger.
 - Finding damage, and reading and writing the JSON and the command line.
 - That the rules hold from run to run, and after a kill, a power cut or a disk error. Those are
   simulated at each file operation, as are two runs at once. Generated histories add new editions,
-  gaps, three tablets with and without bounds, damage, repairs and several failed runs in a row.
+  gaps, three tablets with and without bounds, named files, damage, repairs and several failed runs
+  in a row.
 - Just which files are kept and held, including ties, and what's reported, including a refusal's
   `damaged` lines, the `risk` lines' number, order and costs, the reserve and the summary's sizes.
   In generated histories each run is compared with a plain model. Another test shows that the kept
   routes have no file to spare.
+- Which name a refusal gives, and that a file gets a whole grace period once it's no longer named.
 - That a run holds the lock throughout, and notices when another folder takes FOLDER's place.
 - The exit codes, including when the output is cut off at any line, or the help is lost.
 
