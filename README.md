@@ -93,50 +93,61 @@ a failure or a crash. If no sound file leads to the newest edition, it names the
 are damaged, changes nothing, and exits with 2.
 
 ## How far it's checked
-**Proved** of a whole run, for any options, index, ledger and tablets:
-- Every listed or waiting file is inspected, once. A saved index lists only files that were found to
-  be sound, and every tablet that had a route of those within its limit still has one.
-- The cheapest route costs no more afterward from any edition that a tablet may hold, and nor does a
-  new tablet's.
+**Proved** of a whole run, for any options, index, ledger and tablets. A file is *sound* if it isn't
+damaged, and *due* if its grace period is over.
+
+*Routes*
+- Every listed or waiting file is inspected, once, and a saved index lists only sound files.
+- A tablet that had a route of sound files within its limit still has one.
+- The cheapest route of sound files costs no more afterward, for a new tablet or from any edition
+  that a tablet may hold.
+- A tablet is stranded exactly when the new index has no route that it can afford from its reported
+  edition. Any other is at risk exactly when the sound files have none from a later edition that it
+  may hold, and the earliest such edition is found.
+- If every report's `at_most` is its own `edition`, no tablet is at risk and there's no reserve.
+
+*Deleting*
 - A file is only deleted if neither the old index nor the new one names it, the ledger dates its
   withdrawal at least `--grace-days` ago, and its modification time is the same as when last seen.
-- A date in the ledger is either the one that the file had, or was read from the clock after an
-  index without the file was saved. A saved ledger has no old date for a file that was found listed
-  or rewritten.
+- A grace period starts only once an index without the file has been saved. When the ledger is
+  saved, a file that was found listed again or rewritten loses its old date.
 - A file is in the ledger before it leaves the index. The index is synced before a file is deleted
   or the ledger is saved.
 - While no full catalog leads to the newest edition through sound files, listed or waiting, no file
   is deleted, and no sound file leaves the index.
-- If one does, then besides what `--keep` adds, the new index has only whole routes, with one full
-  catalog and one update from each edition at most. A route begins with that catalog or at an
-  edition that a tablet may hold.
-- Unless it fails or is a dry run, a run withdraws every listed file that it doesn't keep, and dates
-  it unless it's named. If a full catalog leads to the newest edition, it also deletes every due
-  file that isn't held.
+- A run leaves room for repairs. From each edition that a tablet may hold, it spares the files of
+  one route, if there would be one with every damaged file repaired. That's a route that the tablet
+  can afford, or else the cheapest. So a tablet that can already afford a route may lose a cheaper
+  one that's damaged.
+- A dry run saves and deletes nothing. Any other run makes its changes in a folder that it has open,
+  and not by FOLDER's path, which could have come to lead elsewhere.
+
+*Pruning*
+- If a full catalog leads to the newest edition, the new index has only whole routes, and what
+  `--keep` adds. Those routes have one full catalog, and at most one update from each edition. Each
+  begins with that catalog or at an edition that a tablet may hold.
+- Unless it fails or is a dry run, a run withdraws every listed file that it doesn't keep, and
+  starts its grace period unless it's named with `--keep`. If a full catalog leads to the newest
+  edition, it also deletes every due file that isn't held.
+- Only named files are held if no file is damaged. The same goes if a full catalog leads to the
+  newest edition, and every tablet can afford a route from every edition that it may hold.
+
+*Files named with `--keep`*
 - A named file is never deleted, isn't in the reserve, and has no date in a saved ledger. It's in
-  the new index if it's sound and doesn't lead past the newest edition, and is held otherwise. Names
-  add no other file to the index, and take none from it.
+  the new index if it's sound and doesn't lead past the newest edition, and is held otherwise.
+- Naming a file adds no other file to the index, and takes none from it.
 - With a name that's neither listed nor waiting, a run saves and deletes nothing, prints nothing on
   standard output, and exits with 2.
-- A tablet counts as stranded just if the new index has no route that it can afford from its
-  reported edition. One that isn't counts as at risk just if the sound files have none from a later
-  edition that it may hold, and the earliest such edition is named.
-- If repairs would give a tablet a route or a cheaper one from an edition that it may hold, the
-  files of an affordable or the cheapest such route aren't deleted. Nothing but a named file is
-  held unless a file is damaged, and either a tablet can't afford a route from such an edition or no
-  full catalog leads to the newest.
-- If every report's `at_most` is its own `edition`, no tablet is at risk and there's no reserve.
-- A dry run saves and deletes nothing. Any other run makes its changes through an open folder, and
-  never by a path.
 
-**The proofs stop** at the files' bytes and at the end of one run. They take as given what the JSON
-was read as, which files were found to be damaged, and that the system's saves, syncs and lock work.
-They don't say that a run succeeds. A grace period can be shortened by a wrong clock, or by a file
-being listed again for a while when no run saves the ledger.
+**The proofs stop** at the files' bytes and at the end of one run. They take as given that the JSON
+is read and written correctly, that damaged and rewritten files are noticed, and that the system's
+saves, syncs and lock work. They cover what a run decides and does, and not the lines that report
+it. They don't say that a run succeeds. A grace period can be shortened by a wrong clock, or if a
+withdrawn file is listed again for a while and no run saves the ledger meanwhile.
 
 **Only tested:**
 - That a run succeeds when it should.
-- Finding damage, and reading and writing the JSON and the command line.
+- Finding damaged and rewritten files, reading and writing the JSON, and reading the command line.
 - That the rules hold from run to run, and after a kill, a power cut or a disk error. Those are
   simulated at each file operation, as are two runs at once. Generated histories add new editions,
   gaps, three tablets with and without bounds, named files, damage, repairs and several failed runs
@@ -147,10 +158,12 @@ being listed again for a while when no run saves the ledger.
   routes have no file to spare.
 - Which name a refusal gives, and that a file gets a whole grace period once it's no longer named.
 - That a run holds the lock throughout, and notices when another folder takes FOLDER's place.
-- The exit codes, including when the output is cut off at any line, or the help is lost.
+- The other exit codes, including when the output is cut off at any line, or the help is lost.
 
 **Checked at run time:** that the index, the ledger and the tablets' file are valid, and that the
-index and the folder haven't been replaced without the lock.
+index and the folder haven't been replaced without the lock. That's checked before the first
+deletion and before the index is saved, so it's no substitute for the lock: a file that's listed
+again while others are being deleted can still be deleted.
 
 A run that checks 146,000 files (2.5 GB, already in memory) for 100,000 tablets takes about 2 s,
 however far behind they are, and about 7 s if it deletes nine in ten of the files.
