@@ -59,3 +59,52 @@ first. "Later" means once the grace period is over.
   be ended.
 - TABLETS is read under the lock. So `flock srv export | prune-updates srv /dev/stdin` hangs if the
   pruner gets the lock first, and it keeps the publisher out meanwhile.
+
+## 2027-01-09, again, at 41bb49b
+**No bug was found.** This review looked where the one above didn't, on the built program:
+- Permissions, with root's privileges dropped: a read-only index, folder or files, another user's
+  index or ledger, and a sticky folder. No run was made as another user.
+- Low limits on open files, file size and memory, one core, system calls that an old kernel lacks,
+  and a disk that can't lock.
+- Disk calls that stall for 70 s, and a lock or a piped TABLETS that takes 130 s.
+- 445 files of up to 8 MiB and a sparse one, read when none or only part of each was in memory. Also
+  a file with a lease, a snapshot made of hard links, and a dozen ways to spell FOLDER.
+- Every Unicode character from the space up in a file's name, but for `/` and control characters.
+  Tablets' files with other encodings, decimal points, and huge or deep fields to ignore. A ledger
+  edited by hand, and 500 dry runs while TABLETS was being rewritten in place.
+- 60,000 files for 300,000 tablets, with all the updates restored, held or missing at once, and
+  80,000 files whose routes all tie. Each run took under 2 s.
+- The order of the syncs, in a trace of a run that deletes, restores and withdraws. No power cut was
+  tried.
+
+### For the owner to decide
+These are besides the twelve above. README.md and NOTES.md allow each, all were seen, and the worst
+come first. In 13 and 14, the index starts with `full-3` (100 bytes), `1-2` (5) and `2-3` (5), and a
+tablet is at edition 1 with a limit of 20. Time was passed by moving the ledger's dates back.
+
+13. **One empty catalog costs every good one.** An export fails, and the publisher lists a `full-4`
+    of 0 bytes with its true checksum, and `3-4`. That's the cheapest route for everyone, so all the
+    other files are withdrawn, and deleted later. A good `full-5` (100) with `4-5` (5) doesn't mend
+    it: `full-5` is pruned too, and the empty file is the only catalog left. Every run exits with 0.
+14. **A held file's grace period runs while it's held,** so after 30 days one odd run deletes it.
+    With `2-3` missing, `1-2` has been held for 31 days. Either of these then prints `delete 1-2`,
+    and the tablet stays stranded even with `2-3` repaired:
+    - One day's TABLETS leaves that tablet out. The run exits with 0.
+    - `2-3` is put back as README.md says, but `full-4` is published before the next run, and `3-4`
+      only after it. Had `1-2` been listed, it would have been withdrawn and then restored.
+15. **Reports from past the newest edition aren't mentioned.** With the wrong TABLETS, whose one
+    tablet is at edition 212 while `newest` is 3, every update is withdrawn, and deleted later. If
+    the tablet can afford the catalog, nothing is said of it, and the runs exit with 0.
+16. **A tablet's route can take it to an earlier edition, which isn't allowed for.** One reports 2
+    with a limit of 58, and its cheapest route is `full-1` (50) and `1-3` (5). Say it loses its
+    signal after `full-1`. Once `full-4` (56) and `3-4` (2) are out, `1-3` is pruned. After `full-5`
+    (70) and `4-5` (5), it's stranded at 61 bytes, where 12 would have done. This is like 6.
+
+### Also noticed
+- Without root's privileges, a run fails with "access is denied" if it may not write the index or
+  the ledger, even though it may write the folder. A dry run doesn't show that. So a first run under
+  `sudo` can leave a ledger that stops the daily job from withdrawing or restoring anything.
+- Without them, an index that's shared through its group also comes to belong to the pruner's user.
+- A run that's started under `flock FOLDER`, as from the end of `publish.sh`, waits for its own
+  caller's lock. So does a dry run.
+- If the system refuses to start a thread, the run changes nothing, but exits with 102 and not 2.
