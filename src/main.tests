@@ -539,6 +539,78 @@ test "the summary counts the bytes that are on the disk, and none for a missing 
   })
 }
 
+// The export of full-4 has failed, and it's listed with the true checksum of no bytes.
+fn with_empty_catalog(scene: fn()) {
+  files: List<File> = [
+    catalog(3, 30),
+    update(1, 2, 5),
+    update(2, 3, 5),
+    catalog(4, 0),
+    update(3, 4, 5),
+  ]
+
+  with_folder(4, files, () => {
+    write_tablet(1, 20)
+    scene()
+  })
+}
+
+test "an empty catalog is damaged, costs no good file, and isn't held for repair" with scenarios {
+  with_empty_catalog(() => {
+    expect preview_and_run() == CommandResult {
+      exit_code: 1,
+      stdout: lines([
+        "damaged full-4: it's empty",
+        "withdraw full-4",
+        "listed: 4 files, 45 bytes; waiting: 1 file, 0 bytes; deleted: 0 files, 0 bytes",
+      ]),
+    }
+
+    write_tablet(1, 12)
+    expect preview_and_run("--grace-days 0") == CommandResult {
+      exit_code: 1,
+      stdout: lines([
+        "stranded recife at edition 1: its cheapest route is 15 bytes, and its limit is 12",
+        "delete full-4",
+        "listed: 4 files, 45 bytes; waiting: 0 files, 0 bytes; deleted: 1 file, 0 bytes",
+      ]),
+    }
+  })
+}
+
+test "a catalog that's listed as empty keeps any other reason, and still isn't held"
+    with scenarios {
+  is_missing = each(true, false)
+  with_empty_catalog(() => {
+    if is_missing { remove_file("srv/full-4") } else { write_file("srv/full-4", contents(30)) }
+    write_tablet(1, 12)
+    result = run_command(command)
+    expect result.stdout.lines()[0]
+      == "damaged full-4: {if is_missing { "it's missing" } else { "its size is wrong" }}"
+    expect holds(result).is_empty()
+  })
+}
+
+test "an empty catalog that's named is held, like any damaged file" with scenarios {
+  with_empty_catalog(() => {
+    for _ in 0..2 {
+      result = run_command("{command} --keep full-4 --grace-days 0")
+      expect result.stdout.starts_with(lines(["damaged full-4: it's empty", "hold full-4"]))
+      expect listed() == ["1-2", "2-3", "3-4", "full-3"]
+    }
+  })
+}
+
+test "a run stops if only an empty catalog leads to the newest edition" with scenarios {
+  with_folder(2, [catalog(1, 30), catalog(2, 0)], () => {
+    write_tablets([tablet_entry("natal", 1, 50), tablet_entry("olinda", 7, 50)])
+    expect run_command(command) == CommandResult {
+      ..refusal("no sound file leads to edition 2, so nothing was changed"),
+      stdout: "damaged full-2: it's empty\n",
+    }
+  })
+}
+
 // The scene begins with only full-4 and 1-4 listed, and the other updates due to be deleted.
 fn with_later_routes_due(scene: fn()) {
   files: List<File> = [
