@@ -10,8 +10,8 @@ import ./samples { catalog, contents, names, tablet_entry, tablets_file, update 
 import ./tablets { Tablet }
 
 // Sizes and limits are close together, so that ties and exact fits are common.
-type UpdateSize = Int where 1 <= it <= 4
-type CatalogSize = Int where 6 <= it <= 9
+type UpdateSize = Int where 0 <= it <= 4
+type CatalogSize = Int where 0 <= it <= 9, it == 0 or it >= 6
 type Limit = Int where 0 <= it <= 9
 type Behind = Int where -1 <= it <= 4
 type Leeway = Int where 0 <= it <= 3  // from a report's edition to its `at_most`
@@ -70,7 +70,8 @@ fn waiting() -> List<File> {
 }
 
 fn is_stored(file: File) -> Bool { read_file("srv/{file.name}") is not none }
-fn is_sound(file: File) -> Bool { read_file("srv/{file.name}") == contents(file.size) }
+fn is_intact(file: File) -> Bool { read_file("srv/{file.name}") == contents(file.size) }
+fn is_sound(file: File) -> Bool { is_intact(file) and model.can_be_on_route(file) }
 
 fn stored_size(file: File) -> Int {
   (read_file("srv/{file.name}") else panic("the file is stored")).size
@@ -79,6 +80,7 @@ fn stored_size(file: File) -> Int {
 // The report's line for a file that isn't sound.
 fn damage_line(file: File) -> Text {
   stored = read_file("srv/{file.name}") else return "damaged {file.name}: it's missing"
+  if is_intact(file) { return "damaged {file.name}: it's empty" }
   "damaged {file.name}: its {if stored.size == file.size { "checksum" } else { "size" }} is wrong"
 }
 
@@ -159,7 +161,7 @@ fn Server.apply(edit self, change: Change) {
       }
     }
     :repair(which) => {
-      broken = @known().filter(file => not is_sound(file))
+      broken = @known().filter(file => not is_intact(file))
       if broken.is_empty() { return }
       file = broken[which % broken.size]
       @write(file, contents(file.size))

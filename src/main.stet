@@ -52,6 +52,11 @@ claim before Folder.save_index(_, saved) {
   every Folder.delete(_, entry) returned _ { not saved.lists(entry.file.name) }
 }
 
+// Rule 12: no tablet is ever offered a catalog with nothing in it.
+claim before Folder.save_index(_, saved) {
+  every file in saved.files { file.kind is :update or file.size > 0 }
+}
+
 // Rule 7: a saved index makes the cheapest route cost no more from any edition that a tablet may
 // hold, whatever its limit.
 claim before Folder.save_index(_, saved) {

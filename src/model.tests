@@ -12,11 +12,14 @@ pub data Choice {
   has_catalog: Bool,
 }
 
+// A day may have no price changes, but a catalog always has prices.
+pub fn can_be_on_route(file: File) -> Bool { file.from is not none or file.size != 0 }
+
 // Every sequence of downloads that takes a tablet to the newest edition. Edition 0 has nothing.
 fn all_routes(files: [File], edition: Int, newest: Int, is_first: Bool = true) -> List<List<File>> {
   if edition == newest { return [[]] }
   var routes = List<List<File>>()
-  for file in files {
+  for file in files.filter(can_be_on_route) {
     if file.from == edition or (is_first and file.kind is :catalog) {
       for rest in all_routes(files, file.to, newest, false) { routes.push([file] + rest) }
     }

@@ -198,6 +198,17 @@ pub fn make(
     }
   }
 
+  // Rule 12: an empty catalog is never listed, and is only held if it's named.
+  claim if succeeds {
+    every file in result.index.files { file.kind is :update or file.size > 0 }
+  }
+
+  claim if succeeds {
+    every file in result.held {
+      file.kind is :update or file.size > 0 or named.has(file.name)
+    }
+  }
+
   // Rule 3: neither the old index nor the new names a file that's to be deleted.
   claim if succeeds {
     every entry in result.to_delete {
