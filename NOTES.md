@@ -1,9 +1,7 @@
 # Notes
 
 ## Open questions about the spec
-- Should `--keep` list a file that's damaged? The ticket says that a named file stays in the index,
-  but tablets would then take it for part of a route, against rule 2. So it's kept out of the index,
-  and held: it's reported as `damaged` and `hold`, and isn't deleted.
+None.
 
 ## Rules that must always hold
 1. Every tablet that had a route within its download limit still has one afterward.
@@ -21,6 +19,7 @@
 10. A run never deletes a file that it was told to keep.
 11. `--keep` affects only the files that it names, and only in that run. Without it, a run does and
     prints just what the other rules call for.
+12. An empty catalog is never part of a route, whether kept or held.
 
 ## Other rules
 - A run changes nothing, and fails, if no sound file leads to the newest edition, if no tablets are
@@ -35,6 +34,8 @@
   doesn't lead forward, or a file that leads past `newest`.
 - An edition never changes, so any sound file that leads to it will do. To make sure that a
   withdrawn file never comes back, delete it by hand.
+- A catalog that's listed with 0 bytes is left out of the routes to hold even if it's reported for
+  another reason, as when it's missing. It's held if it's named.
 - A download limit is for the total bytes of a route, and not for each file.
 - A tablet may hold its reported edition, or a later one up to the newest and its `at_most`. A later
   one counts only if a listed or waiting file, sound or not, starts from it or leads to it as the

@@ -36,6 +36,16 @@ its grace period starts afresh.
 If a name is neither listed nor waiting, even if the folder has a file of that name, the run changes
 nothing, prints nothing on standard output, and exits with 2. Its message gives the first such name.
 
+## Getting rid of a bad catalog
+A catalog that's listed with 0 bytes is damaged. **Any other catalog with the right size and
+checksum is trusted,** whatever is in it. So one that was cut short before it was listed is likely
+to be the cheapest route, and the good files are then withdrawn, and deleted after the grace period.
+
+To get rid of it, take its entry out of index.json and delete the file, while you hold the folder's
+lock. Then run the program, which restores the waiting files that tablets need. Unlisting alone
+isn't enough, since a file that's waiting can be restored. If the good files have already been
+deleted, publish a good catalog too.
+
 ## Try it
 Build it with `stet build -o tmp/prune-updates`, and then run:
 
@@ -80,10 +90,10 @@ listed: 2 files, 3,905 bytes; waiting: 0 files, 0 bytes; deleted: 1 file, 3,893 
 | Line | Meaning |
 |-|-|
 | `withdraw`, `restore`, `delete` | A file left the index, went back into it, or was deleted. |
-| `damaged` | A file is missing, or has the wrong size or checksum, so it's kept out of the index. A withdrawn file is only reported if it's held. |
+| `damaged` | A file is missing, has the wrong size or checksum, or is a catalog that's listed with 0 bytes, so it's kept out of the index. An empty update is sound. A withdrawn file is only reported if it's held. |
 | `stranded` | A tablet can't afford any route from its reported edition. Its cheapest is kept anyway, if it has one. |
 | `risk` | A tablet isn't stranded, but would be at a later edition that it may hold. The line names the earliest, as in `risk natal-11 at edition 20: it has no route`. It doesn't change the exit code, since the tablet may well not be there. |
-| `hold` | A file is out of the index but won't be deleted, because it's on the cheapest route that repairs would give a tablet from an edition that it may hold and can't afford a route from, or a new tablet that has no catalog. A file that's named with `--keep` and can't be listed is held too. Put a good copy of the damaged file in place, and run again. |
+| `hold` | A file is out of the index but won't be deleted, because it's on the cheapest route that repairs would give a tablet from an edition that it may hold and can't afford a route from, or a new tablet that has no catalog. No repair can help an empty catalog, so routes through one don't count. A file that's named with `--keep` and can't be listed is held too. Put a good copy of the damaged file in place, and run again. |
 | `warning` | No full catalog leads to the newest edition. Until that's mended, nothing is deleted and only damaged files are withdrawn, so the folder grows. |
 | `reserve` | The files in the new index that wouldn't be there if each tablet held only its reported edition, as in `reserve: 2 files, 17 bytes`. It comes just before the summary, which counts them as listed, and is left out if there are none. A named file never counts. |
 
@@ -98,6 +108,7 @@ damaged, and *due* if its grace period is over.
 
 *Routes*
 - Every listed or waiting file is inspected, once, and a saved index lists only sound files.
+- An empty catalog is never in a saved index, and is only held if it's named with `--keep`.
 - A tablet that had a route of sound files within its limit still has one.
 - The cheapest route of sound files costs no more afterward, for a new tablet or from any edition
   that a tablet may hold.
@@ -116,9 +127,9 @@ damaged, and *due* if its grace period is over.
 - While no full catalog leads to the newest edition through sound files, listed or waiting, no file
   is deleted, and no sound file leaves the index.
 - A run leaves room for repairs. From each edition that a tablet may hold, it spares the files of
-  one route, if there would be one with every damaged file repaired. That's a route that the tablet
-  can afford, or else the cheapest. So a tablet that can already afford a route may lose a cheaper
-  one that's damaged.
+  one route, if there would be one with every damaged file repaired, leaving out empty catalogs.
+  That's a route that the tablet can afford, or else the cheapest. So a tablet that can already
+  afford a route may lose a cheaper one that's damaged.
 - A dry run saves and deletes nothing. Any other run makes its changes in a folder that it has open,
   and not by FOLDER's path, which could have come to lead elsewhere.
 
@@ -150,8 +161,8 @@ withdrawn file is listed again for a while and no run saves the ledger meanwhile
 - Finding damaged and rewritten files, reading and writing the JSON, and reading the command line.
 - That the rules hold from run to run, and after a kill, a power cut or a disk error. Those are
   simulated at each file operation, as are two runs at once. Generated histories add new editions,
-  gaps, three tablets with and without bounds, named files, damage, repairs and several failed runs
-  in a row.
+  gaps, empty files, three tablets with and without bounds, named files, damage, repairs and several
+  failed runs in a row.
 - Just which files are kept and held, including ties, and what's reported, including a refusal's
   `damaged` lines, the `risk` lines' number, order and costs, the reserve and the summary's sizes.
   In generated histories each run is compared with a plain model. Another test shows that the kept

@@ -3,10 +3,9 @@ import server/scenarios {
   main_host, move_clock, power_loss, read_file, remove_file, run_command, write_file,
 }
 import ./index { File, Index }
-import ./inspection { Damage }
 import ./ledger
 import ./model
-import ./samples { catalog, contents, names, tablet_entry, tablets_file, update }
+import ./samples { Mishap, catalog, contents, names, tablet_entry, tablets_file, update }
 import ./tablets { Tablet }
 
 // Sizes and limits are close together, so that ties and exact fits are common.
@@ -26,7 +25,7 @@ type Change =
   | publish(Release)
   | publish_after_gap(Release)  // The edition before it is never listed.
   | report(Who, Report)
-  | damage(Which, Damage)
+  | damage(Which, Mishap)
   | repair(Which)
   | list_again(Which)
 

@@ -50,6 +50,9 @@ fn is_plain_name(name: Str) -> Bool {
 // The edition that this file leads on from.
 pub fn File.start(self) -> Int { @from else no_edition }
 
+// A failed export leaves one. An empty update is fine, since a day may have no price changes.
+pub fn File.is_empty_catalog(self) -> Bool { @kind is :catalog and @size == 0 }
+
 pub spec fn Index.lists(self, name: Str) -> Bool {
   any file in @files { file.name == name }
 }

@@ -10,10 +10,12 @@ pub table Damage | reason: Str {
   missing        | "it's missing"
   wrong_size     | "its size is wrong"
   wrong_checksum | "its checksum is wrong"
+  empty          | "it's empty"
 }
 
 // If the file is missing, `size_on_disk` is 0 and `modified` is none.
 pub data Inspected { file: File, damage: Damage?, size_on_disk: Int, modified: FileTime? }
+  where damage is not none or not file.is_empty_catalog()
 
 // Fails if a file can't be read, or is a link or anything else but a regular file. Tablets may
 // still be able to download that, so it can't be called either sound or damaged.
@@ -38,6 +40,8 @@ fn inspect(folder: io.Folder, file: File) -> Inspected {
       :wrong_size
     } else if not checksum(opened).equals_no_case_ascii(file.sha256) {
       :wrong_checksum
+    } else if file.is_empty_catalog() {
+      :empty
     } else {
       none
     }

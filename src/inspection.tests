@@ -1,5 +1,5 @@
 import system { FakeDisk }
-import ./samples { catalog, contents }
+import ./samples { catalog, contents, update }
 
 with Fs, Disk, FileInfo, FileControl = FakeDisk.new()
 
@@ -30,7 +30,14 @@ test "every digit of the checksum counts" {
   expect damage_of(wrong, contents(10)) == :wrong_checksum
 }
 
-test "a checksum may be in capitals, and a file may be empty" {
-  file = catalog(1, each(0, 10))
+test "a checksum may be in capitals, and an update may be empty" {
+  file = each(catalog(1, 1), catalog(1, 10), update(1, 2, 0))
   expect damage_of(File { ..file, sha256: file.sha256.upper_ascii() }, contents(file.size)) is none
+}
+
+test "an empty catalog is damaged, and any other reason comes first" {
+  file = catalog(1, 0)
+  expect damage_of(file, "") == :empty
+  expect damage_of(file, "x") == :wrong_size
+  expect damage_of(File { ..file, sha256: catalog(1, 1).sha256 }, "") == :wrong_checksum
 }

@@ -8,9 +8,8 @@ import server/scenarios {
 }
 import ./histories { Faults, History }
 import ./index { File, Index }
-import ./inspection
 import ./ledger
-import ./samples { catalog, contents, names, tablet_entry, tablets_file, update }
+import ./samples { Mishap, catalog, contents, names, tablet_entry, tablets_file, update }
 
 const command = "srv tablets.json"
 
@@ -121,7 +120,7 @@ test "an offline tablet isn't stranded when the catalog outgrows its limit" with
 }
 
 test "a route goes around a damaged file" with scenarios {
-  damage = each(inspection.Damage.all)
+  damage = each(Mishap.all)
   with_server(() => {
     match damage {
       :missing => remove_file("srv/2-4")
@@ -598,6 +597,17 @@ test "an empty catalog that's named is held, like any damaged file" with scenari
       expect result.stdout.starts_with(lines(["damaged full-4: it's empty", "hold full-4"]))
       expect listed() == ["1-2", "2-3", "3-4", "full-3"]
     }
+  })
+}
+
+test "good files come back once a bad catalog is unlisted and deleted, as README.md says"
+    with scenarios {
+  with_server(() => {
+    publish(File { ..catalog(4, 1), name: "cut-short" })
+    expect run_command(command).exit_code == 0 and listed() == ["cut-short"]
+    write_index(4, [])
+    remove_file("srv/cut-short")
+    expect run_command(command).exit_code == 0 and listed() == ["1-2", "2-4", "full-4"]
   })
 }
 

@@ -205,6 +205,7 @@ pub fn awaiting_repair(
   stuck: [Stranded],
   has_fresh_start: Bool,
 ) -> Set<File> {
+  claim every file in result { files.has(file) }
   claim every one in stuck {
     every budget: i128 {
       if has_route(files, one.tablet.edition, newest, budget) and not one.has_route_within(budget) {

@@ -62,7 +62,7 @@ spec fn allow_repairs(files: [File], survey: Survey, tablets: [Tablet]) -> Bool 
       every budget: i128 {
         if survey.may_hold(tablet, edition)
             and budget >= tablet.limit
-            and has_route(survey.all_files(), edition, survey.index.newest, budget) {
+            and has_route(survey.repairable_files(), edition, survey.index.newest, budget) {
           has_route(files, edition, survey.index.newest, budget)
         }
       }
@@ -325,7 +325,7 @@ pub fn make(
 
   claim if succeeds and not result.has_fresh_start {
     every budget: i128 {
-      if has_chain(survey.all_files(), no_edition, survey.index.newest, budget) {
+      if has_chain(survey.repairable_files(), no_edition, survey.index.newest, budget) {
         has_chain(
           protected(survey, result.index, result.held),
           no_edition,
@@ -529,7 +529,7 @@ fn held_files(
   claim allow_repairs(protected(survey, kept, result), survey, tablets)
   claim every budget: i128 {
     if not has_fresh_start
-        and has_chain(survey.all_files(), no_edition, survey.index.newest, budget) {
+        and has_chain(survey.repairable_files(), no_edition, survey.index.newest, budget) {
       has_chain(protected(survey, kept, result), no_edition, survey.index.newest, budget)
     }
   }
@@ -538,6 +538,7 @@ fn held_files(
     if named.has(file.name) { kept.files.has(file) or result.has(file) }
   }
 
+  claim every file in result { named.has(file.name) or not file.is_empty_catalog() }
   claim if result.any(file => not named.has(file.name)) {
     (not has_fresh_start or may_strand(kept, survey, tablets))
       and any found in survey.inspected { found.damage is not none }
@@ -546,20 +547,21 @@ fn held_files(
   newest = survey.index.newest
   sound = sound_files(survey.inspected)
   all_files = survey.inspected.map(found => found.file)
-  prove if survey.inspected.all(found => found.damage is none) { sound == all_files }
+  repairable = survey.repairable_files()
+  prove if survey.inspected.all(found => found.damage is none) { sound == repairable }
   stuck = needs.stranded(sound, newest, possible)
-  on_route = needs.awaiting_repair(all_files, newest, stuck, has_fresh_start)
+  on_route = needs.awaiting_repair(repairable, newest, stuck, has_fresh_start)
   listed = Set.of(kept.files)
   held =
     all_files.filter(file => (on_route.has(file) or named.has(file.name)) and not listed.has(file))
 
   spec safe = protected(survey, kept, held)
-  spec repaired = all_files.filter(file => on_route.has(file))
+  spec repaired = repairable.filter(file => on_route.has(file))
   prove every file in kept.files { safe.has(file) }
   prove every file in repaired { safe.has(file) }
   prove every one in possible {
     every budget: i128 {
-      if budget >= one.limit and has_route(all_files, one.edition, newest, budget) {
+      if budget >= one.limit and has_route(repairable, one.edition, newest, budget) {
         has_route(safe, one.edition, newest, budget)
       }
     }
@@ -570,7 +572,7 @@ fn held_files(
   }
 
   prove every budget: i128 {
-    if not has_fresh_start and has_chain(all_files, no_edition, newest, budget) {
+    if not has_fresh_start and has_chain(repairable, no_edition, newest, budget) {
       has_chain(safe, no_edition, newest, budget)
     }
   } by {

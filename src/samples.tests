@@ -15,6 +15,13 @@ pub fn contents(size: Size) -> Text { "x".repeat(size) }
 
 fn checksum(size: Size) -> Text { codec.hex(sha256.sha256(contents(size))) }
 
+// What can happen to any file after it's published.
+pub table Mishap | reason: Str {
+  missing        | "it's missing"
+  wrong_size     | "its size is wrong"
+  wrong_checksum | "its checksum is wrong"
+}
+
 pub fn names(files: [File]) -> List<Text> { files.map(file => Text(file.name)).sorted() }
 
 // One tablet's entry in the tablets' file.

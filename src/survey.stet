@@ -40,6 +40,11 @@ pub UnknownName is Shown {
 // The listed and waiting files, damaged or not.
 pub spec fn Survey.all_files(self) -> [File] { @inspected.map(found => found.file) }
 
+// The files that would be sound if a good copy of each were put in place.
+pub fn Survey.repairable_files(self) -> List<File> {
+  @inspected.map(found => found.file).filter(file => not file.is_empty_catalog())
+}
+
 pub spec fn Survey.may_hold(self, tablet: Tablet, edition: Int) -> Bool {
   holdings.may_hold(tablet, edition, @all_files(), @index.newest)
 }
