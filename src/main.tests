@@ -420,6 +420,71 @@ test "a broken chain is held until it's repaired, however long that takes" with 
   })
 }
 
+// 2-3 is missing, and only a tablet at edition 1 would have 1-2 held.
+fn with_broken_chain(scene: fn()) {
+  with_folder(3, [catalog(3, 30), update(1, 2, 5), update(2, 3, 5)], () => {
+    remove_file("srv/2-3")
+    scene()
+  })
+}
+
+test "a file that has been held for a month gets a whole grace period afterward" with scenarios {
+  with_broken_chain(() => {
+    for _ in 0..2 {
+      expect holds(run_command(command)) == ["1-2", "2-3"]
+      move_clock(day * 31)
+    }
+
+    write_tablet(3, 20)
+    expect run_command(command).exit_code == 0 and stored() == ["1-2"]
+    move_clock(day * 30 - 1s)
+    expect run_command(command).exit_code == 0 and stored() == ["1-2"]
+    move_clock(1s)
+    expect run_command(command).exit_code == 0 and stored().is_empty()
+  })
+}
+
+test "a waiting file loses its date when it's held, so the next run can't delete it"
+    with scenarios {
+  with_broken_chain(() => {
+    write_tablet(3, 20)
+    expect preview_and_run() == CommandResult {
+      exit_code: 1,
+      stdout: lines([
+        "damaged 2-3: it's missing",
+        "withdraw 1-2",
+        "withdraw 2-3",
+        "listed: 1 file, 30 bytes; waiting: 2 files, 5 bytes; deleted: 0 files, 0 bytes",
+      ]),
+    }
+
+    write_tablets([tablet_entry("recife", 3, 20), tablet_entry("natal", 1, 20)])
+    expect preview_and_run("--grace-days 0") == CommandResult {
+      exit_code: 1,
+      stdout: lines([
+        "damaged 2-3: it's missing",
+        "stranded natal at edition 1: its cheapest route is 30 bytes, and its limit is 20",
+        "hold 1-2",
+        "hold 2-3",
+        "listed: 1 file, 30 bytes; waiting: 2 files, 5 bytes; deleted: 0 files, 0 bytes",
+      ]),
+    }
+
+    write_tablet(3, 20)
+    expect preview_and_run("--grace-days 0") == CommandResult {
+      stdout: "listed: 1 file, 30 bytes; waiting: 2 files, 5 bytes; deleted: 0 files, 0 bytes\n",
+    }
+
+    expect preview_and_run("--grace-days 0") == CommandResult {
+      stdout: lines([
+        "delete 1-2",
+        "delete 2-3",
+        "listed: 1 file, 30 bytes; waiting: 0 files, 0 bytes; deleted: 2 files, 5 bytes",
+      ]),
+    }
+  })
+}
+
 test "the updates after a damaged catalog stay listed, if it's the only one" with scenarios {
   with_server(() => {
     write_index(4, [catalog(1, 90), update(1, 2, 5), update(2, 3, 5), update(2, 4, 10)])
