@@ -1,6 +1,6 @@
 // Generated histories of a server with three tablets, which main.tests plays on the real main.
 import server/scenarios {
-  main_host, move_clock, power_loss, read_file, remove_file, run_command, write_file,
+  CommandResult, main_host, move_clock, power_loss, read_file, remove_file, run_command, write_file,
 }
 import ./index { File, Index }
 import ./ledger
@@ -49,7 +49,7 @@ pub data History { releases: [Release; 4], reports: [Report; 3], steps: [Step; 1
 
 // - `withdrawn_on`: the day on which each waiting file's grace period should have started.
 // - `written`: the files that the publisher has written since the last run that changed anything.
-// - `was_named`: the files that that run was told to keep.
+// - `was_held`: the files that that run held.
 type Server {
   newest: Int = 0,
   published: List<File> = [],
@@ -57,7 +57,7 @@ type Server {
   today: Int = 0,
   withdrawn_on: Map<Text, Int> = Map(),
   written: Set<Text> = Set(),
-  was_named: List<File> = [],
+  was_held: List<File> = [],
 }
 
 fn listed() -> List<File> {
@@ -227,7 +227,7 @@ pub fn compare_with_model(history: History) {
     var deleted = List<File>(), withdrawn_on = Map<Text, Int>()
     for file in known.filter(file => not choice.kept.has(file)) {
       if was_listed.has(file)
-          or server.was_named.has(file)
+          or server.was_held.has(file)
           or (server.written.has(file.name) and was_stored.has(file)) {
         withdrawn_on[file.name] = server.today
       } else if not choice.has_catalog
@@ -268,7 +268,7 @@ pub fn compare_with_model(history: History) {
 
     server.withdrawn_on = withdrawn_on
     server.written = Set()
-    server.was_named = named
+    server.was_held = choice.held
   }
 }
 
@@ -277,21 +277,21 @@ type Changes = Int where 0 <= it <= 32
 pub type Fault = power_cut(Changes) | disk_error(Changes) | no_fault
 pub type Faults = [Fault; 12]
 
-fn run_with_fault(command: Str, fault: Fault) -> Int {
+pub fn run_with_fault(command: Str, fault: Fault) -> CommandResult {
   main_host().edit_disk(disk => match fault {
     :power_cut(changes) => disk.power_loss_after = changes
     :disk_error(changes) => disk.failing_changes = [changes]
     :no_fault => {}
   })
 
-  exit_code = run_command(command).exit_code
+  result = run_command(command)
   if fault is :power_cut(_) { power_loss() }
   main_host().edit_disk(disk => {
     disk.power_loss_after = -1
     disk.failing_changes = []
   })
 
-  exit_code
+  result
 }
 
 // No model can say how far a failed run got, so this only checks that no harm is done.
@@ -306,7 +306,7 @@ pub fn survive_faults(history: History, faults: Faults) {
     (was_usable, named) = (was_listed.filter(is_sound), server.named(step.keep))
     had_catalog = model.cost(was_known.filter(is_sound), 0, server.newest) is not none
     for file in was_listed { last_listed[file.name] = server.today }
-    exit_code = run_with_fault(command, faults[at])
+    exit_code = run_with_fault(command, faults[at]).exit_code
 
     // A power cut may undo a save that was reported to have failed.
     is_undone = faults[at] is :power_cut(_) and listed() != was_listed and replaced.has(listed())

@@ -127,6 +127,18 @@ claim before Folder.save_ledger(_, saved) {
   }
 }
 
+// Rule 13: a held file isn't deleted, and has no date in a saved ledger, so its grace period starts
+// afresh.
+claim before Folder.delete(_, entry) {
+  any plan.make returned planned { not planned.held.has(entry.file) }
+}
+
+claim before Folder.save_ledger(_, saved) {
+  any plan.make returned planned {
+    every entry in saved.entries { entry.since is none or not planned.held.has(entry.file) }
+  }
+}
+
 // Withdraws the catalogs and updates that no tablet needs, and deletes those whose grace period is
 // over.
 data Options {

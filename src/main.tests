@@ -6,7 +6,7 @@ import server/scenarios {
   check_concurrent, power_loss, CommandResult, main_host, move_clock, read_file, remove_file,
   run_command, start_command, write_file,
 }
-import ./histories { Faults, History }
+import ./histories { Fault, Faults, History }
 import ./index { File, Index }
 import ./ledger
 import ./samples { Mishap, catalog, contents, names, tablet_entry, tablets_file, update }
@@ -1168,6 +1168,23 @@ test "whatever fails, named files that are due survive, and the next run keeps t
   })
 }
 
+// Deleting can take a while, so that's where a run is likeliest to be cut off.
+test "a held file loses its date even if the run meets a fault while it's deleting" with scenarios {
+  changes = each(0..=32)
+  fault = each(Fault.power_cut(changes), Fault.disk_error(changes))
+  with_files_due(() => {
+    remove_file("srv/3-4")
+    write_tablet(3, 20)
+    result = histories.run_with_fault(command, fault)
+    if changes == 32 { expect result.exit_code == 1 }  // So no change was left out.
+    if not result.stdout.contains("delete full-1") { return }
+
+    expect holds(result) == ["3-4"]
+    write_tablet(1, 20, at_most: 1)
+    expect run_command("{command} --grace-days 0").exit_code == 0 and waiting().has("3-4")
+  })
+}
+
 // The first run fails after renaming its index, perhaps before the sync. The second sees that
 // index.
 test "a restored file isn't forgotten if two runs in a row are cut off" with scenarios {
@@ -1423,6 +1440,40 @@ test "the rules hold through any history of reports, damage and repairs" (events
       for name in was_stored {
         if not stored().has(name) { expect today - last_listed[name] >= 30 }
       }
+    }
+  })
+}
+
+type HoldReason = no_reason | stranded | at_risk | no_catalog | named
+type FewDays = Int where 0 <= it <= 3
+data Turn { reason: HoldReason, pause: FewDays, grace: FewDays }
+
+// The histories below seldom hold a file and then let it go.
+test "whatever a file was held for, it's deleted a whole grace period after it's let go" (
+  turns: [Turn; 10],
+) with scenarios {
+  with_folder(4, [catalog(2, 9), catalog(4, 40), update(1, 4, 5), update(2, 4, 5)], () => {
+    remove_file("srv/2-4")
+    var days_free: Int? = none  // since the first run that didn't hold 2-4
+    for turn in turns {
+      move_clock(day * turn.pause)
+      days_free = days_free.map(days => days + turn.pause)
+      write_file("srv/full-4", contents(if turn.reason is :no_catalog { 1 } else { 40 }))
+      match turn.reason {
+        :stranded => write_tablet(2, 20)
+        :at_risk => write_tablet(1, 20)
+        else => write_tablet(1, 20, at_most: 1)
+      }
+
+      keep = if turn.reason is :named { "--keep 2-4" } else { "" }
+      result = run_command("{command} --keep full-2 {keep} --grace-days {turn.grace}")
+      is_held = turn.reason is not :no_reason
+      expect holds(result).has("2-4") == is_held
+
+      is_due = not is_held and days_free is some(days) and days >= turn.grace
+      expect result.stdout.contains("delete 2-4") == is_due
+      if is_due { return }
+      days_free = if is_held { none } else { days_free else 0 }
     }
   })
 }
