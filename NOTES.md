@@ -1,7 +1,9 @@
 # Notes
 
 ## Open questions about the spec
-None.
+- A ledger that was saved before rule 13 doesn't say which files were held. Such a file loses its
+  date in the first run that holds it now, but if that run doesn't hold it, the old date stands.
+  Should every date start afresh once instead? That would put off all deletions by a grace period.
 
 ## Rules that must always hold
 1. Every tablet that had a route within its download limit still has one afterward.
@@ -9,7 +11,8 @@ None.
 3. The index never names a file that has been deleted, even after a crash or a power cut.
 4. No file is deleted until it has been out of the index for the whole grace period.
 5. Nothing is deleted but files that this program withdrew, and a dry run changes nothing.
-6. A file that no tablet needs does get withdrawn, and then deleted, except as rules 8 and 10 say.
+6. A file that no tablet needs does get withdrawn, and then deleted, except as rules 8, 10 and 13
+   say.
 7. No run makes the cheapest route cost more from any edition that a tablet may hold.
 8. While no full catalog leads to the newest edition, no file is deleted, and no sound file leaves
    the index.
@@ -20,6 +23,7 @@ None.
 11. `--keep` affects only the files that it names, and only in that run. Without it, a run does and
     prints just what the other rules call for.
 12. An empty catalog is never part of a route, whether kept or held.
+13. A file that has been held gets a whole grace period once it's no longer held.
 
 ## Other rules
 - A run changes nothing, and fails, if no sound file leads to the newest edition, if no tablets are
@@ -54,8 +58,9 @@ None.
   only its reported edition. So under the warning, it counts only files that the run restores, and
   it never counts a named file.
 - A named file is held, and not listed, if it's damaged or leads past `newest`, which would make the
-  index invalid. It has no date while it's named, so its grace period starts with the first run that
-  doesn't name it.
+  index invalid.
+- A hold counts once the run has saved the ledger, which it tries before it deletes anything. A dry
+  run, or one that fails or is killed without saving it, leaves a waiting file its date.
 - A named catalog that doesn't lead to the newest edition doesn't end the warning.
 - A named file is still a listed or waiting file, so its editions count among those that a tablet
   may hold for as long as it's kept.
@@ -67,7 +72,8 @@ None.
 - For rule 8, a catalog leads to the newest edition if its route is made of sound files, listed or
   waiting. So a run that restores such a route doesn't warn, and prunes as usual.
 - A run that warns still withdraws damaged files, and restores what a tablet needs. Waiting files
-  keep their dates, so the first run without the warning deletes those that are due and not needed.
+  keep their dates unless they're held, so the first run without the warning deletes those that are
+  due and not needed.
 - Only the cheapest repairable route from an edition is held, even if its damaged file is lost for
   good. A dearer one is pruned as usual, and damage to its waiting files isn't reported.
 - A file is never deleted by the run that withdraws it, even with `--grace-days 0`. The grace period
@@ -84,8 +90,8 @@ None.
   adds no bytes, but still counts as a file.
 - A file that neither the index nor the ledger names is never touched. So if the ledger is lost, the
   files that it named stay for good.
-- Files that are due are deleted before anything is saved, so that a run can free a full disk. One
-  that can't be deleted doesn't stop the others, but the run fails, and the next one tries again.
+- Files that are due are deleted even if nothing can be saved, so that a run can free a full disk.
+  One that can't be deleted doesn't stop the others, but the run fails, and the next one tries again.
 - A run whose output can't be written, to a full disk or a closed pipe, prints no more but does all
   its work, and then fails. Its log may be on the very disk that it's about to free.
 - A run waits for the folder's lock for as long as it takes. If FOLDER has been replaced by then, or

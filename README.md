@@ -9,6 +9,8 @@ daily.
 Each run checks every file's size and SHA-256, and works out the routes to keep. It withdraws the
 other files from the index, and a later run deletes them once they've been out for 30 days, or
 `--grace-days`. Until then, a file goes back into the index if a tablet turns out to need it.
+A file that's held (see `hold` below) loses its date. Its grace period starts with the first run that
+doesn't hold it, so that run never deletes it, even with `--grace-days 0`.
 
 A route is a chain of updates from the tablet's edition, or a full catalog and any updates after it.
 The cheapest route is kept from every edition that a tablet may hold, affordable or not, and so is
@@ -122,6 +124,7 @@ damaged, and *due* if its grace period is over.
   withdrawal at least `--grace-days` ago, and its modification time is the same as when last seen.
 - A grace period starts only once an index without the file has been saved. When the ledger is
   saved, a file that was found listed again or rewritten loses its old date.
+- A file that a run holds isn't deleted, and has no date in any ledger that the run saves.
 - A file is in the ledger before it leaves the index. The index is synced before a file is deleted
   or the ledger is saved.
 - While no full catalog leads to the newest edition through sound files, listed or waiting, no file
@@ -138,8 +141,8 @@ damaged, and *due* if its grace period is over.
   `--keep` adds. Those routes have one full catalog, and at most one update from each edition. Each
   begins with that catalog or at an edition that a tablet may hold.
 - Unless it fails or is a dry run, a run withdraws every listed file that it doesn't keep, and
-  starts its grace period unless it's named with `--keep`. If a full catalog leads to the newest
-  edition, it also deletes every due file that isn't held.
+  starts its grace period unless it's held. If a full catalog leads to the newest edition, it also
+  deletes every due file that isn't held.
 - Only named files are held if no file is damaged. The same goes if a full catalog leads to the
   newest edition, and every tablet can afford a route from every edition that it may hold.
 
@@ -167,7 +170,8 @@ withdrawn file is listed again for a while and no run saves the ledger meanwhile
   `damaged` lines, the `risk` lines' number, order and costs, the reserve and the summary's sizes.
   In generated histories each run is compared with a plain model. Another test shows that the kept
   routes have no file to spare.
-- Which name a refusal gives, and that a file gets a whole grace period once it's no longer named.
+- Which name a refusal gives, and that a file gets a whole grace period once it's no longer named
+  or held.
 - That a run holds the lock throughout, and notices when another folder takes FOLDER's place.
 - The other exit codes, including when the output is cut off at any line, or the help is lost.
 

@@ -8,8 +8,7 @@ import ./index { File, Index }
 
 pub const file_name = ".withdrawn.json"
 
-// - `since`: none until the file is known to be out of the index on the disk, and while runs are
-//   told to keep it.
+// - `since`: none until the file is known to be out of the index on the disk, and while it's held.
 // - `modified`: the file's time when it was last seen, to notice if another takes its name.
 pub data Withdrawal { file: File, since: Moment?, modified: FileTime? }
 
@@ -68,14 +67,18 @@ pub fn Ledger.without(self, deleted: [File]) -> Ledger {
 }
 
 // Whether `dated` has a grace period to start.
-pub fn Ledger.has_undated(self, named: Set<Text>) -> Bool {
-  @entries.any(entry => entry.since is none and not named.has(entry.file.name))
+pub fn Ledger.has_undated(self, held: Set<File>) -> Bool {
+  @entries.any(entry => entry.since is none and not held.has(entry.file))
 }
 
-// Starts the grace period of each file whose own hasn't started, unless it's named to be kept.
-pub fn Ledger.dated(self, now: Moment, named: Set<Text>) -> Ledger {
+pub fn Ledger.dates_any(self, files: Set<File>) -> Bool {
+  @entries.any(entry => entry.since is not none and files.has(entry.file))
+}
+
+// Starts the grace period of each file whose own hasn't started, unless it's held.
+pub fn Ledger.dated(self, now: Moment, held: Set<File>) -> Ledger {
   claim every entry in @entries {
-    if named.has(entry.file.name) {
+    if held.has(entry.file) {
       result.entries.has(entry)
     } else {
       result.entries.has(Withdrawal { ..entry, since: entry.since else now })
@@ -83,7 +86,7 @@ pub fn Ledger.dated(self, now: Moment, named: Set<Text>) -> Ledger {
   }
 
   entries = @entries.map(entry => {
-    if named.has(entry.file.name) { return entry }
+    if held.has(entry.file) { return entry }
     Withdrawal { ..entry, since: entry.since else now }
   })
 

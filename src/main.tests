@@ -397,6 +397,17 @@ test "files are deleted even if the disk is full" with scenarios {
   })
 }
 
+test "files are deleted even if the disk has no room to note a new hold" with scenarios {
+  with_files_due(() => {
+    remove_file("srv/3-4")
+    write_tablet(3, 20)
+    main_host().edit_disk(disk => disk.free_bytes = 0)
+    result = run_command(command)
+    expect result.exit_code == 2 and holds(result) == ["3-4"]
+    expect stored() == ["1-2", "2-4", "full-4"]
+  })
+}
+
 test "a broken chain is held until it's repaired, however long that takes" with scenarios {
   with_files_due(() => {
     _ = run_command(command)
@@ -1466,7 +1477,7 @@ test "whatever a file was held for, it's deleted a whole grace period after it's
       }
 
       keep = if turn.reason is :named { "--keep 2-4" } else { "" }
-      result = run_command("{command} --keep full-2 {keep} --grace-days {turn.grace}")
+      result = run_command("{command} --keep full-2 --keep 1-4 {keep} --grace-days {turn.grace}")
       is_held = turn.reason is not :no_reason
       expect holds(result).has("2-4") == is_held
 

@@ -17,7 +17,6 @@ pub data Plan {
   reserve: List<File>,  // in the new index only because a tablet may have moved on
   // out of the index, but not to be deleted while they're named or a repair would make them useful
   held: List<File>,
-  named: Set<Text>,  // the files that the run was told to keep
   damaged: List<Inspected>,
   stranded: List<Stranded>,
   at_risk: List<Stranded>,  // each at the earliest later edition where it would be stranded
@@ -239,7 +238,14 @@ pub fn make(
   }
 
   // Rule 10: a named file is listed or held, and has no date. It isn't deleted, or in the reserve.
-  claim if succeeds { identical(result.named, named) }
+  claim if succeeds {
+    every entry in result.ledger.entries {
+      if named.has(entry.file.name) {
+        result.index.lists(entry.file.name) or result.held.has(entry.file)
+      }
+    }
+  }
+
   claim if succeeds {
     every file in survey.all_files() {
       if named.has(file.name) { result.index.files.has(file) or result.held.has(file) }
@@ -264,13 +270,17 @@ pub fn make(
     adds_just_named(survey, if_none_named, named, result.index.files)
   }
 
-  // Rule 6: a file that isn't needed or named keeps its date, and is deleted when it's due, unless
-  // it's held.
+  // Rule 13: a held file has no date.
+  claim if succeeds {
+    every entry in result.ledger.entries { entry.since is none or not result.held.has(entry.file) }
+  }
+
+  // Rule 6: a file that isn't needed or held keeps its date, and is deleted when it's due.
   claim if succeeds {
     every was in survey.ledger.entries {
       if survey.is_undisturbed(was)
           and not result.index.lists(was.file.name)
-          and not named.has(was.file.name) {
+          and not result.held.has(was.file) {
         any entry in result.ledger.entries { entry.file == was.file and entry.since == was.since }
       }
     }
@@ -278,9 +288,7 @@ pub fn make(
 
   claim if succeeds and result.has_fresh_start {
     every entry in result.ledger.entries {
-      if entry.since is some(since) and now - since >= grace {
-        result.to_delete.has(entry) or result.held.has(entry.file)
-      }
+      if entry.since is some(since) and now - since >= grace { result.to_delete.has(entry) }
     }
   }
 
@@ -377,24 +385,21 @@ pub fn make(
   proof more_files_keep_cheapest(survey, tablets, possible, for_tablets.files, kept.files)
 
   (old_names, new_names) = (survey.index.names(), kept.names())
-  next = next_ledger(survey, kept, named)
-  prove every file in survey.index.files { kept.files.has(file) or next.has(file) }
   stranded = needs.stranded(sound, newest, tablets)
   held = held_files(survey, tablets, possible, kept, named, has_fresh_start)
   is_held = Set.of(held)
+  next = next_ledger(survey, kept, is_held)
+  prove every file in survey.index.files { kept.files.has(file) or next.has(file) }
 
   plan = Plan {
     index: kept,
     ledger: next,
     to_withdraw: survey.index.files.filter(file => not new_names.has(file.name)),
     to_restore: kept.files.filter(file => not old_names.has(file.name)),
-    to_delete: next.entries.filter(
-      entry => has_fresh_start and entry.is_due(now, grace) and not is_held.has(entry.file)
-    ),
+    to_delete: next.entries.filter(entry => has_fresh_start and entry.is_due(now, grace)),
     reserve: reserve(survey, tablets, for_tablets, has_fresh_start)
       .filter(file => not named.has(file.name)),
     held,
-    named,
     damaged: survey.inspected.filter(found => {
       found.damage is not none and (old_names.has(found.file.name) or is_held.has(found.file))
     }),
@@ -608,20 +613,18 @@ fn reserve(survey: Survey, tablets: [Tablet], kept: Index, has_fresh_start: Bool
 }
 
 // Has an entry for each file that's out of the old index or the new. A file that's in either has no
-// date, so its grace period can't run while tablets may see it. Nor has one that's named.
-fn next_ledger(survey: Survey, kept: Index, named: Set<Text>) -> Ledger {
+// date, so its grace period can't run while tablets may see it. Nor has one that's held.
+fn next_ledger(survey: Survey, kept: Index, held: Set<File>) -> Ledger {
   claim every entry in result.entries {
     if entry.since is not none {
       not kept.lists(entry.file.name)
-        and not named.has(entry.file.name)
+        and not held.has(entry.file)
         and is_carried_over(survey, entry)
     }
   }
 
   claim every was in survey.ledger.entries {
-    if survey.is_undisturbed(was)
-        and not kept.lists(was.file.name)
-        and not named.has(was.file.name) {
+    if survey.is_undisturbed(was) and not kept.lists(was.file.name) and not held.has(was.file) {
       any entry in result.entries { entry.file == was.file and entry.since == was.since }
     }
   }
@@ -650,7 +653,7 @@ fn next_ledger(survey: Survey, kept: Index, named: Set<Text>) -> Ledger {
         if survey.inspected[i].file == was.file
             and survey.is_undisturbed(was)
             and not kept.lists(was.file.name)
-            and not named.has(was.file.name) {
+            and not held.has(was.file) {
           any entry in entries { entry.file == was.file and entry.since == was.since }
         }
       }
@@ -660,7 +663,7 @@ fn next_ledger(survey: Survey, kept: Index, named: Set<Text>) -> Ledger {
     if old_names.has(name) and new_names.has(name) { continue }
     is_listed = old_names.has(name) or new_names.has(name)
     since = if not is_listed
-        and not named.has(name)
+        and not held.has(found.file)
         and earlier.get(name) is some(was)
         and not was.is_replaced(found.modified) {
       was.since

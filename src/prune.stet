@@ -16,14 +16,14 @@ pub spec fn was_deleted(file: File) -> Bool {
   any Folder.delete(_, entry) returned _ { entry.file == file }
 }
 
-// Whether this ledger has each file that the plan leaves waiting, with a date unless it's named.
+// Whether this ledger has each file that the plan leaves waiting, with a date unless it's held.
 pub spec fn is_settled(settled: Ledger, plan: Plan) -> Bool {
   every planned in plan.ledger.entries {
     plan.index.lists(planned.file.name)
       or was_deleted(planned.file)
       or any entry in settled.entries {
         entry.file == planned.file
-          and (entry.since is not none or plan.named.has(entry.file.name))
+          and (entry.since is not none or plan.held.has(entry.file))
           and entry.modified == planned.modified
           and (planned.since is none or entry.since == planned.since)
       }
@@ -76,7 +76,7 @@ pub fn carry_out(folder: Folder, survey: Survey, plan: Plan, edit report: Report
       if entry.since is some(since) {
         plan.ledger.entries.has(entry)
           or (not plan.index.lists(entry.file.name)
-            and not plan.named.has(entry.file.name)
+            and not plan.held.has(entry.file)
             and Folder.save_index(_, plan.index) returned _
             and last Clock.now returned since)
       }
@@ -102,17 +102,26 @@ pub fn carry_out(folder: Folder, survey: Survey, plan: Plan, edit report: Report
     every entry in plan.to_delete { Folder.delete(_, entry) returned _ }
   }
 
-  // Every withdrawn file that's still there is then in the ledger, with a date unless it's named.
+  // Every withdrawn file that's still there is then in the ledger, with a date unless it's held.
   claim if succeeds or fails NotAllDeleted {
     (Folder.save_ledger never called and is_settled(survey.ledger, plan))
       or (last Folder.save_ledger(_, saved) returned _ and is_settled(saved, plan))
   }
 
-  must_save_index = plan.index != survey.index or plan.ledger.has_undated(plan.named)
+  held = Set.of(plan.held)
+  must_save_index = plan.index != survey.index or plan.ledger.has_undated(held)
   has_work = must_save_index or not plan.to_delete.is_empty() or plan.ledger != survey.ledger
-  if has_work { folder.confirm_index() }
+  if has_work {
+    folder.confirm_index()
 
-  // This comes before the saves, since a full disk has no room for them until it's done.
+    // A held file loses its date first, in case the run is cut off while it's deleting. If that
+    // fails, as on a full disk, the saves below try again and report it.
+    if survey.ledger.dates_any(held) {
+      folder.save_ledger(plan.ledger) catch _ {}
+    }
+  }
+
+  // This comes before the other saves, since a full disk has no room for them until it's done.
   deleted = delete_all(folder, plan.to_delete, edit report)
   remaining = plan.ledger.without(deleted)
 
@@ -124,7 +133,7 @@ pub fn carry_out(folder: Folder, survey: Survey, plan: Plan, edit report: Report
   }
 
   // The clock is read only now, when no tablet can get the old index.
-  settled = remaining.outside(plan.index).dated(Clock.now(), plan.named)
+  settled = remaining.outside(plan.index).dated(Clock.now(), held)
   prove is_settled(settled, plan)
   if has_work { folder.save_ledger(settled) }
   report.summary(survey, plan, settled.files(), deleted)
