@@ -1281,6 +1281,28 @@ test "a file that's listed again while the folder is being checked isn't deleted
   })
 }
 
+test "the last due file isn't deleted if it's listed again once the first has gone" with scenarios {
+  operation = each(1..=200)
+  with_files_due(() => {
+    (result, was_listed) = sim.pause_at_file_operation(
+      operation,
+      1m,
+      () => run_command(command),
+      _ => {
+        is_time = not stored().has("full-1") and stored().has("2-3")
+        if is_time { write_index(4, current_index().files + [update(3, 4, 9)]) }
+        is_time
+      },
+    )
+
+    if operation == 200 { expect was_listed is none }  // So no operation was left out.
+    if was_listed == true {
+      expect listed().has("3-4") and index_names_only_stored_files()
+      expect result.exit_code == 2
+    }
+  })
+}
+
 test "a due file that's written while the folder is being checked isn't deleted" with scenarios {
   operation = each(1..=200)
   with_files_due(() => {
