@@ -1,4 +1,5 @@
 // These tests run the real main on a simulated machine.
+import file_details
 import io
 import printf
 import sim
@@ -1300,6 +1301,88 @@ test "the last due file isn't deleted if it's listed again once the first has go
       expect listed().has("3-4") and index_names_only_stored_files()
       expect result.exit_code == 2
     }
+  })
+}
+
+type IndexChange =
+  | rewritten
+  | replaced
+  | disguised  // rewritten in place, with its old size and modification time
+  | same_bytes
+  | removed
+  | whole_folder
+
+// Changes the index as a publisher that skips the lock might.
+fn change_index(change: IndexChange) {
+  was = read_file("srv/index.json") else panic("there's an index until now")
+  relisting = was.replace(`"name": "2-4"`, `"name": "3-4"`)
+  expect relisting != was
+  if change is :whole_folder { return replace_folder(stored() + [".withdrawn.json"]) }
+
+  main_host().run_function(() => {
+    modified = io.open("srv/index.json").stat().modified
+    match change {
+      :rewritten => io.open_to_write("srv/index.json").add("\n")
+      :replaced => io.save("srv/index.json", relisting)
+      :disguised => {
+        io.open_to_write("srv/index.json").write_at(0, relisting)
+        file_details.set_times("srv/index.json", modified, modified)
+      }
+      :same_bytes => io.save("srv/index.json", was)
+      :removed => io.remove("srv/index.json")
+      :whole_folder => {}
+    }
+  })
+}
+
+test "however the index changes during the deletions, one more file goes at most" with scenarios {
+  (change, will_save, operation) = (each(IndexChange.all), each(false, true), each(1..=120))
+  with_files_due(() => {
+    if will_save { write_tablet(2, 20) }  // 1-2 is then to be withdrawn, and 3-4 restored.
+    (result, paused) = sim.pause_at_file_operation(
+      operation,
+      1m,
+      () => run_command(command),
+      _ => {
+        left = stored()
+        is_deleting = not left.has("full-1") and waiting() == ["2-3", "3-4", "full-1"]
+        if is_deleting { change_index(change) }
+        (is_deleting, left, read_file("srv/index.json"))
+      },
+    )
+
+    // So no operation was left out.
+    if operation == 120 { expect paused?.0 != true }
+    some((true, left, index_left)) = paused else return
+    folder_name = if change is :whole_folder { "old" } else { "srv" }
+    expect left.count(name => read_file("{folder_name}/{name}") is none) <= 1
+    expect read_file("srv/index.json") == index_left
+    expect result.exit_code == 2 and result.stderr.contains("changed")
+
+    write_index(4, [catalog(4, 100), update(1, 2, 5), update(2, 4, 10)])
+    write_tablet(1, 20, at_most: 1)
+    expect run_command("{command} --grace-days 0").exit_code == 0
+    expect run_command("{command} --grace-days 0").exit_code == 0
+    expect stored() == listed() and waiting().is_empty()
+  })
+}
+
+test "however the index changes while the folder is being checked, the run only fails"
+    with scenarios {
+  (change, grace_days, during_checks) = (each(IndexChange.all), each(30, 31), 20)
+  with_files_due(() => {
+    (result, changed) = sim.pause_at_file_operation(
+      during_checks,
+      1m,
+      () => run_command("{command} --grace-days {grace_days}"),
+      _ => {
+        change_index(change)
+        contents_of("srv")
+      },
+    )
+
+    expect result.exit_code == 2 and result.stderr.contains("changed")
+    expect changed == contents_of("srv") and not result.stdout.contains("delete ")
   })
 }
 

@@ -54,6 +54,20 @@ pub fn carry_out(folder: Folder, survey: Survey, plan: Plan, edit report: Report
     plan.to_delete.has(entry) and Folder.confirm_index returned _
   }
 
+  // Rule 14: the index is checked anew before each deletion, and a failed check ends the run.
+  claim before Folder.delete(_, _) {
+    Folder.check_unchanged returned _
+      and Folder.check_unchanged never failed
+      and (after Folder.delete(_, _) returned _ { Folder.check_unchanged returned _ })
+      and after Folder.delete(_, _) failed _ { Folder.check_unchanged returned _ }
+  }
+
+  claim before Folder.save_index(_, _) { Folder.check_unchanged never failed }
+  claim if succeeds {
+    Folder.check_unchanged never failed
+      and after Folder.delete(_, _) returned _ { Folder.check_unchanged returned _ }
+  }
+
   // The ledger drops a file that's listed, so the index mustn't be one that a failed run never
   // synced.
   claim before Folder.save_ledger(_, _) { Folder.confirm_index returned _ }
