@@ -24,6 +24,7 @@
     prints just what the other rules call for.
 12. An empty catalog is never part of a route, whether kept or held.
 13. A file that has been held gets a whole grace period once it's no longer held.
+14. Once the index has changed under a run, it deletes one more file at most.
 
 ## Other rules
 - A run changes nothing, and fails, if no sound file leads to the newest edition, if no tablets are
@@ -97,5 +98,9 @@
 - A run waits for the folder's lock for as long as it takes. If FOLDER has been replaced by then, or
   is a link that now leads elsewhere, it takes the new folder's lock and prunes that one. It never
   changes two folders.
-- A run fails if it sees that the index or the folder has been replaced without the lock, but it can
-  miss a change that comes just before a save or a deletion.
+- An index that's rewritten, replaced or removed under a run counts as changed even if its bytes are
+  the same, and so does one whose folder is replaced. A new mode, owner or hard link doesn't count.
+  Once the run has saved an index of its own, only other bytes or another folder do. A dry run
+  doesn't look.
+- A run that's stopped by such a change prints no summary. The files that it deleted may still be in
+  the ledger, and then the next run prints their `delete` lines again, as it does after a crash.

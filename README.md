@@ -79,6 +79,11 @@ listed: 2 files, 3,905 bytes; waiting: 0 files, 0 bytes; deleted: 1 file, 3,893 
   files are directly in FOLDER. Whatever publishes an edition has to hold the folder's lock while it
   adds files and edits the index, as `flock FOLDER publish.sh` does. A run holds it throughout. The
   publisher also has to sync its files and the folder, or a power cut can undo its changes.
+- **If a publisher skips the lock** and rewrites or replaces the index, the run deletes nothing more,
+  leaves that index as it is, and exits with 2. The next run finishes the job. The index is checked
+  before each deletion, so **the one file that the run was about to delete may still go,** even if
+  it has just been listed again. Only the lock prevents that, or the loss of an edit that comes
+  between the last check and the run's own save of the index.
 - **An edition never changes.** The publisher has to issue corrected prices as a new edition, since
   a withdrawn file with the old ones could otherwise come back.
 - **TABLETS** has each tablet's last reported edition, which is 0 if it has none, and the most bytes
@@ -125,6 +130,8 @@ damaged, and *due* if its grace period is over.
 - A grace period starts only once an index without the file has been saved. When the ledger is
   saved, a file that was found listed again or rewritten loses its old date.
 - A file that a run holds isn't deleted, and has no date in any ledger that the run saves.
+- The index is checked anew before each deletion. If a check fails, the run deletes nothing more,
+  saves no index, and doesn't succeed. That a check notices each kind of change is only tested.
 - A file is in the ledger before it leaves the index. The index is synced before a file is deleted
   or the ledger is saved.
 - While no full catalog leads to the newest edition through sound files, listed or waiting, no file
@@ -176,9 +183,10 @@ withdrawn file is listed again for a while and no run saves the ledger meanwhile
 - The other exit codes, including when the output is cut off at any line, or the help is lost.
 
 **Checked at run time:** that the index, the ledger and the tablets' file are valid, and that the
-index and the folder haven't been replaced without the lock. That's checked before the first
-deletion and before the index is saved, so it's no substitute for the lock: a file that's listed
-again while others are being deleted can still be deleted.
+index and the folder haven't been changed without the lock. That's checked before each deletion,
+before the index is saved, and before the summary. Between deletions the index's bytes are only read
+again if its change time has moved. So on a disk with coarse times, a rewrite in place can be missed
+there if it keeps the size and comes in the same tick as the write before it.
 
 A run that checks 146,000 files (2.5 GB, already in memory) for 100,000 tablets takes about 2 s,
 however far behind they are, and about 7 s if it deletes nine in ten of the files.

@@ -1,14 +1,22 @@
 // The server's folder, locked for the length of a run.
 import error
 import file_changes { PendingFile, SaveOptions }
+import file_details
 import io
-import system { OpenFile }
+import system { FileTime, OpenFile }
+import unix { Metadata }
 import ./index { File, Index }
 import ./ledger { Ledger, Withdrawal }
 import ./survey { Survey }
 
-// `index_seen` is the index as it was when the lock was taken.
-pub type Folder { path: Path, files: io.Folder, lock: io.Lock, index_seen: List<u8> }
+// `index_details` and `index_seen` are the index as it was when the lock was taken.
+pub type Folder {
+  path: Path,
+  files: io.Folder,
+  lock: io.Lock,
+  index_details: Metadata,
+  index_seen: List<u8>,
+}
 
 // Waits for the publisher, or another run, to let go of the folder. Dry runs can share it.
 pub fn Folder.open(path: Path, is_dry_run: Bool) -> Folder {
@@ -30,8 +38,10 @@ pub fn Folder.open(path: Path, is_dry_run: Bool) -> Folder {
 
     // Whoever had the lock may have put a new folder in this one's place.
     if leads_to(path, files) {
+      index_details = file_details.metadata_in(files, index.file_name)
+        else fail files.error(index.file_name, :missing)
       index_seen = files.read(index.file_name)
-      return Folder { path, files, lock, index_seen }
+      return Folder { path, files, lock, index_details, index_seen }
     }
   }
 }
@@ -105,7 +115,7 @@ pub fn Folder.save_index(self, saved: Index) {
   claim before file_changes.with_uncommitted_file_in(_, name, _, _) { name == index.file_name }
   claim before OpenFile.write_at(_, at, bytes) { at == 0 and bytes == saved.encode().bytes }
   claim before PendingFile.commit(_) {
-    OpenFile.write_at returned _ and Folder.check_unchanged returned _
+    OpenFile.write_at returned _ and Folder.check_unchanged(_, none) returned _
   }
 
   claim if succeeds { PendingFile.commit returned _ }
@@ -119,7 +129,7 @@ pub fn Folder.save_index(self, saved: Index) {
       fail @files.error(index.file_name, reason)
     }
 
-    @check_unchanged()
+    _ = @check_unchanged()
     draft.commit()
   })
 }
@@ -131,23 +141,50 @@ pub fn Folder.confirm_index(self) {
   claim if succeeds {
     io.Folder.sync(_, index.file_name) returned _
       and io.Folder.sync(_, "") returned _
-      and Folder.check_unchanged returned _
+      and Folder.check_unchanged(_, none) returned _
   }
 
   @files.sync(index.file_name)
   @sync_names()
-  @check_unchanged()
+  _ = @check_unchanged()
 }
 
-// Fails if the index has been edited without the lock, or the whole folder has been replaced.
-fn Folder.check_unchanged(self) {
+// Fails if the index has been rewritten or replaced without the lock, or the whole folder has.
+//
+// Returns the index's change time, which moves with any write, even if the writer puts the
+// modification time back. It also moves with a chmod or a new hard link, so then the bytes decide.
+// Pass the last result as `compared_at`, to save reading them again while it's the same.
+pub fn Folder.check_unchanged(self, compared_at: FileTime? = none) -> FileTime {
+  claim never uses files except [files.read]
   claim if succeeds {
-    leads_to returned true and any io.Folder.read(_, name, _) returned bytes {
+    leads_to returned true and any file_details.metadata_in(_, name) returned some(found) {
+      name == index.file_name
+        and found.is_same_file(@index_details)
+        and (found.size, found.modified) == (@index_details.size, @index_details.modified)
+        and found.changed == result
+    }
+  }
+
+  claim if succeeds and compared_at != result {
+    any io.Folder.read(_, name, _) returned bytes {
       name == index.file_name and bytes == @index_seen
     }
   }
 
-  if not leads_to(@path, @files) or @files.read(index.file_name) != @index_seen {
+  if leads_to(@path, @files)
+      and file_details.metadata_in(@files, index.file_name) is some(found)
+      and found.is_same_file(@index_details)
+      and (found.size, found.modified) == (@index_details.size, @index_details.modified)
+      and (compared_at == found.changed or @files.read(index.file_name) == @index_seen) {
+    return found.changed
+  }
+
+  fail @files.error(index.file_name, :changed)
+}
+
+// Takes the place of `check_unchanged` once the run has saved an index of its own.
+pub fn Folder.check_still_saved(self, saved: Index) {
+  if not leads_to(@path, @files) or @files.read(index.file_name) != saved.encode().bytes {
     fail @files.error(index.file_name, :changed)
   }
 }

@@ -1386,6 +1386,45 @@ test "however the index changes while the folder is being checked, the run only 
   })
 }
 
+test "a run also fails if the index that it has saved is changed" with scenarios {
+  operation = each(1..=140)
+  with_server(() => {
+    (result, was_changed) = sim.pause_at_file_operation(
+      operation,
+      1m,
+      () => run_command(command),
+      _ => {
+        is_undated = (read_file("srv/.withdrawn.json") else "").contains(`"since": null`)
+        is_time = not listed().has("full-1") and is_undated
+        if is_time { publish(update(4, 5, 1)) }
+        is_time
+      },
+    )
+
+    if operation == 140 { expect was_changed is none }  // So no operation was left out.
+    expect listed().has("4-5") == (was_changed == true)
+    expect result.exit_code == if was_changed == true { 2 } else { 0 }
+  })
+}
+
+test "a change to the index's permissions, or a new link to it, doesn't stop a run" with scenarios {
+  operation = each(1..=140)
+  with_files_due(() => {
+    (result, paused) = sim.pause_at_file_operation(
+      operation,
+      1m,
+      () => run_command(command),
+      _ => main_host().run_function(() => {
+        file_details.chmod("srv/index.json", 0o640)
+        file_details.make_hard_link("srv/index.json", "srv/backup")
+      }),
+    )
+
+    if operation == 140 { expect paused is none }  // So no operation was left out.
+    expect result.exit_code == 0 and stored() == listed()
+  })
+}
+
 test "a due file that's written while the folder is being checked isn't deleted" with scenarios {
   operation = each(1..=200)
   with_files_due(() => {

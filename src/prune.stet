@@ -1,4 +1,5 @@
 // Carries out a plan, in an order that's safe to cut off at any point.
+import system { FileTime }
 import ./folder { Folder }
 import ./index { File }
 import ./ledger { Ledger, Withdrawal }
@@ -32,6 +33,7 @@ pub spec fn is_settled(settled: Ledger, plan: Plan) -> Bool {
 
 pub fn carry_out(folder: Folder, survey: Survey, plan: Plan, edit report: Report) {
   claim never uses files except [
+    files.read,
     Folder.confirm_index,
     Folder.delete,
     Folder.sync_names,
@@ -150,13 +152,15 @@ pub fn carry_out(folder: Folder, survey: Survey, plan: Plan, edit report: Report
   settled = remaining.outside(plan.index).dated(Clock.now(), held)
   prove is_settled(settled, plan)
   if has_work { folder.save_ledger(settled) }
+  if must_save_index { folder.check_still_saved(plan.index) } else { _ = folder.check_unchanged() }
   report.summary(survey, plan, settled.files(), deleted)
   if deleted.size < plan.to_delete.size {
     fail NotAllDeleted { count: plan.to_delete.size - deleted.size }
   }
 }
 
-// Returns the files that are gone. One that can't be deleted doesn't hold up the rest.
+// Returns the files that are gone. One that can't be deleted doesn't hold up the rest, but a change
+// to the index does, since it may list any of them again.
 fn delete_all(folder: Folder, due: [Withdrawal], edit report: Report) -> List<File> {
   claim if succeeds {
     every file in result {
@@ -174,11 +178,12 @@ fn delete_all(folder: Folder, due: [Withdrawal], edit report: Report) -> List<Fi
 
   if due.is_empty() { return [] }
 
-  var deleted = List<File>()
+  var deleted = List<File>(), compared_at: FileTime? = none
   for done, entry in due {
     invariant deleted.size <= done
     invariant deleted.size < done or every i in 0..done { Folder.delete(_, due[i]) returned _ }
 
+    compared_at = folder.check_unchanged(compared_at)
     folder.delete(entry) catch e {
       Log.line("prune-updates: {e}")
       continue
