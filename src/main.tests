@@ -717,7 +717,9 @@ fn with_later_routes_due(scene: fn()) {
     ])
 
     expect preview_and_run() == CommandResult {
+      exit_code: 1,
       stdout: lines([
+        "ahead olinda at edition 9: the newest is 4",
         "withdraw 1-2",
         "withdraw 2-3",
         "withdraw 2-4",
@@ -840,11 +842,44 @@ test "a tablet is at risk at a dead end" with scenarios {
   })
 }
 
+test "each report from past the newest edition gets a line, and an `at_most` doesn't"
+    with scenarios {
+  files: List<File> = [catalog(2, 28), catalog(3, 30), update(1, 2, 5), update(2, 3, 0)]
+  with_folder(3, files, () => {
+    remove_file("srv/full-2")
+    write_tablets([
+      tablet_entry("olinda", 4, 5),
+      tablet_entry("recife", 2, 20, at_most: 99),
+      tablet_entry("natal", 212, 500),
+    ])
+
+    expect preview_and_run() == CommandResult {
+      exit_code: 1,
+      stdout: lines([
+        "damaged full-2: it's missing",
+        "ahead olinda at edition 4: the newest is 3",
+        "ahead natal at edition 212: the newest is 3",
+        "stranded olinda at edition 4: its cheapest route is 30 bytes, and its limit is 5",
+        "hold full-2",
+        "withdraw full-2",
+        "withdraw 1-2",
+        "listed: 2 files, 30 bytes; waiting: 2 files, 5 bytes; deleted: 0 files, 0 bytes",
+      ]),
+    }
+  })
+}
+
 test "an id can't add a line to the report" with scenarios {
   with_folder(4, [catalog(4, 40), update(1, 4, 17), update(1, 2, 9)], () => {
-    write_tablets([tablet_entry(`a\nb`, 1, 5), tablet_entry(`a\nb`, 1, 20)])
+    write_tablets([
+      tablet_entry(`a\nb`, 1, 5),
+      tablet_entry(`a\nb`, 1, 20),
+      tablet_entry(`a\nb`, 5, 40),
+    ])
+
     id = printf.replace_control_chars("a\nb")
-    expect run_command(command).stdout.lines().first_items(2) == [
+    expect run_command(command).stdout.lines().first_items(3) == [
+      "ahead {id} at edition 5: the newest is 4",
       "stranded {id} at edition 1: its cheapest route is 17 bytes, and its limit is 5",
       "risk {id} at edition 2: its cheapest route is 40 bytes, and its limit is 20",
     ]
