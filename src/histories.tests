@@ -245,7 +245,15 @@ pub fn compare_with_model(history: History) {
 
     damaged =
       known.filter(file => not sound.has(file) and (was_listed.has(file) or choice.held.has(file)))
-    var alarms = labeled("damaged", damaged) + choice.stranded.map(id => "stranded {id}")
+    ahead = server.fleet
+      .filter(tablet => tablet.edition > server.newest)
+      .map(tablet => "ahead {tablet.id} at edition {tablet.edition}: the newest is {server.newest}")
+    expect result.stdout.lines()[damaged.size..].first_items(ahead.size).join("\n")
+      == ahead.join("\n")
+
+    var alarms = labeled("damaged", damaged)
+      + headings(ahead.join("\n"))
+      + choice.stranded.map(id => "stranded {id}")
     if not choice.has_catalog { alarms.push("warning no") }
     var expected = alarms
       + headings(choice.risks.join("\n"))

@@ -207,6 +207,13 @@ fn run(options: Options) -> Outcome {
   claim Folder.survey.calls.size <= 1, prune.carry_out.calls.size <= 1
   claim if succeeds and not options.dry_run { prune.carry_out returned _ }
 
+  // A run never says that all is well if a tablet is ahead of the folder.
+  claim if succeeds and result is :done {
+    any plan.make(survey, fleet, _, _, _) returned _ {
+      every tablet in fleet { tablet.edition <= survey.index.newest }
+    }
+  }
+
   // The reports are read after the wait for the lock, however long that was.
   claim before read_tablets(_) { Folder.open returned _ }
 
