@@ -47,6 +47,8 @@
   run begins. So a `risk` line can end when the last file that names its edition is deleted.
 - A tablet that reports 0, or an edition later than the newest, can only use a full catalog, and
   holds no later edition, whatever its `at_most`.
+- Each report from past the newest edition gets an `ahead` line, even if it's also stranded. These
+  come after the `damaged` lines and before `stranded`, in the order of the tablets' file.
 - `at_most` is read like `edition` and `limit`, so it's invalid with an exponent or above 2^63 - 1.
 - A tablet never ages out. Its routes are kept for as long as it's in the tablets' file. If it's
   there twice, each report counts by itself, with its own limit and `at_most`.

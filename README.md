@@ -98,16 +98,17 @@ listed: 2 files, 3,905 bytes; waiting: 0 files, 0 bytes; deleted: 1 file, 3,893 
 |-|-|
 | `withdraw`, `restore`, `delete` | A file left the index, went back into it, or was deleted. |
 | `damaged` | A file is missing, has the wrong size or checksum, or is a catalog that's listed with 0 bytes, so it's kept out of the index. An empty update is sound. A withdrawn file is only reported if it's held. |
+| `ahead` | A tablet reports an edition later than the newest, as in `ahead natal-11 at edition 212: the newest is 3`. TABLETS may be the wrong file. The run prunes as usual, so look before the grace period is over. An `at_most` past the newest gets no line. |
 | `stranded` | A tablet can't afford any route from its reported edition. Its cheapest is kept anyway, if it has one. |
 | `risk` | A tablet isn't stranded, but would be at a later edition that it may hold. The line names the earliest, as in `risk natal-11 at edition 20: it has no route`. It doesn't change the exit code, since the tablet may well not be there. |
 | `hold` | A file is out of the index but won't be deleted, because it's on the cheapest route that repairs would give a tablet from an edition that it may hold and can't afford a route from, or a new tablet that has no catalog. No repair can help an empty catalog, so routes through one don't count. A file that's named with `--keep` and can't be listed is held too. Put a good copy of the damaged file in place, and run again. |
 | `warning` | No full catalog leads to the newest edition. Until that's mended, nothing is deleted and only damaged files are withdrawn, so the folder grows. |
 | `reserve` | The files in the new index that wouldn't be there if each tablet held only its reported edition, as in `reserve: 2 files, 17 bytes`. It comes just before the summary, which counts them as listed, and is left out if there are none. A named file never counts. |
 
-It exits with 0 if all is well, with 1 if it did its work but printed `damaged`, `stranded` or
-`warning`, and with 2 if it failed or couldn't write its output. It's always safe to run again after
-a failure or a crash. If no sound file leads to the newest edition, it names the listed files that
-are damaged, changes nothing, and exits with 2.
+It exits with 0 if all is well, with 1 if it did its work but printed `damaged`, `ahead`,
+`stranded` or `warning`, and with 2 if it failed or couldn't write its output. It's always safe to
+run again after a failure or a crash. If no sound file leads to the newest edition, it names the
+listed files that are damaged, changes nothing, and exits with 2.
 
 ## How far it's checked
 **Proved** of a whole run, for any options, index, ledger and tablets. A file is *sound* if it isn't
@@ -122,6 +123,7 @@ damaged, and *due* if its grace period is over.
 - A tablet is stranded exactly when the new index has no route that it can afford from its reported
   edition. Any other is at risk exactly when the sound files have none from a later edition that it
   may hold, and the earliest such edition is found.
+- A run that finds a report from past the newest edition never concludes that all is well.
 - If every report's `at_most` is its own `edition`, no tablet is at risk and there's no reserve.
 
 *Deleting*
@@ -174,9 +176,9 @@ withdrawn file is listed again for a while and no run saves the ledger meanwhile
   gaps, empty files, three tablets with and without bounds, named files, damage, repairs and several
   failed runs in a row.
 - Just which files are kept and held, including ties, and what's reported, including a refusal's
-  `damaged` lines, the `risk` lines' number, order and costs, the reserve and the summary's sizes.
-  In generated histories each run is compared with a plain model. Another test shows that the kept
-  routes have no file to spare.
+  `damaged` lines, the `ahead` lines, the `risk` lines' number, order and costs, the reserve and the
+  summary's sizes. In generated histories each run is compared with a plain model. Another test
+  shows that the kept routes have no file to spare.
 - Which name a refusal gives, and that a file gets a whole grace period once it's no longer named
   or held.
 - That a run holds the lock throughout, and notices when another folder takes FOLDER's place.

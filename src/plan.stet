@@ -18,6 +18,7 @@ pub data Plan {
   // out of the index, but not to be deleted while they're named or a repair would make them useful
   held: List<File>,
   damaged: List<Inspected>,
+  ahead: List<Tablet>,  // the reports from past the newest edition, as with the wrong tablets' file
   stranded: List<Stranded>,
   at_risk: List<Stranded>,  // each at the earliest later edition where it would be stranded
   has_fresh_start: Bool,
@@ -351,6 +352,12 @@ pub fn make(
       and any found in survey.inspected { found.damage is not none }
   }
 
+  claim if succeeds {
+    every tablet in tablets {
+      result.ahead.has(tablet) == (tablet.edition > survey.index.newest)
+    }
+  }
+
   // A tablet is called stranded just if the new index has no route that it can afford.
   claim if succeeds {
     every tablet in tablets {
@@ -403,6 +410,7 @@ pub fn make(
     damaged: survey.inspected.filter(found => {
       found.damage is not none and (old_names.has(found.file.name) or is_held.has(found.file))
     }),
+    ahead: tablets.filter(tablet => tablet.edition > newest),
     stranded,
     at_risk: at_risk(survey, tablets),
     has_fresh_start,
@@ -678,7 +686,10 @@ fn next_ledger(survey: Survey, kept: Index, held: Set<File>) -> Ledger {
 }
 
 pub fn Plan.needs_attention(self) -> Bool {
-  not @damaged.is_empty() or not @stranded.is_empty() or not @has_fresh_start
+  not @damaged.is_empty()
+    or not @ahead.is_empty()
+    or not @stranded.is_empty()
+    or not @has_fresh_start
 }
 
 // Files that keep the cheapest route for each possible report keep it from every edition that a

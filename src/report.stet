@@ -7,6 +7,7 @@ import ./inspection { Inspected }
 import ./needs { Stranded }
 import ./plan { Plan }
 import ./survey { Survey }
+import ./tablets { Tablet }
 
 pub type Action = hold | delete | restore | withdraw
 
@@ -38,6 +39,7 @@ pub fn Report.damage(edit self, damaged: [Inspected]) {
 
 pub fn Report.findings(edit self, plan: Plan) {
   @damage(plan.damaged)
+  @print(plan.ahead.map(tablet => "ahead {position(tablet)}: the newest is {plan.index.newest}"))
   @print(plan.stranded.map(stranded => "stranded {shortfall(stranded)}"))
   @print(plan.at_risk.map(stranded => "risk {shortfall(stranded)}"))
   @actions(:hold, plan.held)
@@ -54,7 +56,11 @@ fn shortfall(stranded: Stranded) -> Text {
     "it has no route"
   }
 
-  "{printf.replace_control_chars(tablet.id)} at edition {tablet.edition}: {reason}"
+  "{position(tablet)}: {reason}"
+}
+
+fn position(tablet: Tablet) -> Text {
+  "{printf.replace_control_chars(tablet.id)} at edition {tablet.edition}"
 }
 
 pub fn Report.actions(edit self, action: Action, files: [File]) {

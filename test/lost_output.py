@@ -56,7 +56,7 @@ with open("srv/index.json", "w") as file:
 
 write_tablets((1, 20, 1), (3, 20, 3))
 subprocess.run(COMMAND, check=True, stdout=subprocess.DEVNULL)
-write_tablets((1, 20, 1), (3, 5))
+write_tablets((1, 20, 1), (3, 5), (9, 100))
 os.remove("srv/2-5")
 shutil.copytree("srv", "prepared")
 untouched = folder_state()
@@ -65,7 +65,7 @@ whole = run(stdout=subprocess.PIPE).stdout
 finished = folder_state()
 lines = whole.splitlines(keepends=True)
 kinds = {line.split()[0].decode() for line in lines}
-assert kinds == set("damaged stranded risk hold delete restore withdraw reserve: listed:".split()), whole
+assert kinds == set("damaged ahead stranded risk hold delete restore withdraw reserve: listed:".split()), whole
 
 print("A log that fills up before a line, or in the middle of one.")
 for count, line in enumerate(lines):
