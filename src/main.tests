@@ -1508,6 +1508,20 @@ test "a folder that's replaced while a run waits for its lock lists no missing f
   })
 }
 
+test "a run that has waited 10 seconds for the lock says only that" with scenarios {
+  with_server(() => {
+    pruner = main_host().run_function(() => {
+      _lock = io.lock("srv/")
+      started = start_command(command)
+      expect started.wait_for_exit(12s) is none
+      started
+    })
+
+    expect pruner.wait_for_exit(1s) == 0 and listed() == ["1-2", "2-4", "full-4"]
+    expect pruner.stderr() == "prune-updates: waiting for the lock on srv\n"
+  })
+}
+
 fn contents_of(folder_name: Str) -> List<Text?> {
   (names(history()) + ["index.json", ".withdrawn.json"]).map(
     name => read_file("{folder_name}/{name}")
