@@ -22,6 +22,9 @@ pub type Folder {
 pub fn Folder.open(path: Path, is_dry_run: Bool) -> Folder {
   claim never uses files except [files.read, io.Folder.open_to_edit, io.Folder.lock]
   claim if is_dry_run { io.Folder.open_to_edit never called }
+
+  // A wait with no end would have the library advise ending whoever has the lock.
+  claim before io.Folder.lock(_, wait, _) { wait <= 1m }
   claim before io.Folder.read(_, _, _) {
     io.Folder.lock(shared: is_dry_run) returned _ and last leads_to(path) returned true
   }

@@ -1522,6 +1522,36 @@ test "a run that has waited 10 seconds for the lock says only that" with scenari
   })
 }
 
+type Wait = Int where 0 <= it <= 30  // in seconds
+
+// The publisher has one folder's lock for a while, and then that of a copy that takes its place.
+test "however a run's wait goes, it's mentioned once, after 10 seconds in all" (
+  first: Wait,
+  second: Wait,
+  is_dry_run: Bool,
+  has_slash: Bool,
+) with scenarios {
+  folder_name = if has_slash { "./srv/" } else { "srv" }
+  notice = "prune-updates: waiting for the lock on {folder_name}\n"
+  with_server(() => {
+    pruner = main_host().run_function(() => {
+      first_lock = io.lock("srv/")
+      started = start_command("{folder_name} tablets.json {if is_dry_run { "-n" } else { "" }}")
+      expect started.wait_for_exit(1s * first + 250ms) is none
+      expect started.stderr() == if first >= 10 { notice } else { "" }
+
+      replace_folder(stored())
+      _second_lock = io.lock("srv/")
+      _ = take first_lock
+      expect started.wait_for_exit(1s * second + 250ms) is none
+      started
+    })
+
+    expect pruner.wait_for_exit(1s) == 0
+    expect pruner.stderr() == if first + second >= 10 { notice } else { "" }
+  })
+}
+
 fn contents_of(folder_name: Str) -> List<Text?> {
   (names(history()) + ["index.json", ".withdrawn.json"]).map(
     name => read_file("{folder_name}/{name}")
