@@ -99,7 +99,7 @@
   its work, and then fails. Its log may be on the very disk that it's about to free.
 - A run waits for the folder's lock for as long as it takes. If FOLDER has been replaced by then, or
   is a link that now leads elsewhere, it takes the new folder's lock and prunes that one. It never
-  changes two folders.
+  changes two folders. The 10 seconds before it says that it's waiting count both waits together.
 - An index that's rewritten, replaced or removed under a run counts as changed even if its bytes are
   the same, and so does one whose folder is replaced. A new mode, owner or hard link doesn't count.
   Once the run has saved an index of its own, only other bytes or another folder do. A dry run

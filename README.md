@@ -77,8 +77,10 @@ listed: 2 files, 3,905 bytes; waiting: 0 files, 0 bytes; deleted: 1 file, 3,893 
 ## Files
 - **FOLDER/index.json** is what tablets read, as above. Editions are whole numbers from 1, and the
   files are directly in FOLDER. Whatever publishes an edition has to hold the folder's lock while it
-  adds files and edits the index, as `flock FOLDER publish.sh` does. A run holds it throughout. The
-  publisher also has to sync its files and the folder, or a power cut can undo its changes.
+  adds files and edits the index, as `flock FOLDER publish.sh` does. A run holds it throughout, and
+  waits for it for as long as it takes. After 10 seconds it says so, once, on standard error:
+  `prune-updates: waiting for the lock on srv`. The publisher also has to sync its files and the
+  folder, or a power cut can undo its changes.
 - **If a publisher skips the lock** and rewrites or replaces the index, the run deletes nothing more,
   leaves that index as it is, and exits with 2. The next run finishes the job. The index is checked
   before each deletion, so **the one file that the run was about to delete may still go,** even if
@@ -181,7 +183,8 @@ withdrawn file is listed again for a while and no run saves the ledger meanwhile
   shows that the kept routes have no file to spare.
 - Which name a refusal gives, and that a file gets a whole grace period once it's no longer named
   or held.
-- That a run holds the lock throughout, and notices when another folder takes FOLDER's place.
+- That a run holds the lock throughout, what it says while it waits, and that it notices when
+  another folder takes FOLDER's place.
 - The other exit codes, including when the output is cut off at any line, or the help is lost.
 
 **Checked at run time:** that the index, the ledger and the tablets' file are valid, and that the

@@ -9,6 +9,8 @@ import ./index { File, Index }
 import ./ledger { Ledger, Withdrawal }
 import ./survey { Survey }
 
+const quiet_wait = 10s  // how long a run waits for the lock before it says so
+
 // `index_details` and `index_seen` are the index as it was when the lock was taken.
 pub type Folder {
   path: Path,
@@ -35,9 +37,10 @@ pub fn Folder.open(path: Path, is_dry_run: Bool) -> Folder {
     }
   }
 
+  var notice_at: MonotonicTime? = Clock.monotonic() + quiet_wait
   loop {
     files = if is_dry_run { io.Folder.open_to_read(path) } else { io.Folder.open_to_edit(path) }
-    lock = files.lock(shared: is_dry_run)
+    lock = wait_for_lock(path, files, is_dry_run, edit notice_at)
 
     // Whoever had the lock may have put a new folder in this one's place.
     if leads_to(path, files) {
@@ -45,6 +48,25 @@ pub fn Folder.open(path: Path, is_dry_run: Bool) -> Folder {
         else fail files.error(index.file_name, :missing)
       index_seen = files.read(index.file_name)
       return Folder { path, files, lock, index_details, index_seen }
+    }
+  }
+}
+
+// Waits for as long as it takes. If that's past `notice_at`, it says so, and sets that to none.
+fn wait_for_lock(
+  path: Path,
+  files: io.Folder,
+  is_shared: Bool,
+  edit notice_at: MonotonicTime?,
+) -> io.Lock {
+  loop {
+    wait = if notice_at is some(at) { (at - Clock.monotonic()).clamp(0s, quiet_wait) } else { 1m }
+    return files.lock(wait, shared: is_shared) catch io.Error { reason: :busy, .. } {
+      if notice_at.take() is not none {
+        Log.line("prune-updates: waiting for the lock on {system.unquoted_line(path.display())}")
+      }
+
+      continue
     }
   }
 }

@@ -1509,11 +1509,12 @@ test "a folder that's replaced while a run waits for its lock lists no missing f
 }
 
 test "a run that has waited 10 seconds for the lock says only that" with scenarios {
+  wait = each(12s, 10m)
   with_server(() => {
     pruner = main_host().run_function(() => {
       _lock = io.lock("srv/")
       started = start_command(command)
-      expect started.wait_for_exit(12s) is none
+      expect started.wait_for_exit(wait) is none
       started
     })
 
