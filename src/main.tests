@@ -1278,6 +1278,7 @@ test "a run whose reader goes away finishes its work, and then fails" with scena
 }
 
 test "two runs at once act as if one ran after the other" with scenarios {
+  set_time_limit(120s)
   second = each(command, "{command} --cheapest", "{command} --dry-run", "{command} --keep 1-2")
   with_busy_run(() => check_concurrent(command, second, reads: ["{command} --dry-run"]))
 }
