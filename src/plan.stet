@@ -420,8 +420,6 @@ pub fn make(
     if has_route(plan.index.files, tablet.edition, newest, tablet.limit) {
       has_route(sound, tablet.edition, newest, tablet.limit)
     }
-  } by {
-    needs.more_files_keep_route(plan.index.files, sound, tablet.edition, newest, tablet.limit)
   }
 
   prove every budget: i128 {
