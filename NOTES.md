@@ -94,7 +94,8 @@
 - A file that neither the index nor the ledger names is never touched. So if the ledger is lost, the
   files that it named stay for good.
 - Files that are due are deleted even if nothing can be saved, so that a run can free a full disk.
-  One that can't be deleted doesn't stop the others, but the run fails, and the next one tries again.
+  One that can't be deleted doesn't stop the others, but the run fails, and the next one tries
+  again.
 - A run whose output can't be written, to a full disk or a closed pipe, prints no more but does all
   its work, and then fails. Its log may be on the very disk that it's about to free.
 - A run waits for the folder's lock for as long as it takes. If FOLDER has been replaced by then, or

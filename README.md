@@ -9,8 +9,8 @@ daily.
 Each run checks every file's size and SHA-256, and works out the routes to keep. It withdraws the
 other files from the index, and a later run deletes them once they've been out for 30 days, or
 `--grace-days`. Until then, a file goes back into the index if a tablet turns out to need it.
-A file that's held (see `hold` below) loses its date. Its grace period starts with the first run that
-doesn't hold it, so that run never deletes it, even with `--grace-days 0`.
+No grace period runs while a file is held (see `hold` below). A whole one starts with the first run
+that doesn't hold it, so that run never deletes it, even with `--grace-days 0`.
 
 A route is a chain of updates from the tablet's edition, or a full catalog and any updates after it.
 The cheapest route is kept from every edition that a tablet may hold, affordable or not, and so is
@@ -81,11 +81,11 @@ listed: 2 files, 3,905 bytes; waiting: 0 files, 0 bytes; deleted: 1 file, 3,893 
   waits for it for as long as it takes. After 10 seconds it says so, once, on standard error:
   `prune-updates: waiting for the lock on srv`. The publisher also has to sync its files and the
   folder, or a power cut can undo its changes.
-- **If a publisher skips the lock** and rewrites or replaces the index, the run deletes nothing more,
-  leaves that index as it is, and exits with 2. The next run finishes the job. The index is checked
-  before each deletion, so **the one file that the run was about to delete may still go,** even if
-  it has just been listed again. Only the lock prevents that, or the loss of an edit that comes
-  between the last check and the run's own save of the index.
+- **If a publisher skips the lock** and rewrites or replaces the index, the run deletes nothing
+  more, leaves that index as it is, and exits with 2. The next run finishes the job. The index is
+  checked before each deletion, so **the one file that the run was about to delete may still go,**
+  even if it has just been listed again. And an edit is lost if it comes in the instant between a
+  check and the run's own save of the index. Only the lock prevents those.
 - **An edition never changes.** The publisher has to issue corrected prices as a new edition, since
   a withdrawn file with the old ones could otherwise come back.
 - **TABLETS** has each tablet's last reported edition, which is 0 if it has none, and the most bytes

@@ -1,5 +1,8 @@
 # Reviews
 
+Points 2, 13, 14 and 15 below have since been mended, and so has the advice about the lock. The
+owner has settled 9 as built, and left the others as they are.
+
 ## 2027-01-09, at 95be17a
 **No bug was found.** These were tried on the built program:
 - 10,000 runs in random histories, against a new model written for this review. They had ties, empty
