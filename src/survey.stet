@@ -42,6 +42,10 @@ pub spec fn Survey.all_files(self) -> [File] { @inspected.map(found => found.fil
 
 // The files that would be sound if a good copy of each were put in place.
 pub fn Survey.repairable_files(self) -> List<File> {
+  claim every file: File {
+    result.has(file) == (@all_files().has(file) and (file.kind is :update or file.size > 0))
+  }
+
   @inspected.map(found => found.file).filter(file => not file.is_empty_catalog())
 }
 
