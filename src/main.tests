@@ -1430,8 +1430,9 @@ test "a run also fails if the index that it has saved is changed" with scenarios
       1m,
       () => run_command(command),
       _ => {
-        is_undated = (read_file("srv/.withdrawn.json") else "").contains(`"since": null`)
-        is_time = not listed().has("full-1") and is_undated
+        // The index has been saved, and the ledger has yet to get its dates.
+        is_time = not listed().has("full-1")
+          and ledger.parse(read_file("srv/.withdrawn.json") else "").has_undated(Set())
         if is_time { publish(update(4, 5, 1)) }
         is_time
       },

@@ -26,7 +26,7 @@ def write_tablets(*reports):
 def folder_state():
     with open("srv/index.json") as index, open("srv/.withdrawn.json") as ledger:
         entries = json.load(ledger)["entries"]
-        waiting = [(entry["file"], entry["since"] is None) for entry in entries]
+        waiting = [(entry["file"], "since" in entry) for entry in entries]
         return sorted(os.listdir("srv")), json.load(index), waiting
 
 
