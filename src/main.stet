@@ -52,7 +52,7 @@ claim before Folder.save_index(_, saved) {
   every Folder.delete(_, entry) returned _ { not saved.lists(entry.file.name) }
 }
 
-// Rule 12: no tablet is ever offered a catalog with nothing in it.
+// Rule 2: no tablet is ever offered a catalog with nothing in it.
 claim before Folder.save_index(_, saved) {
   every file in saved.files { file.kind is :update or file.size > 0 }
 }
@@ -105,7 +105,7 @@ claim before Folder.save_ledger(_, saved) {
   }
 }
 
-// Rule 10: a named file is never deleted. It's in a saved index if it can be, and has no date in a
+// Rule 9: a named file is never deleted. It's in a saved index if it can be, and has no date in a
 // saved ledger, so its grace period starts afresh.
 claim before Folder.delete(_, entry) {
   any cli.read<Options>(_, _, _, _, _) returned options { not options.names(entry.file.name) }
@@ -127,7 +127,7 @@ claim before Folder.save_ledger(_, saved) {
   }
 }
 
-// Rule 13: a held file isn't deleted, and has no date in a saved ledger, so its grace period starts
+// Rule 4: a held file isn't deleted, and has no date in a saved ledger, so its grace period starts
 // afresh.
 claim before Folder.delete(_, entry) {
   any plan.make returned planned { not planned.held.has(entry.file) }

@@ -198,7 +198,7 @@ pub fn make(
     }
   }
 
-  // Rule 12: an empty catalog is never listed, and is only held if it's named.
+  // Rule 2: an empty catalog is never listed, and is only held if it's named.
   claim if succeeds {
     every file in result.index.files { file.kind is :update or file.size > 0 }
   }
@@ -238,7 +238,7 @@ pub fn make(
     }
   }
 
-  // Rule 10: a named file is listed or held, and has no date. It isn't deleted, or in the reserve.
+  // Rule 9: a named file is listed or held, and has no date. It isn't deleted, or in the reserve.
   claim if succeeds {
     every entry in result.ledger.entries {
       if named.has(entry.file.name) {
@@ -265,13 +265,13 @@ pub fn make(
     every file in result.reserve { not named.has(file.name) }
   }
 
-  // Rule 11: names add just their own files to the new index, and take none from it.
+  // Rule 9: names add just their own files to the new index, and take none from it.
   claim if succeeds and named.is_empty() { result.index.files == if_none_named }
   claim if succeeds {
     adds_just_named(survey, if_none_named, named, result.index.files)
   }
 
-  // Rule 13: a held file has no date.
+  // Rule 4: a held file has no date.
   claim if succeeds {
     every entry in result.ledger.entries { entry.since is none or not result.held.has(entry.file) }
   }
@@ -368,7 +368,7 @@ pub fn make(
 
   claim if succeeds { are_all_risks(result.at_risk, survey, tablets) }
 
-  // Rule 9. The claims about what's kept and held then speak only of the reported editions.
+  // If no tablet can have moved on, the claims above speak only of the reported editions.
   claim if succeeds and holdings.are_all_exact(tablets) {
     result.at_risk.is_empty() and result.reserve.is_empty()
   }

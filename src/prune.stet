@@ -56,7 +56,7 @@ pub fn carry_out(folder: Folder, survey: Survey, plan: Plan, edit report: Report
     plan.to_delete.has(entry) and Folder.confirm_index returned _
   }
 
-  // Rule 14: the index is checked anew before each deletion, and a failed check ends the run.
+  // Rule 10: the index is checked anew before each deletion, and a failed check ends the run.
   claim before Folder.delete(_, _) {
     Folder.check_unchanged returned _
       and Folder.check_unchanged never failed
