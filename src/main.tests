@@ -1153,6 +1153,137 @@ test "the help explains --keep" with scenarios {
   with_server(() => { expect run_command("--help").stdout.contains("--keep NAME") })
 }
 
+// Two ties: 1-4 costs as much as full-4, and 2-4 as much as 2-3 and 3-4 together.
+fn with_tied_routes(scene: fn()) {
+  files: List<File> = [
+    update(1, 4, 12),
+    update(2, 3, 4),
+    update(3, 4, 4),
+    update(2, 4, 8),
+    catalog(4, 12),
+  ]
+
+  with_folder(4, files, () => {
+    write_tablets([
+      tablet_entry("natal", 1, 12, at_most: 1),
+      tablet_entry("recife", 2, 8, at_most: 2),
+    ])
+
+    scene()
+  })
+}
+
+test "a tie goes to the catalog, and then to the file that leads furthest" with scenarios {
+  with_tied_routes(() => {
+    expect preview_and_run() == CommandResult {
+      stdout: lines([
+        "withdraw 1-4",
+        "withdraw 2-3",
+        "withdraw 3-4",
+        "listed: 2 files, 20 bytes; waiting: 3 files, 20 bytes; deleted: 0 files, 0 bytes",
+      ]),
+    }
+  })
+}
+
+test "a sound file that's held for its name alone raises no alarm" with scenarios {
+  with_tied_routes(() => {
+    _ = run_command(command)
+    write_file("srv/full-2", contents(10))
+    write_index(2, [catalog(2, 10)])  // The publisher has taken back editions 3 and 4.
+    write_tablet(2, 8)
+    expect preview_and_run("--keep 3-4") == CommandResult {
+      stdout: lines([
+        "hold 3-4",
+        "listed: 1 file, 10 bytes; waiting: 3 files, 20 bytes; deleted: 0 files, 0 bytes",
+      ]),
+    }
+  })
+}
+
+test "files that are held for a name and for a route all come back once they're repaired"
+    with scenarios {
+  with_folder(3, [catalog(1, 25), catalog(3, 30), update(1, 2, 5), update(2, 3, 5)], () => {
+    write_file("srv/full-1", "y".repeat(25))
+    remove_file("srv/2-3")
+    write_tablet(1, 20)
+    expect preview_and_run("--keep full-1") == CommandResult {
+      exit_code: 1,
+      stdout: lines([
+        "damaged full-1: its checksum is wrong",
+        "damaged 2-3: it's missing",
+        "stranded recife at edition 1: its cheapest route is 30 bytes, and its limit is 20",
+        "hold full-1",
+        "hold 1-2",
+        "hold 2-3",
+        "withdraw full-1",
+        "withdraw 1-2",
+        "withdraw 2-3",
+        "listed: 1 file, 30 bytes; waiting: 3 files, 30 bytes; deleted: 0 files, 0 bytes",
+      ]),
+    }
+
+    write_file("srv/full-1", contents(25))
+    write_file("srv/2-3", contents(5))
+    expect preview_and_run("--keep full-1 --grace-days 0") == CommandResult {
+      stdout: lines([
+        "restore full-1",
+        "restore 1-2",
+        "restore 2-3",
+        "listed: 4 files, 65 bytes; waiting: 0 files, 0 bytes; deleted: 0 files, 0 bytes",
+      ]),
+    }
+  })
+}
+
+// This is spelled out, so that it stays as earlier versions wrote it.
+fn saved_ledger_entry(file: File, since: Str) -> Text {
+  """
+    \{"file": \{"name": "{file.name}", "kind": "catalog", "to": {file.to}, "size": {file.size},
+    "sha256": "{file.sha256}"}, "since": "{since}", "modified": "1577836800000000000"}
+    """
+}
+
+test "a saved ledger's dates stand, except for a file that has been written since" with scenarios {
+  with_folder(4, [catalog(4, 1200)], () => {
+    entries = [
+      saved_ledger_entry(catalog(1, 10), "2020-01-02T00:00:00Z"),
+      saved_ledger_entry(catalog(2, 20), "2020-01-02T00:00:00Z"),
+      saved_ledger_entry(catalog(3, 30), "2999-01-02T00:00:00Z"),
+    ]
+
+    write_file("srv/.withdrawn.json", "\{\"entries\": [{entries.join(", ")}]}")
+    write_file("srv/full-2", contents(20))
+    write_file("srv/notes.txt", "never listed")
+    write_tablet(4, 0)
+    expect preview_and_run() == CommandResult {
+      stdout: lines([
+        "delete full-1",
+        "listed: 1 file, 1,200 bytes; waiting: 2 files, 20 bytes; deleted: 1 file, 0 bytes",
+      ]),
+    }
+
+    expect run_command("{command} -n --grace-days 0") == CommandResult {
+      stdout: lines([
+        "delete full-2",
+        "listed: 1 file, 1,200 bytes; waiting: 1 file, 0 bytes; deleted: 1 file, 20 bytes",
+        "dry run: nothing was changed",
+      ]),
+    }
+
+    write_tablets([])
+    expect run_command("{command} --grace-days 0")
+      == refusal(`"tablets.json": no tablets are listed`)
+    expect read_file("srv/full-2") == contents(20)
+  })
+}
+
+test "an index that has a name twice stops the run" with scenarios {
+  with_folder(2, [catalog(1, 10), catalog(2, 10), catalog(1, 10)], () => {
+    expect run_command(command) == refusal(`"srv/index.json": "full-1" is listed twice`)
+  })
+}
+
 // The next run has every kind of work: it deletes full-1 and 2-3, restores 3-4, and withdraws 1-2
 // and 2-4.
 fn with_busy_run(scene: fn()) {
