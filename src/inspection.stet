@@ -61,21 +61,3 @@ pub spec fn names_differ(inspected: [Inspected]) -> Bool {
     every j, other in inspected { i == j or one.file.name != other.file.name }
   }
 }
-
-pub fn sound_files(inspected: [Inspected]) -> List<File> {
-  claim every file in result {
-    any found in inspected { found.file == file and found.damage is none }
-  }
-
-  claim every found in inspected {
-    if found.damage is none { result.has(found.file) }
-  }
-
-  claim if names_differ(inspected) { index.names_differ(result) }
-
-  claim if inspected.all(found => found.damage is none) {
-    result == inspected.map(found => found.file)
-  }
-
-  inspected.filter(found => found.damage is none).map(found => found.file)
-}

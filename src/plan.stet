@@ -1,7 +1,7 @@
 // Works out all that a run will do, before it does any of it.
 import ./holdings
 import ./index { File, Index, no_edition }
-import ./inspection { Inspected, sound_files }
+import ./inspection { Inspected }
 import ./ledger { Ledger, Withdrawal }
 import ./needs { Stranded, has_route }
 import ./routes { has_chain }
@@ -86,7 +86,7 @@ spec fn may_strand(kept: Index, survey: Survey, tablets: [Tablet]) -> Bool {
 spec fn are_all_risks(risks: [Stranded], survey: Survey, tablets: [Tablet]) -> Bool {
   opaque
 
-  (sound, newest) = (sound_files(survey.inspected), survey.index.newest)
+  (sound, newest) = (survey.sound_files(), survey.index.newest)
   (every one in risks {
     any tablet in tablets {
       one.is_about(tablet)
@@ -145,7 +145,7 @@ pub fn make(
   )
   spec if_none_named = index_for_tablets(survey, tablets, reports).0.files
 
-  claim fails == not sound_files(survey.inspected).any(file => file.to == survey.index.newest)
+  claim fails == not survey.sound_files().any(file => file.to == survey.index.newest)
   claim if succeeds { result.index.newest == survey.index.newest }
 
   // Rule 1: no tablet loses a route that the old index gave it.
@@ -160,12 +160,7 @@ pub fn make(
   // Nor does it go without one that withdrawn files could give it.
   claim if succeeds {
     every tablet in tablets {
-      if has_route(
-        sound_files(survey.inspected),
-        tablet.edition,
-        survey.index.newest,
-        tablet.limit,
-      ) {
+      if has_route(survey.sound_files(), tablet.edition, survey.index.newest, tablet.limit) {
         has_route(result.index.files, tablet.edition, survey.index.newest, tablet.limit)
       }
     }
@@ -178,13 +173,13 @@ pub fn make(
   }
 
   claim if succeeds {
-    survey.keeps_cheapest(sound_files(survey.inspected), result.index.files, tablets)
+    survey.keeps_cheapest(survey.sound_files(), result.index.files, tablets)
   }
 
   // A new or wiped tablet can start as cheaply as before.
   claim if succeeds {
     every budget: i128 {
-      if has_chain(sound_files(survey.inspected), no_edition, survey.index.newest, budget) {
+      if has_chain(survey.sound_files(), no_edition, survey.index.newest, budget) {
         has_chain(result.index.files, no_edition, survey.index.newest, budget)
       }
     }
@@ -379,7 +374,7 @@ pub fn make(
   }
 
   newest = survey.index.newest
-  sound = sound_files(survey.inspected)
+  sound = survey.sound_files()
   if not sound.any(file => file.to == newest) {
     fail NewestIsUnreachable { newest, damaged: survey.listed_damage() }
   }
@@ -437,7 +432,7 @@ pub fn make(
 fn index_for_tablets(survey: Survey, tablets: [Tablet], possible: [Tablet]) -> (Index, Bool) {
   proved require holdings.stand_for(possible, tablets, survey.all_files(), survey.index.newest)
 
-  spec sound = sound_files(survey.inspected)
+  spec sound = survey.sound_files()
   claim result.0.newest == survey.index.newest and index.names_differ(result.0.files)
   claim every file in result.0.files { sound.has(file) }
   claim has_only_routes(result.0.files, survey, tablets)
@@ -454,7 +449,7 @@ fn index_for_tablets(survey: Survey, tablets: [Tablet], possible: [Tablet]) -> (
     result.0 == next_index(survey, needs.needed(sound, survey.index.newest, tablets), result.1)
   }
 
-  needed = needs.needed(sound_files(survey.inspected), survey.index.newest, possible)
+  needed = needs.needed(survey.sound_files(), survey.index.newest, possible)
   has_fresh_start = needed.any(file => file.start() == no_edition)
   kept = next_index(survey, needed, has_fresh_start)
 
@@ -471,21 +466,21 @@ fn index_for_tablets(survey: Survey, tablets: [Tablet], possible: [Tablet]) -> (
 // every sound file that's listed then stays.
 fn next_index(survey: Survey, needed: [File], has_fresh_start: Bool) -> Index {
   proved require index.names_differ(needed)
-  proved require every file in needed { sound_files(survey.inspected).has(file) }
+  proved require every file in needed { survey.sound_files().has(file) }
 
   claim result.newest == survey.index.newest and index.names_differ(result.files)
   claim if has_fresh_start { result.files == needed }
   claim every file in needed { result.files.has(file) }
   claim has_fresh_start or every file in survey.usable_files() { result.files.has(file) }
   claim every file in result.files {
-    sound_files(survey.inspected).has(file) and (needed.has(file) or survey.index.lists(file.name))
+    survey.sound_files().has(file) and (needed.has(file) or survey.index.lists(file.name))
   }
 
   if has_fresh_start {
     return Index { newest: survey.index.newest, files: copy needed }
   }
 
-  sound = sound_files(survey.inspected)
+  sound = survey.sound_files()
   prove every file in survey.usable_files() { sound.has(file) }
 
   (on_route, old_names) = (Set.of(needed), survey.index.names())
@@ -501,18 +496,18 @@ fn next_index(survey: Survey, needed: [File], has_fresh_start: Bool) -> Index {
 // refuse an index with a file that leads past the newest edition.
 fn with_named(survey: Survey, for_tablets: Index, named: Set<Text>) -> Index {
   proved require for_tablets.newest == survey.index.newest and index.names_differ(for_tablets.files)
-  proved require every file in for_tablets.files { sound_files(survey.inspected).has(file) }
+  proved require every file in for_tablets.files { survey.sound_files().has(file) }
 
   claim result.newest == survey.index.newest and index.names_differ(result.files)
   claim if named.is_empty() { result == for_tablets }
   claim adds_just_named(survey, for_tablets.files, named, result.files)
   claim every file in for_tablets.files { result.files.has(file) }
-  claim every file in result.files { sound_files(survey.inspected).has(file) }
+  claim every file in result.files { survey.sound_files().has(file) }
 
   if named.is_empty() { return for_tablets }
 
   (newest, anyway) = (survey.index.newest, Set.of(for_tablets.files))
-  files = sound_files(survey.inspected)
+  files = survey.sound_files()
     .filter(file => anyway.has(file) or (named.has(file.name) and file.to <= newest))
   Index { newest, files }
 }
@@ -528,9 +523,9 @@ fn held_files(
   has_fresh_start: Bool,
 ) -> List<File> {
   proved require holdings.stand_for(possible, tablets, survey.all_files(), survey.index.newest)
-  proved require every file in kept.files { sound_files(survey.inspected).has(file) }
+  proved require every file in kept.files { survey.sound_files().has(file) }
   proved require needs.keeps_cheapest(
-    sound_files(survey.inspected),
+    survey.sound_files(),
     kept.files,
     survey.index.newest,
     possible,
@@ -556,7 +551,7 @@ fn held_files(
   }
 
   newest = survey.index.newest
-  sound = sound_files(survey.inspected)
+  sound = survey.sound_files()
   all_files = survey.inspected.map(found => found.file)
   repairable = survey.repairable_files()
   prove if survey.inspected.all(found => found.damage is none) { sound == repairable }
@@ -605,15 +600,15 @@ fn at_risk(survey: Survey, tablets: [Tablet]) -> List<Stranded> {
 
   newest = survey.index.newest
   known = holdings.editions(survey.inspected.map(found => found.file), newest)
-  needs.at_risk(sound_files(survey.inspected), newest, tablets, known)
+  needs.at_risk(survey.sound_files(), newest, tablets, known)
 }
 
 // The files of the new index that it wouldn't have if each tablet held just its reported edition.
 fn reserve(survey: Survey, tablets: [Tablet], kept: Index, has_fresh_start: Bool) -> List<File> {
-  spec as_reported = needs.needed(sound_files(survey.inspected), survey.index.newest, tablets)
+  spec as_reported = needs.needed(survey.sound_files(), survey.index.newest, tablets)
   claim if kept == next_index(survey, as_reported, has_fresh_start) { result.is_empty() }
 
-  needed = needs.needed(sound_files(survey.inspected), survey.index.newest, tablets)
+  needed = needs.needed(survey.sound_files(), survey.index.newest, tablets)
   kept_anyway = next_index(survey, needed, has_fresh_start).names()
   kept.files.filter(file => not kept_anyway.has(file.name))
 }
@@ -700,15 +695,14 @@ proof fn more_files_keep_cheapest(
   kept: [File],
 ) {
   require holdings.stand_for(possible, tablets, survey.all_files(), survey.index.newest)
-  require needs.keeps_cheapest(sound_files(survey.inspected), needed, survey.index.newest, possible)
+  require needs.keeps_cheapest(survey.sound_files(), needed, survey.index.newest, possible)
   require every file in needed { kept.has(file) }
-  claim needs.keeps_cheapest(sound_files(survey.inspected), kept, survey.index.newest, possible)
+  claim needs.keeps_cheapest(survey.sound_files(), kept, survey.index.newest, possible)
   claim needs.keeps_cheapest(survey.usable_files(), kept, survey.index.newest, possible)
-  claim survey.keeps_cheapest(sound_files(survey.inspected), kept, tablets)
+  claim survey.keeps_cheapest(survey.sound_files(), kept, tablets)
   claim survey.keeps_cheapest(survey.usable_files(), kept, tablets)
 
-  (sound, usable, newest) =
-    (sound_files(survey.inspected), survey.usable_files(), survey.index.newest)
+  (sound, usable, newest) = (survey.sound_files(), survey.usable_files(), survey.index.newest)
   prove every one in possible {
     every budget: i128 {
       if has_route(sound, one.edition, newest, budget)

@@ -2,7 +2,7 @@
 import io
 import ./holdings
 import ./index { File, Index, no_edition }
-import ./inspection { Inspected, sound_files }
+import ./inspection { Inspected }
 import ./ledger { Ledger, Withdrawal }
 import ./needs { has_route }
 import ./routes { has_chain }
@@ -40,6 +40,22 @@ pub UnknownName is Shown {
 // The listed and waiting files, damaged or not.
 pub spec fn Survey.all_files(self) -> [File] { @inspected.map(found => found.file) }
 
+// The listed and waiting files that aren't damaged.
+pub fn Survey.sound_files(self) -> List<File> {
+  claim every file in result {
+    any found in @inspected { found.file == file and found.damage is none }
+  }
+
+  claim every found in @inspected {
+    if found.damage is none { result.has(found.file) }
+  }
+
+  claim index.names_differ(result)
+  claim if @inspected.all(found => found.damage is none) { result == @all_files() }
+
+  @inspected.filter(found => found.damage is none).map(found => found.file)
+}
+
 // The files that would be sound if a good copy of each were put in place.
 pub fn Survey.repairable_files(self) -> List<File> {
   claim every file: File {
@@ -75,7 +91,7 @@ pub spec fn Survey.knows(self, name: Str) -> Bool {
 
 // Whether the index may have this file.
 pub spec fn Survey.can_list(self, file: File) -> Bool {
-  sound_files(@inspected).has(file) and file.to <= @index.newest
+  @sound_files().has(file) and file.to <= @index.newest
 }
 
 pub spec fn Survey.is_damaged(self, name: Str) -> Bool {
@@ -90,9 +106,7 @@ pub spec fn Survey.usable_files(self) -> [File] {
 // Whether a full catalog leads to the newest edition, through sound files that are listed or
 // waiting.
 pub spec fn Survey.has_fresh_start(self) -> Bool {
-  any budget: i128 {
-    has_chain(sound_files(@inspected), no_edition, @index.newest, budget)
-  }
+  any budget: i128 { has_chain(@sound_files(), no_edition, @index.newest, budget) }
 }
 
 // Whether this entry's file is still out of the index, and nobody has written it since the last
