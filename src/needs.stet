@@ -318,6 +318,27 @@ pub proof fn more_files_keep_route(
   routes.more_files_keep_chain(few, more, no_edition, newest, budget)  // if it's a fresh start
 }
 
+pub proof fn more_files_keep_cheapest(
+  files: [File],
+  few: [File],
+  more: [File],
+  newest: Int,
+  tablets: [Tablet],
+) {
+  require keeps_cheapest(files, few, newest, tablets), every file in few { more.has(file) }
+  claim keeps_cheapest(files, more, newest, tablets)
+
+  prove every tablet in tablets {
+    every budget: i128 {
+      if has_route(few, tablet.edition, newest, budget) {
+        has_route(more, tablet.edition, newest, budget)
+      }
+    }
+  } by {
+    more_files_keep_route(few, more, tablet.edition, newest, budget)
+  }
+}
+
 pub proof fn more_budget_keeps_route(
   files: [File],
   edition: Int,

@@ -3,6 +3,7 @@ import ./holdings
 import ./index { File, Index, no_edition }
 import ./inspection { Inspected }
 import ./ledger { Ledger, Withdrawal }
+import ./listing { Listing }
 import ./needs { Stranded, has_route }
 import ./routes { has_chain }
 import ./survey { Survey }
@@ -103,34 +104,6 @@ spec fn are_all_risks(risks: [Stranded], survey: Survey, tablets: [Tablet]) -> B
     }
 }
 
-// Whether these files are just one chain from each edition that needs one. Without a fresh start,
-// there may also be files that are listed anyway.
-spec fn has_only_routes(files: [File], survey: Survey, tablets: [Tablet]) -> Bool {
-  opaque
-
-  (if survey.has_fresh_start() { routes.are_single_chains(files, survey.index.newest) })
-    and (every file in files {
-      file.start() == no_edition
-        or files.any(earlier => earlier.to == file.start())
-        or (any tablet in tablets { survey.may_hold(tablet, file.start()) })
-        or (not survey.has_fresh_start() and survey.index.lists(file.name))
-    })
-    and every file in files {
-      file.to == survey.index.newest
-        or files.any(next => next.start() == file.to)
-        or survey.index.lists(file.name)
-    }
-}
-
-// Whether `kept` has the files of `anyway`, the named files that can be listed, and no others.
-spec fn adds_just_named(survey: Survey, anyway: [File], named: Set<Text>, kept: [File]) -> Bool {
-  opaque
-
-  every file: File {
-    kept.has(file) == (anyway.has(file) or (named.has(file.name) and survey.can_list(file)))
-  }
-}
-
 pub fn make(
   survey: Survey,
   tablets: [Tablet],
@@ -143,7 +116,7 @@ pub fn make(
     survey.inspected.map(found => found.file),
     survey.index.newest,
   )
-  spec if_none_named = index_for_tablets(survey, tablets, reports).0.files
+  spec if_none_named = listing.choose(survey, reports).index.files
 
   claim fails == not survey.sound_files().any(file => file.to == survey.index.newest)
   claim if succeeds { result.index.newest == survey.index.newest }
@@ -263,7 +236,7 @@ pub fn make(
   // Rule 9: names add just their own files to the new index, and take none from it.
   claim if succeeds and named.is_empty() { result.index.files == if_none_named }
   claim if succeeds {
-    adds_just_named(survey, if_none_named, named, result.index.files)
+    listing.adds_just_named(survey, if_none_named, named, result.index.files)
   }
 
   // Rule 4: a held file has no date.
@@ -289,7 +262,14 @@ pub fn make(
   }
 
   // Rule 6: besides named files, the new index has only what the tablets call for.
-  claim if succeeds { has_only_routes(if_none_named, survey, tablets) }
+  claim if succeeds { listing.are_whole_routes(if_none_named, survey) }
+  claim if succeeds {
+    every file in if_none_named {
+      if listing.begins_chain(file, if_none_named, survey) {
+        any tablet in tablets { survey.may_hold(tablet, file.start()) }
+      }
+    }
+  }
 
   // Rule 8: without a fresh start, nothing is deleted, and every sound file stays listed.
   claim if succeeds { result.has_fresh_start == survey.has_fresh_start() }
@@ -381,10 +361,10 @@ pub fn make(
 
   all_files = survey.inspected.map(found => found.file)
   possible = holdings.possible_reports(tablets, all_files, newest)
-  (for_tablets, has_fresh_start) = index_for_tablets(survey, tablets, possible)
-  kept = with_named(survey, for_tablets, named)
+  Listing { index: for_tablets, has_fresh_start } = listing.choose(survey, possible)
+  kept = listing.with_named(survey, for_tablets, named)
 
-  proof more_files_keep_cheapest(survey, tablets, possible, for_tablets.files, kept.files)
+  proof keeps_every_edition(survey, tablets, possible, for_tablets.files, kept.files)
 
   (old_names, new_names) = (survey.index.names(), kept.names())
   stranded = needs.stranded(sound, newest, tablets)
@@ -399,8 +379,7 @@ pub fn make(
     to_withdraw: survey.index.files.filter(file => not new_names.has(file.name)),
     to_restore: kept.files.filter(file => not old_names.has(file.name)),
     to_delete: next.entries.filter(entry => has_fresh_start and entry.is_due(now, grace)),
-    reserve: reserve(survey, tablets, for_tablets, has_fresh_start)
-      .filter(file => not named.has(file.name)),
+    reserve: listing.reserve(survey, tablets, for_tablets, named),
     held,
     damaged: survey.inspected.filter(found => {
       found.damage is not none and (old_names.has(found.file.name) or is_held.has(found.file))
@@ -426,90 +405,6 @@ pub fn make(
   }
 
   plan
-}
-
-// The new index if no file were named, and whether a full catalog leads to the newest edition.
-fn index_for_tablets(survey: Survey, tablets: [Tablet], possible: [Tablet]) -> (Index, Bool) {
-  proved require holdings.stand_for(possible, tablets, survey.all_files(), survey.index.newest)
-
-  spec sound = survey.sound_files()
-  claim result.0.newest == survey.index.newest and index.names_differ(result.0.files)
-  claim every file in result.0.files { sound.has(file) }
-  claim has_only_routes(result.0.files, survey, tablets)
-  claim needs.keeps_cheapest(sound, result.0.files, survey.index.newest, possible)
-  claim every budget: i128 {
-    if has_chain(sound, no_edition, survey.index.newest, budget) {
-      has_chain(result.0.files, no_edition, survey.index.newest, budget)
-    }
-  }
-
-  claim result.1 == survey.has_fresh_start()
-  claim result.1 or every file in survey.usable_files() { result.0.files.has(file) }
-  claim if possible == tablets {
-    result.0 == next_index(survey, needs.needed(sound, survey.index.newest, tablets), result.1)
-  }
-
-  needed = needs.needed(survey.sound_files(), survey.index.newest, possible)
-  has_fresh_start = needed.any(file => file.start() == no_edition)
-  kept = next_index(survey, needed, has_fresh_start)
-
-  prove has_fresh_start == survey.has_fresh_start()
-  proof more_files_keep_cheapest(survey, tablets, possible, needed, kept.files)
-  prove every file in needed {
-    file.to == survey.index.newest or kept.files.any(later => later.start() == file.to)
-  }
-
-  (kept, has_fresh_start)
-}
-
-// Without a fresh start, a file may only look unneeded because an update after it is missing. So
-// every sound file that's listed then stays.
-fn next_index(survey: Survey, needed: [File], has_fresh_start: Bool) -> Index {
-  proved require index.names_differ(needed)
-  proved require every file in needed { survey.sound_files().has(file) }
-
-  claim result.newest == survey.index.newest and index.names_differ(result.files)
-  claim if has_fresh_start { result.files == needed }
-  claim every file in needed { result.files.has(file) }
-  claim has_fresh_start or every file in survey.usable_files() { result.files.has(file) }
-  claim every file in result.files {
-    survey.sound_files().has(file) and (needed.has(file) or survey.index.lists(file.name))
-  }
-
-  if has_fresh_start {
-    return Index { newest: survey.index.newest, files: copy needed }
-  }
-
-  sound = survey.sound_files()
-  prove every file in survey.usable_files() { sound.has(file) }
-
-  (on_route, old_names) = (Set.of(needed), survey.index.names())
-  files = sound.filter(file => on_route.has(file) or old_names.has(file.name))
-  prove every file in sound {
-    if survey.index.lists(file.name) { files.has(file) }
-  }
-
-  Index { newest: survey.index.newest, files }
-}
-
-// Adds the named files that can be listed. No route may have a damaged file, and the next run would
-// refuse an index with a file that leads past the newest edition.
-fn with_named(survey: Survey, for_tablets: Index, named: Set<Text>) -> Index {
-  proved require for_tablets.newest == survey.index.newest and index.names_differ(for_tablets.files)
-  proved require every file in for_tablets.files { survey.sound_files().has(file) }
-
-  claim result.newest == survey.index.newest and index.names_differ(result.files)
-  claim if named.is_empty() { result == for_tablets }
-  claim adds_just_named(survey, for_tablets.files, named, result.files)
-  claim every file in for_tablets.files { result.files.has(file) }
-  claim every file in result.files { survey.sound_files().has(file) }
-
-  if named.is_empty() { return for_tablets }
-
-  (newest, anyway) = (survey.index.newest, Set.of(for_tablets.files))
-  files = survey.sound_files()
-    .filter(file => anyway.has(file) or (named.has(file.name) and file.to <= newest))
-  Index { newest, files }
 }
 
 // The files out of the new index that are named, or that repairs would make useful. One damaged
@@ -603,16 +498,6 @@ fn at_risk(survey: Survey, tablets: [Tablet]) -> List<Stranded> {
   needs.at_risk(survey.sound_files(), newest, tablets, known)
 }
 
-// The files of the new index that it wouldn't have if each tablet held just its reported edition.
-fn reserve(survey: Survey, tablets: [Tablet], kept: Index, has_fresh_start: Bool) -> List<File> {
-  spec as_reported = needs.needed(survey.sound_files(), survey.index.newest, tablets)
-  claim if kept == next_index(survey, as_reported, has_fresh_start) { result.is_empty() }
-
-  needed = needs.needed(survey.sound_files(), survey.index.newest, tablets)
-  kept_anyway = next_index(survey, needed, has_fresh_start).names()
-  kept.files.filter(file => not kept_anyway.has(file.name))
-}
-
 // Has an entry for each file that's out of the old index or the new. A file that's in either has no
 // date, so its grace period can't run while tablets may see it. Nor has one that's held.
 fn next_ledger(survey: Survey, kept: Index, held: Set<File>) -> Ledger {
@@ -687,7 +572,7 @@ pub fn Plan.needs_attention(self) -> Bool {
 
 // Files that keep the cheapest route for each possible report keep it from every edition that a
 // tablet may hold, and so does any list that has them all.
-proof fn more_files_keep_cheapest(
+proof fn keeps_every_edition(
   survey: Survey,
   tablets: [Tablet],
   possible: [Tablet],
@@ -703,17 +588,14 @@ proof fn more_files_keep_cheapest(
   claim survey.keeps_cheapest(survey.usable_files(), kept, tablets)
 
   (sound, usable, newest) = (survey.sound_files(), survey.usable_files(), survey.index.newest)
+  needs.more_files_keep_cheapest(sound, needed, kept, newest, possible)
   prove every one in possible {
     every budget: i128 {
-      if has_route(sound, one.edition, newest, budget)
-          or has_route(usable, one.edition, newest, budget) {
+      if has_route(usable, one.edition, newest, budget) {
         has_route(kept, one.edition, newest, budget)
       }
     }
   } by {
     needs.more_files_keep_route(usable, sound, one.edition, newest, budget)
-
-    // The route is then among the needed files, and those are all kept.
-    needs.more_files_keep_route(needed, kept, one.edition, newest, budget)
   }
 }
