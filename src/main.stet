@@ -5,6 +5,7 @@ import file_changes
 import io
 import json
 import system { OpenFile }
+import ./dates
 import ./folder { Folder }
 import ./needs { has_route }
 import ./plan
@@ -86,7 +87,7 @@ claim before Folder.delete(_, entry) {
     any Folder.survey returned found {
       not found.index.lists(entry.file.name)
         and any Clock.now returned now {
-          plan.was_withdrawn_for(found.ledger, entry.file.name, 24h * options.grace_days, now)
+          dates.was_withdrawn_for(found.ledger, entry.file.name, 24h * options.grace_days, now)
         }
     }
   }
@@ -97,7 +98,7 @@ claim before Folder.save_ledger(_, saved) {
   any Folder.survey returned found {
     every entry in saved.entries {
       if entry.since is some(since) {
-        plan.is_carried_over(found, entry)
+        dates.is_carried_over(found, entry)
           or (last Clock.now returned since
             and any Folder.save_index(_, listed) returned _ { not listed.lists(entry.file.name) })
       }

@@ -1,5 +1,7 @@
 // Works out all that a run will do, before it does any of it.
+import ./dates { is_carried_over, was_withdrawn_for }
 import ./holdings
+import ./holds { allow_repairs, may_strand, protected }
 import ./index { File, Index, no_edition }
 import ./inspection { Inspected }
 import ./ledger { Ledger, Withdrawal }
@@ -32,54 +34,6 @@ pub data NewestIsUnreachable { newest: Int, damaged: List<Inspected> }
 pub NewestIsUnreachable is Shown {
   fn text(self) -> LogLine {
     "no sound file leads to edition {@newest}, so nothing was changed"
-  }
-}
-
-pub spec fn was_withdrawn_for(ledger: Ledger, name: Str, grace: Duration, now: Moment) -> Bool {
-  any entry in ledger.entries {
-    entry.file.name == name and entry.since is some(since) and now - since >= grace
-  }
-}
-
-// Whether this entry has the date that the ledger had for its file, and nothing has restarted that.
-pub spec fn is_carried_over(survey: Survey, entry: Withdrawal) -> Bool {
-  any was in survey.ledger.entries {
-    was.file == entry.file and was.since == entry.since and survey.is_undisturbed(was)
-  }
-}
-
-// The files that are safe from deletion.
-spec fn protected(survey: Survey, kept: Index, held: [File]) -> [File] {
-  survey.all_files().filter(file => kept.files.has(file) or held.has(file))
-}
-
-// Whether repairs to these files would give each tablet an affordable route or its cheapest, from
-// every edition that it may hold.
-spec fn allow_repairs(files: [File], survey: Survey, tablets: [Tablet]) -> Bool {
-  opaque
-
-  every tablet in tablets {
-    every edition: Int {
-      every budget: i128 {
-        if survey.may_hold(tablet, edition)
-            and budget >= tablet.limit
-            and has_route(survey.repairable_files(), edition, survey.index.newest, budget) {
-          has_route(files, edition, survey.index.newest, budget)
-        }
-      }
-    }
-  }
-}
-
-// Whether some tablet can't afford a route through `kept` from an edition that it may hold.
-spec fn may_strand(kept: Index, survey: Survey, tablets: [Tablet]) -> Bool {
-  opaque
-
-  any tablet in tablets {
-    any edition: Int {
-      survey.may_hold(tablet, edition)
-        and not has_route(kept.files, edition, survey.index.newest, tablet.limit)
-    }
   }
 }
 
@@ -368,9 +322,9 @@ pub fn make(
 
   (old_names, new_names) = (survey.index.names(), kept.names())
   stranded = needs.stranded(sound, newest, tablets)
-  held = held_files(survey, tablets, possible, kept, named, has_fresh_start)
+  held = holds.choose(survey, tablets, possible, kept, named, has_fresh_start)
   is_held = Set.of(held)
-  next = next_ledger(survey, kept, is_held)
+  next = dates.next_ledger(survey, kept, is_held)
   prove every file in survey.index.files { kept.files.has(file) or next.has(file) }
 
   plan = Plan {
@@ -407,88 +361,6 @@ pub fn make(
   plan
 }
 
-// The files out of the new index that are named, or that repairs would make useful. One damaged
-// file mustn't cost a tablet the rest of its chain, or a repair would come too late.
-fn held_files(
-  survey: Survey,
-  tablets: [Tablet],
-  possible: [Tablet],
-  kept: Index,
-  named: Set<Text>,
-  has_fresh_start: Bool,
-) -> List<File> {
-  proved require holdings.stand_for(possible, tablets, survey.all_files(), survey.index.newest)
-  proved require every file in kept.files { survey.sound_files().has(file) }
-  proved require needs.keeps_cheapest(
-    survey.sound_files(),
-    kept.files,
-    survey.index.newest,
-    possible,
-  )
-  proved require has_fresh_start == survey.has_fresh_start()
-
-  claim allow_repairs(protected(survey, kept, result), survey, tablets)
-  claim every budget: i128 {
-    if not has_fresh_start
-        and has_chain(survey.repairable_files(), no_edition, survey.index.newest, budget) {
-      has_chain(protected(survey, kept, result), no_edition, survey.index.newest, budget)
-    }
-  }
-
-  claim every file in survey.all_files() {
-    if named.has(file.name) { kept.files.has(file) or result.has(file) }
-  }
-
-  claim every file in result { named.has(file.name) or not file.is_empty_catalog() }
-  claim if result.any(file => not named.has(file.name)) {
-    (not has_fresh_start or may_strand(kept, survey, tablets))
-      and any found in survey.inspected { found.damage is not none }
-  }
-
-  newest = survey.index.newest
-  sound = survey.sound_files()
-  all_files = survey.inspected.map(found => found.file)
-  repairable = survey.repairable_files()
-  prove if survey.inspected.all(found => found.damage is none) { sound == repairable }
-  stuck = needs.stranded(sound, newest, possible)
-  on_route = needs.awaiting_repair(repairable, newest, stuck, has_fresh_start)
-  listed = Set.of(kept.files)
-  held =
-    all_files.filter(file => (on_route.has(file) or named.has(file.name)) and not listed.has(file))
-
-  spec safe = protected(survey, kept, held)
-  spec repaired = repairable.filter(file => on_route.has(file))
-  prove every file in kept.files { safe.has(file) }
-  prove every file in repaired { safe.has(file) }
-  prove every one in possible {
-    every budget: i128 {
-      if budget >= one.limit and has_route(repairable, one.edition, newest, budget) {
-        has_route(safe, one.edition, newest, budget)
-      }
-    }
-  } by {
-    needs.more_budget_keeps_route(sound, one.edition, newest, one.limit, budget)
-    needs.more_files_keep_route(kept.files, safe, one.edition, newest, budget)
-    needs.more_files_keep_route(repaired, safe, one.edition, newest, budget)
-  }
-
-  prove every budget: i128 {
-    if not has_fresh_start and has_chain(repairable, no_edition, newest, budget) {
-      has_chain(safe, no_edition, newest, budget)
-    }
-  } by {
-    routes.more_files_keep_chain(repaired, safe, no_edition, newest, budget)
-  }
-
-  prove every one in stuck {
-    not has_route(kept.files, one.tablet.edition, newest, one.tablet.limit)
-  } by {
-    needs.more_files_keep_route(kept.files, sound, one.tablet.edition, newest, one.tablet.limit)
-  }
-
-  held
-}
-
 fn at_risk(survey: Survey, tablets: [Tablet]) -> List<Stranded> {
   claim are_all_risks(result, survey, tablets)
   claim if holdings.are_all_exact(tablets) { result.is_empty() }
@@ -496,71 +368,6 @@ fn at_risk(survey: Survey, tablets: [Tablet]) -> List<Stranded> {
   newest = survey.index.newest
   known = holdings.editions(survey.inspected.map(found => found.file), newest)
   needs.at_risk(survey.sound_files(), newest, tablets, known)
-}
-
-// Has an entry for each file that's out of the old index or the new. A file that's in either has no
-// date, so its grace period can't run while tablets may see it. Nor has one that's held.
-fn next_ledger(survey: Survey, kept: Index, held: Set<File>) -> Ledger {
-  claim every entry in result.entries {
-    if entry.since is not none {
-      not kept.lists(entry.file.name)
-        and not held.has(entry.file)
-        and is_carried_over(survey, entry)
-    }
-  }
-
-  claim every was in survey.ledger.entries {
-    if survey.is_undisturbed(was) and not kept.lists(was.file.name) and not held.has(was.file) {
-      any entry in result.entries { entry.file == was.file and entry.since == was.since }
-    }
-  }
-
-  claim every found in survey.inspected {
-    result.has(found.file) or (survey.index.lists(found.file.name) and kept.lists(found.file.name))
-  }
-
-  claim every entry in result.entries {
-    any found in survey.inspected { found.file == entry.file }
-  }
-
-  claim result.names_differ()
-
-  (old_names, new_names) = (survey.index.names(), kept.names())
-  earlier = Map.of(survey.ledger.entries, entry => (Text(entry.file.name), entry))
-
-  var entries = List<Withdrawal>()
-  for done, found in survey.inspected {
-    invariant every entry in entries {
-      any i in 0..done { survey.inspected[i].file == entry.file }
-    }
-
-    invariant every was in survey.ledger.entries {
-      every i in 0..done {
-        if survey.inspected[i].file == was.file
-            and survey.is_undisturbed(was)
-            and not kept.lists(was.file.name)
-            and not held.has(was.file) {
-          any entry in entries { entry.file == was.file and entry.since == was.since }
-        }
-      }
-    }
-
-    name = found.file.name
-    if old_names.has(name) and new_names.has(name) { continue }
-    is_listed = old_names.has(name) or new_names.has(name)
-    since = if not is_listed
-        and not held.has(found.file)
-        and earlier.get(name) is some(was)
-        and not was.is_replaced(found.modified) {
-      was.since
-    } else {
-      none
-    }
-
-    entries.push(Withdrawal { file: found.file, since, modified: found.modified })
-  }
-
-  Ledger { entries }
 }
 
 pub fn Plan.needs_attention(self) -> Bool {
