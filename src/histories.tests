@@ -60,11 +60,11 @@ type Server {
   was_held: List<File> = [],
 }
 
-fn listed() -> List<File> {
+fn listed_files() -> List<File> {
   index.parse(read_file("srv/index.json") else return []).files
 }
 
-fn waiting() -> List<File> {
+fn waiting_files() -> List<File> {
   ledger.parse(read_file("srv/.withdrawn.json") else return []).files()
 }
 
@@ -94,10 +94,10 @@ fn Server.start(history: History) -> Server {
   server
 }
 
-fn Server.stored(self) -> List<File> { @published.filter(is_stored) }
+fn Server.stored_files(self) -> List<File> { @published.filter(is_stored) }
 
 fn Server.known(self) -> List<File> {
-  named = listed() + waiting()
+  named = listed_files() + waiting_files()
   @published.filter(file => named.has(file))
 }
 
@@ -108,7 +108,7 @@ fn Server.write(edit self, file: File, text: Str) {
 
 fn Server.list(edit self, file: File) {
   @write(file, contents(file.size))
-  var files = listed()
+  var files = listed_files()
   files.push_unique(file)
 
   // A publisher has to make its edit durable. Here a new file is, but one that's written in place
@@ -204,7 +204,7 @@ pub fn compare_with_model(history: History) {
   var server = Server.start(history)
   for step in history.steps {
     command = server.prepare(step)
-    (was_listed, was_waiting, was_stored) = (listed(), waiting(), server.stored())
+    (was_listed, was_waiting, was_stored) = (listed_files(), waiting_files(), server.stored_files())
     (known, named) = (server.known(), server.named(step.keep))
     sound = known.filter(is_sound)
     listed_damage = was_listed.filter(file => not sound.has(file)).map(damage_line)
@@ -216,7 +216,8 @@ pub fn compare_with_model(history: History) {
     if not sound.any(file => file.to == server.newest) {
       expect result.exit_code == 2 and result.stderr.contains("no sound file")
       expect result.stdout.lines().size == listed_damage.size
-      expect (listed(), waiting(), server.stored()) == (was_listed, was_waiting, was_stored)
+      expect (listed_files(), waiting_files(), server.stored_files())
+        == (was_listed, was_waiting, was_stored)
       continue
     }
 
@@ -239,9 +240,9 @@ pub fn compare_with_model(history: History) {
       }
     }
 
-    expect names(listed()) == names(choice.kept)
-    expect names(waiting()) == withdrawn_on.keys().sorted()
-    expect names(server.stored()) == names(was_stored.filter(file => not deleted.has(file)))
+    expect names(listed_files()) == names(choice.kept)
+    expect names(waiting_files()) == withdrawn_on.keys().sorted()
+    expect names(server.stored_files()) == names(was_stored.filter(file => not deleted.has(file)))
 
     damaged =
       known.filter(file => not sound.has(file) and (was_listed.has(file) or choice.held.has(file)))
@@ -271,7 +272,7 @@ pub fn compare_with_model(history: History) {
     expect result.stdout.lines().filter(line => line.starts_with("risk ")).join("\n")
       == choice.risks.join("\n")
     expect result.stdout.lines().last()
-      == "listed: {amount(choice.kept, sizes)}; waiting: {amount(waiting(), sizes)}; deleted: {amount(deleted, sizes)}"
+      == "listed: {amount(choice.kept, sizes)}; waiting: {amount(waiting_files(), sizes)}; deleted: {amount(deleted, sizes)}"
     expect result.exit_code == if alarms.is_empty() { 0 } else { 1 }
 
     server.withdrawn_on = withdrawn_on
@@ -310,36 +311,37 @@ pub fn survive_faults(history: History, faults: Faults) {
   var replaced = List<List<File>>()
   for at, step in history.steps {
     command = server.prepare(step)
-    (was_listed, was_known, was_stored) = (listed(), server.known(), server.stored())
+    (was_listed, was_known, was_stored) = (listed_files(), server.known(), server.stored_files())
     (was_usable, named) = (was_listed.filter(is_sound), server.named(step.keep))
     had_catalog = model.cost(was_known.filter(is_sound), 0, server.newest) is not none
     for file in was_listed { last_listed[file.name] = server.today }
     exit_code = run_with_fault(command, faults[at]).exit_code
 
     // A power cut may undo a save that was reported to have failed.
-    is_undone = faults[at] is :power_cut(_) and listed() != was_listed and replaced.has(listed())
+    is_undone =
+      faults[at] is :power_cut(_) and listed_files() != was_listed and replaced.has(listed_files())
     if exit_code != 2 {
       replaced.clear()
-    } else if listed() != was_listed {
+    } else if listed_files() != was_listed {
       replaced.push(was_listed)
     }
 
-    expect is_undone or listed() == was_listed or listed().all(is_sound)
-    expect server.stored().all(file => server.known().has(file))
+    expect is_undone or listed_files() == was_listed or listed_files().all(is_sound)
+    expect server.stored_files().all(file => server.known().has(file))
     for file in was_stored.filter(file => not is_stored(file)) {
-      expect not listed().has(file) and not named.has(file)
+      expect not listed_files().has(file) and not named.has(file)
       expect server.today - last_listed[file.name] >= step.grace.days
     }
 
     if not had_catalog {
-      expect server.stored() == was_stored
-      expect is_undone or was_usable.all(file => listed().has(file))
+      expect server.stored_files() == was_stored
+      expect is_undone or was_usable.all(file => listed_files().has(file))
     }
 
     for tablet in server.fleet {
       for edition in model.may_hold(tablet, was_known, server.newest) {
         if not is_undone and model.cost(was_usable, edition, server.newest) is some(before) {
-          expect model.can_afford(listed().filter(is_sound), edition, server.newest, before)
+          expect model.can_afford(listed_files().filter(is_sound), edition, server.newest, before)
         }
 
         // A repair would do as much for it as before the run.
@@ -359,7 +361,7 @@ pub fn survive_faults(history: History, faults: Faults) {
     move_clock(24h * 30)
   }
 
-  expect names(server.stored()) == names(listed()) and waiting().is_empty()
+  expect names(server.stored_files()) == names(listed_files()) and waiting_files().is_empty()
 }
 
 // Two editions are published, and the runs after them meet a disk error each, and then a power cut.

@@ -10,21 +10,11 @@ import server/scenarios {
 import ./histories { Fault, Faults, History }
 import ./index { File, Index }
 import ./ledger
-import ./samples { Mishap, catalog, contents, names, tablet_entry, tablets_file, update }
+import ./samples {
+  Mishap, catalog, contents, four_editions, names, tablet_entry, tablets_file, update,
+}
 
 const command = "srv tablets.json"
-
-// A tablet that's known to be at edition 1 needs 1-2 and 2-4, and new tablets need full-4.
-fn history() -> List<File> {
-  [
-    catalog(1, 90),
-    catalog(4, 100),
-    update(1, 2, 5),
-    update(2, 3, 5),
-    update(3, 4, 9),
-    update(2, 4, 10),
-  ]
-}
 
 fn write_index(newest: index.Edition, files: [File]) {
   write_file("srv/index.json", Index { newest, files }.encode())
@@ -45,7 +35,7 @@ fn with_folder(newest: index.Edition, files: [File], scene: fn()) {
   })
 }
 
-fn with_server(scene: fn()) { with_folder(4, history(), scene) }
+fn with_server(scene: fn()) { with_folder(4, four_editions(), scene) }
 
 // Adds a sound file to the folder and the index, as the publisher does.
 fn publish(file: File) {
@@ -64,9 +54,11 @@ fn waiting() -> List<Text> {
   names(ledger.parse(read_file("srv/.withdrawn.json") else return []).files())
 }
 
-// The names of the catalogs and updates on the disk.
+// The names of all the files in the folder, apart from the index and hidden ones.
 fn stored() -> List<Text> {
-  names(history().filter(file => read_file("srv/{file.name}") is not none))
+  main_host()
+    .run_function(() => io.list_names("srv"))
+    .filter(name => name != "index.json" and not name.starts_with("."))
 }
 
 fn lines(texts: [Str]) -> Text { texts.map(text => "{text}\n").join("") }
@@ -88,7 +80,7 @@ test "files that no tablet needs are withdrawn" with scenarios {
 
     expect listed() == ["1-2", "2-4", "full-4"]
     expect waiting() == ["2-3", "3-4", "full-1"]
-    expect stored() == names(history())
+    expect stored() == names(four_editions())
   })
 }
 
@@ -171,7 +163,7 @@ test "a folder with no catalog is reported" with scenarios {
 
 test "a newest edition that no file leads to stops the run" with scenarios {
   with_server(() => {
-    write_index(40, history())
+    write_index(40, four_editions())
     expect run_command(command)
       == refusal("no sound file leads to edition 40, so nothing was changed")
   })
@@ -202,7 +194,7 @@ test "a file that can't be read stops the run, and isn't taken for damaged" with
 test "input that can't be used stops the run" with scenarios {
   with_server(() => {
     expect run_command("nowhere tablets.json") == refusal(`"nowhere": no such file or folder`)
-    write_index(3, history())
+    write_index(3, four_editions())
     expect run_command(command)
       == refusal(`"srv/index.json": "full-4" leads past the newest edition`)
     write_file("tablets.json", `{"tablets":[]}`)
@@ -215,14 +207,14 @@ test "a report whose `at_most` is before its edition stops the run" with scenari
     write_tablet(3, 20, at_most: 2)
     expect run_command(command)
       == refusal("\"tablets.json\": \"tablets[0]\": `at_most` can't be less than `edition`")
-    expect listed() == names(history())
+    expect listed() == names(four_editions())
   })
 }
 
 test "a wrong command line is refused, with a pointer to the help" with scenarios {
   with_server(() => {
     expect run_command("{command} --dearest") == refusal("unknown option --dearest (see --help)")
-    expect listed() == names(history())
+    expect listed() == names(four_editions())
   })
 }
 
@@ -257,7 +249,7 @@ test "a damaged ledger stops the run, and isn't overwritten" with scenarios {
     write_file("srv/.withdrawn.json", `{"entries":[`)
     expect run_command(command).exit_code == 2
     expect read_file("srv/.withdrawn.json") == `{"entries":[`
-    expect listed() == names(history())
+    expect listed() == names(four_editions())
   })
 }
 
@@ -318,7 +310,7 @@ test "withdrawn files are deleted when the grace period is over, and no others" 
     _ = run_command(command)
     move_clock(day * 30 - 1s)
     _ = run_command(command)
-    expect stored() == names(history())
+    expect stored() == names(four_editions()) + ["notes.txt"]
 
     move_clock(1s)
     expect preview_and_run() == CommandResult {
@@ -330,7 +322,7 @@ test "withdrawn files are deleted when the grace period is over, and no others" 
       ]),
     }
 
-    expect stored() == listed() and waiting().is_empty()
+    expect stored() == listed() + ["notes.txt"] and waiting().is_empty()
     expect read_file("srv/notes.txt") == "never listed"
   })
 }
@@ -338,7 +330,7 @@ test "withdrawn files are deleted when the grace period is over, and no others" 
 test "with no grace period, files are deleted by the next run" with scenarios {
   with_server(() => {
     _ = run_command("{command} --grace-days 0")
-    expect stored() == names(history())
+    expect stored() == names(four_editions())
     _ = run_command("{command} --grace-days 0")
     expect stored() == ["1-2", "2-4", "full-4"]
   })
@@ -349,7 +341,7 @@ test "a clock that has gone back deletes nothing" with scenarios {
     _ = run_command(command)
     move_clock(day * -400)
     expect run_command("{command} --grace-days 0").exit_code == 0
-    expect stored() == names(history())
+    expect stored() == names(four_editions())
   })
 }
 
@@ -376,7 +368,7 @@ test "a file that the publisher lists or writes again gets a new grace period" w
   revival = each(Revival.all)
   with_files_due(() => {
     match revival {
-      :listed_again => write_index(4, [history()[0], history()[1], history()[2], history()[5]])
+      :listed_again => write_index(4, [catalog(1, 90)] + current_index().files)
       :written_again => write_file("srv/full-1", "something new")
     }
 
@@ -448,11 +440,11 @@ test "a file that has been held for a month gets a whole grace period afterward"
     }
 
     write_tablet(3, 20)
-    expect run_command(command).exit_code == 0 and stored() == ["1-2"]
+    expect run_command(command).exit_code == 0 and stored() == ["1-2", "full-3"]
     move_clock(day * 30 - 1s)
-    expect run_command(command).exit_code == 0 and stored() == ["1-2"]
+    expect run_command(command).exit_code == 0 and stored() == ["1-2", "full-3"]
     move_clock(1s)
-    expect run_command(command).exit_code == 0 and stored().is_empty()
+    expect run_command(command).exit_code == 0 and stored() == ["full-3"]
   })
 }
 
@@ -1338,7 +1330,7 @@ test "whatever fails, named files that are due survive, and the next run keeps t
     keeping = "{command} --keep full-1 --keep 2-3 --grace-days 0"
     simulate(() => _ = run_command(keeping))
     power_loss()
-    expect stored() == names(history())
+    expect stored() == names(four_editions())
     expect holds(run_command(keeping)) == ["2-3"] and listed() == ["3-4", "full-1", "full-4"]
 
     expect run_command("{command} --grace-days 0").exit_code == 0
@@ -1424,7 +1416,7 @@ test "a publisher that ignores the lock is noticed, if it comes before the saves
       () => run_command(command),
       _ => {
         write_file("srv/4-5", contents(1))
-        write_index(5, history() + [update(4, 5, 1)])
+        write_index(5, four_editions() + [update(4, 5, 1)])
         waiting().is_empty()
       },
     )
@@ -1442,10 +1434,10 @@ test "a file that's listed again while the folder is being checked isn't deleted
       during_checks,
       1m,
       () => run_command(command),
-      _ => write_index(4, history()),
+      _ => write_index(4, four_editions()),
     )
     expect result.exit_code == 2 and result.stderr.contains("changed")
-    expect stored() == names(history())
+    expect stored() == names(four_editions())
   })
 }
 
@@ -1589,7 +1581,7 @@ test "a change to the index's permissions, or a new link to it, doesn't stop a r
     )
 
     if operation == 140 { expect paused is none }  // So no operation was left out.
-    expect result.exit_code == 0 and stored() == listed()
+    expect result.exit_code == 0 and stored().filter(name => name != "backup") == listed()
   })
 }
 
@@ -1687,7 +1679,7 @@ test "however a run's wait goes, it's mentioned once, after 10 seconds in all" (
 }
 
 fn contents_of(folder_name: Str) -> List<Text?> {
-  (names(history()) + ["index.json", ".withdrawn.json"]).map(
+  (names(four_editions()) + ["index.json", ".withdrawn.json"]).map(
     name => read_file("{folder_name}/{name}")
   )
 }
@@ -1733,7 +1725,7 @@ test "a file that can't be deleted doesn't hold up the others, and is tried agai
   })
 }
 
-type Which = Int where 0 <= it < 6  // a position in `history`
+type Which = Int where 0 <= it < 6  // a position in `four_editions`
 type Reported = Int where 0 <= it <= 4
 type Limit = tiny | modest | ample
 
@@ -1756,7 +1748,7 @@ fn model_cost(files: [File], edition: Int, is_first: Bool = true) -> Int? {
 }
 
 fn intact(among: [Text]) -> List<File> {
-  history()
+  four_editions()
     .filter(file => among.has(file.name) and read_file("srv/{file.name}") == contents(file.size))
 }
 
@@ -1785,8 +1777,10 @@ test "the rules hold through any history of reports, damage and repairs" (events
 
           write_tablet(edition, limit)
         }
-        :damage(at) => write_file("srv/{history()[at].name}", "y".repeat(history()[at].size))
-        :repair(at) => write_file("srv/{history()[at].name}", contents(history()[at].size))
+        :damage(at) =>
+          write_file("srv/{four_editions()[at].name}", "y".repeat(four_editions()[at].size))
+        :repair(at) =>
+          write_file("srv/{four_editions()[at].name}", contents(four_editions()[at].size))
       }
 
       if event is not :prune and event is not :pass_days(_) { continue }

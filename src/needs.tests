@@ -1,29 +1,18 @@
-import ./samples { catalog, names, update }
+import ./samples { catalog, four_editions, names, update }
 
 fn tablet(edition: Size, limit: Size) -> Tablet { Tablet { id: "t", edition, limit } }
 
-fn history() -> List<File> {
-  [
-    catalog(1, 90),
-    catalog(4, 100),
-    update(1, 2, 5),
-    update(2, 3, 5),
-    update(3, 4, 9),
-    update(2, 4, 10),
-  ]
-}
-
 test "a tablet keeps its cheapest route, whether or not it can afford the catalog" {
-  expect names(needed(history(), 4, [tablet(1, each(99, 100))])) == ["1-2", "2-4", "full-4"]
+  expect names(needed(four_editions(), 4, [tablet(1, each(99, 100))])) == ["1-2", "2-4", "full-4"]
 }
 
 test "a catalog stays for new tablets when every tablet is up to date" {
-  expect names(needed(history(), 4, [tablet(4, 0)])) == ["full-4"]
+  expect names(needed(four_editions(), 4, [tablet(4, 0)])) == ["full-4"]
 }
 
 test "a tablet that can't afford its route keeps it, and is reported" {
-  expect names(needed(history(), 4, [tablet(3, 8)])) == ["3-4", "full-4"]
-  expect stranded(history(), 4, [tablet(3, 8), tablet(3, 9)])
+  expect names(needed(four_editions(), 4, [tablet(3, 8)])) == ["3-4", "full-4"]
+  expect stranded(four_editions(), 4, [tablet(3, 8), tablet(3, 9)])
     == [Stranded { tablet: tablet(3, 8), cost: 9 }]
 }
 
@@ -33,7 +22,8 @@ test "an update that saves nothing over the catalog isn't kept" {
 }
 
 test "a tablet that claims an edition from the future can only start afresh" {
-  expect stranded(history(), 4, [tablet(9999, 99)]).map(each_one => each_one.cost) == [some(100)]
+  expect stranded(four_editions(), 4, [tablet(9999, 99)]).map(each_one => each_one.cost)
+    == [some(100)]
 }
 
 type SmallEdition = Int where 0 <= it <= 6

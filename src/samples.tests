@@ -11,6 +11,18 @@ pub fn update(from: Edition, to: Edition, size: Size) -> File {
   File { name: "{from}-{to}", kind: :update, from, to, size, sha256: checksum(size) }
 }
 
+// A tablet that's known to be at edition 1 needs 1-2 and 2-4, and new tablets need full-4.
+pub fn four_editions() -> List<File> {
+  [
+    catalog(1, 90),
+    catalog(4, 100),
+    update(1, 2, 5),
+    update(2, 3, 5),
+    update(3, 4, 9),
+    update(2, 4, 10),
+  ]
+}
+
 pub fn contents(size: Size) -> Text { "x".repeat(size) }
 
 fn checksum(size: Size) -> Text { codec.hex(sha256.sha256(contents(size))) }
