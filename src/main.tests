@@ -1379,19 +1379,38 @@ test "a restored file isn't forgotten if two runs in a row are cut off" with sce
   })
 }
 
+// More than any of these runs makes. `interrupt_anywhere` checks that.
+const file_operation_limit = 220
+
+// Repeats the test with `interrupt` called before each of the run's file operations in turn.
+// Returns both results. The second is none if the run had ended by then.
+fn interrupt_anywhere<A, B>(run: concurrent fn() -> A, interrupt: concurrent fn() -> B) -> (A, B?) {
+  operation = each(1..=file_operation_limit)
+  results = sim.pause_at_file_operation(operation, 1m, run, _ => interrupt())
+  if operation == file_operation_limit { expect results.1 is none }  // So none was left out.
+  results
+}
+
+fn count_file_operations(arguments: Str) -> Int {
+  before = sim.file_operations()
+  _ = run_command(arguments)
+  sim.file_operations() - before
+}
+
+// Like `interrupt_anywhere`, but only while the run is checking the files. That's after the point
+// where a run with no tablets' file ends, and before the point where a dry run does.
+fn interrupt_checks<B>(arguments: Str, interrupt: concurrent fn() -> B) -> (CommandResult, B?) {
+  (first, last) = (count_file_operations("srv nowhere"), count_file_operations("{command} -n"))
+  operation = each(first..last)
+  sim.pause_at_file_operation(operation, 1m, () => run_command(arguments), _ => interrupt())
+}
+
 test "a run whose reader goes away finishes its work, and then fails" with scenarios {
-  operation = each(1..=200)
   with_busy_run(() => {
     whole = run_command("{command} --dry-run").stdout.trim_suffix("dry run: nothing was changed\n")
     pruner = start_command(command)
-    (exit_code, closing) = sim.pause_at_file_operation(
-      operation,
-      1m,
-      () => pruner.wait_for_exit(2m),
-      _ => pruner.close_output(),
-    )
+    (exit_code, _) = interrupt_anywhere(() => pruner.wait_for_exit(2m), () => pruner.close_output())
 
-    if operation == 200 { expect closing is none }  // So no operation was left out.
     expect whole.starts_with(pruner.stdout())
     expect exit_code == if pruner.stdout() == whole { 0 } else { 2 }
     expect pruner.stderr().contains("its output was lost") == (exit_code == 2)
@@ -1408,54 +1427,40 @@ test "two runs at once act as if one ran after the other" with scenarios {
 
 // Only the lock can protect a change that comes between the index's last check and its rename.
 test "a publisher that ignores the lock is noticed, if it comes before the saves" with scenarios {
-  operation = each(1..=130)
   with_server(() => {
-    (result, was_early) = sim.pause_at_file_operation(
-      operation,
-      1m,
+    (result, was_early) = interrupt_anywhere(
       () => run_command(command),
-      _ => {
+      () => {
         write_file("srv/4-5", contents(1))
         write_index(5, four_editions() + [update(4, 5, 1)])
         waiting().is_empty()
       },
     )
 
-    if operation == 130 { expect was_early is none }  // So no operation was left out.
     if was_early == true { expect listed().has("4-5") }
     expect result.exit_code == 0 or result.stderr.contains("changed")
   })
 }
 
 test "a file that's listed again while the folder is being checked isn't deleted" with scenarios {
-  during_checks = 20
   with_files_due(() => {
-    (result, _) = sim.pause_at_file_operation(
-      during_checks,
-      1m,
-      () => run_command(command),
-      _ => write_index(4, four_editions()),
-    )
+    (result, _) = interrupt_checks(command, () => write_index(4, four_editions()))
     expect result.exit_code == 2 and result.stderr.contains("changed")
     expect stored() == names(four_editions())
   })
 }
 
 test "the last due file isn't deleted if it's listed again once the first has gone" with scenarios {
-  operation = each(1..=200)
   with_files_due(() => {
-    (result, was_listed) = sim.pause_at_file_operation(
-      operation,
-      1m,
+    (result, was_listed) = interrupt_anywhere(
       () => run_command(command),
-      _ => {
+      () => {
         is_time = not stored().has("full-1") and stored().has("2-3")
         if is_time { write_index(4, current_index().files + [update(3, 4, 9)]) }
         is_time
       },
     )
 
-    if operation == 200 { expect was_listed is none }  // So no operation was left out.
     if was_listed == true {
       expect listed().has("3-4") and index_names_only_stored_files()
       expect result.exit_code == 2
@@ -1495,14 +1500,12 @@ fn change_index(change: IndexChange) {
 }
 
 test "however the index changes during the deletions, one more file goes at most" with scenarios {
-  (change, will_save, operation) = (each(IndexChange.all), each(false, true), each(1..=120))
+  (change, will_save) = (each(IndexChange.all), each(false, true))
   with_files_due(() => {
     if will_save { write_tablet(2, 20) }  // 1-2 is then to be withdrawn, and 3-4 restored.
-    (result, paused) = sim.pause_at_file_operation(
-      operation,
-      1m,
+    (result, paused) = interrupt_anywhere(
       () => run_command(command),
-      _ => {
+      () => {
         left = stored()
         is_deleting = not left.has("full-1") and waiting() == ["2-3", "3-4", "full-1"]
         if is_deleting { change_index(change) }
@@ -1510,8 +1513,6 @@ test "however the index changes during the deletions, one more file goes at most
       },
     )
 
-    // So no operation was left out.
-    if operation == 120 { expect paused?.0 != true }
     some((true, left, index_left)) = paused else return
     folder_name = if change is :whole_folder { "old" } else { "srv" }
     expect left.count(name => read_file("{folder_name}/{name}") is none) <= 1
@@ -1528,17 +1529,12 @@ test "however the index changes during the deletions, one more file goes at most
 
 test "however the index changes while the folder is being checked, the run only fails"
     with scenarios {
-  (change, grace_days, during_checks) = (each(IndexChange.all), each(30, 31), 20)
+  (change, grace_days) = (each(IndexChange.all), each(30, 31))
   with_files_due(() => {
-    (result, changed) = sim.pause_at_file_operation(
-      during_checks,
-      1m,
-      () => run_command("{command} --grace-days {grace_days}"),
-      _ => {
-        change_index(change)
-        contents_of("srv")
-      },
-    )
+    (result, changed) = interrupt_checks("{command} --grace-days {grace_days}", () => {
+      change_index(change)
+      contents_of("srv")
+    })
 
     expect result.exit_code == 2 and result.stderr.contains("changed")
     expect changed == contents_of("srv") and not result.stdout.contains("delete ")
@@ -1546,13 +1542,10 @@ test "however the index changes while the folder is being checked, the run only 
 }
 
 test "a run also fails if the index that it has saved is changed" with scenarios {
-  operation = each(1..=140)
   with_server(() => {
-    (result, was_changed) = sim.pause_at_file_operation(
-      operation,
-      1m,
+    (result, was_changed) = interrupt_anywhere(
       () => run_command(command),
-      _ => {
+      () => {
         // The index has been saved, and the ledger has yet to get its dates.
         is_time = not listed().has("full-1")
           and ledger.parse(read_file("srv/.withdrawn.json") else "").has_undated(Set())
@@ -1561,44 +1554,35 @@ test "a run also fails if the index that it has saved is changed" with scenarios
       },
     )
 
-    if operation == 140 { expect was_changed is none }  // So no operation was left out.
     expect listed().has("4-5") == (was_changed == true)
     expect result.exit_code == if was_changed == true { 2 } else { 0 }
   })
 }
 
 test "a change to the index's permissions, or a new link to it, doesn't stop a run" with scenarios {
-  operation = each(1..=140)
   with_files_due(() => {
-    (result, paused) = sim.pause_at_file_operation(
-      operation,
-      1m,
+    (result, _) = interrupt_anywhere(
       () => run_command(command),
-      _ => main_host().run_function(() => {
+      () => main_host().run_function(() => {
         file_details.chmod("srv/index.json", 0o640)
         file_details.make_hard_link("srv/index.json", "srv/backup")
       }),
     )
 
-    if operation == 140 { expect paused is none }  // So no operation was left out.
     expect result.exit_code == 0 and stored().filter(name => name != "backup") == listed()
   })
 }
 
 test "a due file that's written while the folder is being checked isn't deleted" with scenarios {
-  operation = each(1..=200)
   with_files_due(() => {
-    (_, was_early) = sim.pause_at_file_operation(
-      operation,
-      1m,
+    (_, was_early) = interrupt_anywhere(
       () => run_command(command),
-      _ => {
+      () => {
         write_file("srv/3-4", "something new")
         stored().has("full-1")  // That's the first to be deleted, and 3-4 is the last.
       },
     )
 
-    if operation == 200 { expect was_early is none }  // So no operation was left out.
     if was_early == true { expect read_file("srv/3-4") == "something new" }
   })
 }
@@ -1685,19 +1669,15 @@ fn contents_of(folder_name: Str) -> List<Text?> {
 }
 
 test "whenever a copy takes the folder's place, a run keeps to one of the two" with scenarios {
-  operation = each(1..=220)
   with_busy_run(() => {
-    (result, copied) = sim.pause_at_file_operation(
-      operation,
-      1m,
+    (result, copied) = interrupt_anywhere(
       () => run_command(command),
-      _ => {
+      () => {
         replace_folder(stored() + [".withdrawn.json"])
         contents_of("srv")
       },
     )
 
-    if operation == 220 { expect copied is none }  // So no operation was left out.
     if copied is some(both) {
       expect contents_of("srv") == both or contents_of("old") == both
     }
