@@ -4,68 +4,20 @@ import io
 import printf
 import sim
 import server/scenarios {
-  check_concurrent, power_loss, CommandResult, main_host, move_clock, read_file, remove_file,
+  CommandResult, check_concurrent, day, main_host, move_clock, power_loss, read_file, remove_file,
   run_command, start_command, write_file,
 }
 import ./histories { Fault, Faults, History }
-import ./index { File, Index }
+import ./index { File }
 import ./ledger
-import ./samples {
-  Mishap, catalog, contents, four_editions, names, tablet_entry, tablets_file, update,
+import ./samples { Mishap, catalog, contents, four_editions, names, tablet_entry, update }
+import ./runs/scene {
+  command, contents_of, current_index, holds, index_names_only_stored_files, lines, listed,
+  preview_and_run, publish, refusal, stored, waiting, with_busy_run, with_files_due, with_folder,
+  with_server, write_index, write_tablet, write_tablets,
 }
 
-const command = "srv tablets.json"
-
-fn write_index(newest: index.Edition, files: [File]) {
-  write_file("srv/index.json", Index { newest, files }.encode())
-}
-
-fn write_tablets(entries: [Text]) { write_file("tablets.json", tablets_file(entries)) }
-
-fn write_tablet(edition: Int, limit: Int, at_most: Int? = none) {
-  write_tablets([tablet_entry("recife", edition, limit, at_most)])
-}
-
-fn with_folder(newest: index.Edition, files: [File], scene: fn()) {
-  scenarios.run(main, autostart: false, () => {
-    for file in files { write_file("srv/{file.name}", contents(file.size)) }
-    write_index(newest, files)
-    write_tablet(1, 20, at_most: 1)
-    scene()
-  })
-}
-
-fn with_server(scene: fn()) { with_folder(4, four_editions(), scene) }
-
-// Adds a sound file to the folder and the index, as the publisher does.
-fn publish(file: File) {
-  current = current_index()
-  write_file("srv/{file.name}", contents(file.size))
-  write_index(max(current.newest, file.to), current.files + [file])
-}
-
-fn current_index() -> Index {
-  index.parse(read_file("srv/index.json") else panic("there's always an index"))
-}
-
-fn listed() -> List<Text> { names(current_index().files) }
-
-fn waiting() -> List<Text> {
-  names(ledger.parse(read_file("srv/.withdrawn.json") else return []).files())
-}
-
-// The names of all the files in the folder, apart from the index and hidden ones.
-fn stored() -> List<Text> {
-  main_host()
-    .run_function(() => io.list_names("srv"))
-    .filter(name => name != "index.json" and not name.starts_with("."))
-}
-
-fn lines(texts: [Str]) -> Text { texts.map(text => "{text}\n").join("") }
-
-fn refusal(message: Str) -> CommandResult {
-  CommandResult { exit_code: 2, stderr: "prune-updates: {message}\n" }
-}
+pub fn on_new_machine(scene: fn()) { scenarios.run(main, autostart: false, scene) }
 
 test "files that no tablet needs are withdrawn" with scenarios {
   with_server(() => {
@@ -228,18 +180,6 @@ test "a second run has nothing to do, and writes nothing" with scenarios {
   })
 }
 
-// Checks that a dry run leaves the disk alone and prints what a real run then does.
-fn preview_and_run(options: Str = "") -> CommandResult {
-  before = main_host().edit_disk(disk => copy disk.files)
-  preview = run_command("{command} {options} --dry-run")
-  expect main_host().edit_disk(disk => copy disk.files) == before
-
-  result = run_command("{command} {options}")
-  expect preview
-    == CommandResult { ..result, stdout: result.stdout + "dry run: nothing was changed\n" }
-  result
-}
-
 test "a dry run shows the withdrawals" with scenarios {
   with_server(() => { expect preview_and_run().stdout.contains("withdraw full-1") })
 }
@@ -302,8 +242,6 @@ test "a withdrawn file that has been damaged doesn't come back" with scenarios {
   })
 }
 
-const day = 24h
-
 test "withdrawn files are deleted when the grace period is over, and no others" with scenarios {
   with_server(() => {
     write_file("srv/notes.txt", "never listed")
@@ -342,15 +280,6 @@ test "a clock that has gone back deletes nothing" with scenarios {
     move_clock(day * -400)
     expect run_command("{command} --grace-days 0").exit_code == 0
     expect stored() == names(four_editions())
-  })
-}
-
-// The scene begins when full-1, 2-3 and 3-4 are due to be deleted.
-fn with_files_due(scene: fn()) {
-  with_server(() => {
-    _ = run_command(command)
-    move_clock(day * 30)
-    scene()
   })
 }
 
@@ -910,10 +839,6 @@ test "a later edition's route is held for repair, though no tablet is stranded" 
   })
 }
 
-fn holds(result: CommandResult) -> List<Text> {
-  result.stdout.lines().filter_map(line => line.strip_prefix("hold ").map(name => Text(name)))
-}
-
 test "files are held for a stranded tablet's later editions too" with scenarios {
   with_later_damage(() => {
     write_tablet(1, 5)
@@ -1275,17 +1200,6 @@ test "an index that has a name twice stops the run" with scenarios {
     expect run_command(command) == refusal(`"srv/index.json": "full-1" is listed twice`)
   })
 }
-
-// The next run has every kind of work: it deletes full-1 and 2-3, restores 3-4, and withdraws 1-2
-// and 2-4.
-fn with_busy_run(scene: fn()) {
-  with_files_due(() => {
-    write_tablet(3, 20)
-    scene()
-  })
-}
-
-fn index_names_only_stored_files() -> Bool { listed().all(name => stored().has(name)) }
 
 test "whatever fails, no listed file is gone, no grace period is cut short, and later runs finish the job"
     with scenarios {
@@ -1662,12 +1576,6 @@ test "however a run's wait goes, it's mentioned once, after 10 seconds in all" (
   })
 }
 
-fn contents_of(folder_name: Str) -> List<Text?> {
-  (names(four_editions()) + ["index.json", ".withdrawn.json"]).map(
-    name => read_file("{folder_name}/{name}")
-  )
-}
-
 test "whenever a copy takes the folder's place, a run keeps to one of the two" with scenarios {
   with_busy_run(() => {
     (result, copied) = interrupt_anywhere(
@@ -1823,17 +1731,17 @@ test "whatever a file was held for, it's deleted a whole grace period after it's
 test "every run does just what a plain model does, as editions and tablets move on" (
   history: History,
 ) with scenarios {
-  scenarios.run(main, autostart: false, () => histories.compare_with_model(history))
+  on_new_machine(() => histories.compare_with_model(history))
 }
 
 test "the rules hold through any history of runs that are cut off" (
   history: History,
   faults: Faults,
 ) with scenarios {
-  scenarios.run(main, autostart: false, () => histories.survive_faults(history, faults))
+  on_new_machine(() => histories.survive_faults(history, faults))
 }
 
 test "an edition that's published after a failed run survives a power cut" with scenarios {
   first_error = each(0..=32)
-  scenarios.run(main, autostart: false, () => histories.publish_between_faults(first_error))
+  on_new_machine(() => histories.publish_between_faults(first_error))
 }
