@@ -6,7 +6,7 @@ import ../histories { Fault }
 import ../samples { catalog, contents, tablet_entry, update }
 import ./scene {
   command, holds, lines, listed, preview_and_run, stored, waiting, with_files_due, with_folder,
-  with_server, write_index, write_tablet, write_tablets,
+  with_server, with_tied_routes, write_index, write_tablet, write_tablets,
 }
 
 test "a broken chain is held until it's repaired, however long that takes" with scenarios {
@@ -204,6 +204,21 @@ test "a named file that leads past the newest edition is held, so the index stay
       result = preview_and_run("--keep 3-4")
       expect result.exit_code == 0 and holds(result) == ["3-4"]
       expect listed() == ["1-2", "full-1"] and stored().has("3-4")
+    }
+  })
+}
+
+test "a sound file that's held for its name alone raises no alarm" with scenarios {
+  with_tied_routes(() => {
+    _ = run_command(command)
+    write_file("srv/full-2", contents(10))
+    write_index(2, [catalog(2, 10)])  // The publisher has taken back editions 3 and 4.
+    write_tablet(2, 8)
+    expect preview_and_run("--keep 3-4") == CommandResult {
+      stdout: lines([
+        "hold 3-4",
+        "listed: 1 file, 10 bytes; waiting: 3 files, 20 bytes; deleted: 0 files, 0 bytes",
+      ]),
     }
   })
 }

@@ -6,7 +6,7 @@ import server/scenarios {
 import ../index { File, Index }
 import ../ledger
 import ../main { on_new_machine }
-import ../samples { contents, four_editions, names, tablet_entry, tablets_file }
+import ../samples { catalog, contents, four_editions, names, tablet_entry, tablets_file, update }
 
 pub const command = "srv tablets.json"
 
@@ -102,6 +102,26 @@ pub fn with_files_due(scene: fn()) {
 pub fn with_busy_run(scene: fn()) {
   with_files_due(() => {
     write_tablet(3, 20)
+    scene()
+  })
+}
+
+// Two ties: 1-4 costs as much as full-4, and 2-4 as much as 2-3 and 3-4 together.
+pub fn with_tied_routes(scene: fn()) {
+  files: List<File> = [
+    update(1, 4, 12),
+    update(2, 3, 4),
+    update(3, 4, 4),
+    update(2, 4, 8),
+    catalog(4, 12),
+  ]
+
+  with_folder(4, files, () => {
+    write_tablets([
+      tablet_entry("natal", 1, 12, at_most: 1),
+      tablet_entry("recife", 2, 8, at_most: 2),
+    ])
+
     scene()
   })
 }
