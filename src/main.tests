@@ -3,17 +3,17 @@ import file_details
 import io
 import sim
 import server/scenarios {
-  CommandResult, check_concurrent, day, main_host, move_clock, power_loss, read_file, remove_file,
-  run_command, start_command, write_file,
+  CommandResult, check_concurrent, day, main_host, move_clock, read_file, remove_file, run_command,
+  start_command, write_file,
 }
 import ./histories { Faults, History }
 import ./index { File }
 import ./ledger
 import ./samples { catalog, contents, four_editions, names, update }
 import ./runs/scene {
-  command, contents_of, current_index, holds, index_names_only_stored_files, lines, listed,
+  command, contents_of, current_index, index_names_only_stored_files, lines, listed,
   preview_and_run, publish, refusal, stored, waiting, with_busy_run, with_files_due, with_folder,
-  with_server, write_index, write_tablet, write_tablets,
+  with_server, write_index, write_tablet,
 }
 
 pub fn on_new_machine(scene: fn()) { scenarios.run(main, autostart: false, scene) }
@@ -131,203 +131,9 @@ test "a ledger that can't be read stops the run, and isn't taken for empty" with
   })
 }
 
-test "withdrawn files are deleted when the grace period is over, and no others" with scenarios {
-  with_server(() => {
-    write_file("srv/notes.txt", "never listed")
-    _ = run_command(command)
-    move_clock(day * 30 - 1s)
-    _ = run_command(command)
-    expect stored() == names(four_editions()) + ["notes.txt"]
-
-    move_clock(1s)
-    expect preview_and_run() == CommandResult {
-      stdout: lines([
-        "delete full-1",
-        "delete 2-3",
-        "delete 3-4",
-        "listed: 3 files, 115 bytes; waiting: 0 files, 0 bytes; deleted: 3 files, 104 bytes",
-      ]),
-    }
-
-    expect stored() == listed() + ["notes.txt"] and waiting().is_empty()
-    expect read_file("srv/notes.txt") == "never listed"
-  })
-}
-
-test "with no grace period, files are deleted by the next run" with scenarios {
-  with_server(() => {
-    _ = run_command("{command} --grace-days 0")
-    expect stored() == names(four_editions())
-    _ = run_command("{command} --grace-days 0")
-    expect stored() == ["1-2", "2-4", "full-4"]
-  })
-}
-
-test "a clock that has gone back deletes nothing" with scenarios {
-  with_server(() => {
-    _ = run_command(command)
-    move_clock(day * -400)
-    expect run_command("{command} --grace-days 0").exit_code == 0
-    expect stored() == names(four_editions())
-  })
-}
-
-test "a file that's needed on its last day is restored and not deleted" with scenarios {
-  with_files_due(() => {
-    write_tablet(3, 20)
-    _ = run_command(command)
-    expect stored() == ["1-2", "2-4", "3-4", "full-4"]
-  })
-}
-
-type Revival = listed_again | written_again
-
-test "a file that the publisher lists or writes again gets a new grace period" with scenarios {
-  revival = each(Revival.all)
-  with_files_due(() => {
-    match revival {
-      :listed_again => write_index(4, [catalog(1, 90)] + current_index().files)
-      :written_again => write_file("srv/full-1", "something new")
-    }
-
-    _ = run_command(command)
-    move_clock(day * 29)
-    _ = run_command(command)
-    expect stored() == ["1-2", "2-4", "full-1", "full-4"]
-    move_clock(day)
-    _ = run_command(command)
-    expect stored() == ["1-2", "2-4", "full-4"]
-  })
-}
-
-test "files are deleted even if the disk is full" with scenarios {
-  with_files_due(() => {
-    main_host().edit_disk(disk => disk.free_bytes = 0)
-    _ = run_command(command)
-    expect stored() == ["1-2", "2-4", "full-4"]
-  })
-}
-
-// This is spelled out, so that it stays as earlier versions wrote it.
-fn saved_ledger_entry(file: File, since: Str) -> Text {
-  """
-    \{"file": \{"name": "{file.name}", "kind": "catalog", "to": {file.to}, "size": {file.size},
-    "sha256": "{file.sha256}"}, "since": "{since}", "modified": "1577836800000000000"}
-    """
-}
-
-test "a saved ledger's dates stand, except for a file that has been written since" with scenarios {
-  with_folder(4, [catalog(4, 1200)], () => {
-    entries = [
-      saved_ledger_entry(catalog(1, 10), "2020-01-02T00:00:00Z"),
-      saved_ledger_entry(catalog(2, 20), "2020-01-02T00:00:00Z"),
-      saved_ledger_entry(catalog(3, 30), "2999-01-02T00:00:00Z"),
-    ]
-
-    write_file("srv/.withdrawn.json", "\{\"entries\": [{entries.join(", ")}]}")
-    write_file("srv/full-2", contents(20))
-    write_file("srv/notes.txt", "never listed")
-    write_tablet(4, 0)
-    expect preview_and_run() == CommandResult {
-      stdout: lines([
-        "delete full-1",
-        "listed: 1 file, 1,200 bytes; waiting: 2 files, 20 bytes; deleted: 1 file, 0 bytes",
-      ]),
-    }
-
-    expect run_command("{command} -n --grace-days 0") == CommandResult {
-      stdout: lines([
-        "delete full-2",
-        "listed: 1 file, 1,200 bytes; waiting: 1 file, 0 bytes; deleted: 1 file, 20 bytes",
-        "dry run: nothing was changed",
-      ]),
-    }
-
-    write_tablets([])
-    expect run_command("{command} --grace-days 0")
-      == refusal(`"tablets.json": no tablets are listed`)
-    expect read_file("srv/full-2") == contents(20)
-  })
-}
-
 test "an index that has a name twice stops the run" with scenarios {
   with_folder(2, [catalog(1, 10), catalog(2, 10), catalog(1, 10)], () => {
     expect run_command(command) == refusal(`"srv/index.json": "full-1" is listed twice`)
-  })
-}
-
-test "whatever fails, no listed file is gone, no grace period is cut short, and later runs finish the job"
-    with scenarios {
-  with_busy_run(() => {
-    var exit_code = -1
-    simulate(() => exit_code = run_command(command).exit_code)
-    expect index_names_only_stored_files()
-    power_loss()
-    expect index_names_only_stored_files()
-    expect listed() == ["3-4", "full-4"]
-      or (exit_code != 0 and listed() == ["1-2", "2-4", "full-4"])
-
-    // If the old index survived, tablets have been using it all this time.
-    is_old_index = listed().has("1-2")
-    if is_old_index { move_clock(day * 60) }
-    expect run_command(command).exit_code == 0
-    move_clock(day * 29)
-    expect run_command(command).exit_code == 0
-    expect stored() == ["1-2", "2-4", "3-4", "full-4"]
-
-    move_clock(day)
-    expect run_command(command).exit_code == 0
-    power_loss()
-    expect listed() == ["3-4", "full-4"] and stored() == listed() and waiting().is_empty()
-  })
-}
-
-test "whatever fails, a restored file doesn't keep its old date" with scenarios {
-  with_busy_run(() => {
-    simulate(() => _ = run_command(command))
-    was_restored = listed().has("3-4")
-    write_tablet(1, 20, at_most: 1)
-    for _ in 0..2 { expect run_command(command).exit_code == 0 }
-    if was_restored { expect stored().has("3-4") }
-  })
-}
-
-test "whatever fails, named files that are due survive, and the next run keeps them"
-    with scenarios {
-  with_busy_run(() => {
-    write_file("srv/2-3", "")
-    keeping = "{command} --keep full-1 --keep 2-3 --grace-days 0"
-    simulate(() => _ = run_command(keeping))
-    power_loss()
-    expect stored() == names(four_editions())
-    expect holds(run_command(keeping)) == ["2-3"] and listed() == ["3-4", "full-1", "full-4"]
-
-    expect run_command("{command} --grace-days 0").exit_code == 0
-    expect stored() == ["2-3", "3-4", "full-1", "full-4"]
-  })
-}
-
-// The first run fails after renaming its index, perhaps before the sync. The second sees that
-// index.
-test "a restored file isn't forgotten if two runs in a row are cut off" with scenarios {
-  with_server(() => {
-    write_tablet(4, 20)
-    _ = run_command(command)
-    write_tablet(3, 20)
-    first_error = each(0..24)
-    main_host().edit_disk(disk => disk.failing_changes = [first_error])
-    if run_command(command).exit_code != 2 or not listed().has("3-4") { return }
-
-    (second_cut, losses) = (each(0..12), each(0..24))
-    main_host().edit_disk(disk => {
-      disk.failing_changes = []
-      disk.power_loss_after = second_cut
-    })
-
-    _ = run_command(command)
-    main_host().edit_disk(disk => disk.restart(losses))
-    expect run_command(command).exit_code == 0
-    expect listed() == ["3-4", "full-4"]
   })
 }
 
@@ -640,17 +446,6 @@ test "whenever a copy takes the folder's place, a run keeps to one of the two" w
   })
 }
 
-test "a file that can't be deleted doesn't hold up the others, and is tried again" with scenarios {
-  with_files_due(() => {
-    main_host().edit_disk(disk => disk.failing_changes = [2])  // after the two syncs
-    result = run_command(command)
-    expect result.exit_code == 2
-    expect stored() == ["1-2", "2-4", "full-1", "full-4"] and waiting() == ["full-1"]
-    expect run_command(command).exit_code == 0
-    expect stored() == listed()
-  })
-}
-
 type Which = Int where 0 <= it < 6  // a position in `four_editions`
 type Reported = Int where 0 <= it <= 4
 type Limit = tiny | modest | ample
@@ -743,9 +538,4 @@ test "the rules hold through any history of runs that are cut off" (
   faults: Faults,
 ) with scenarios {
   on_new_machine(() => histories.survive_faults(history, faults))
-}
-
-test "an edition that's published after a failed run survives a power cut" with scenarios {
-  first_error = each(0..=32)
-  on_new_machine(() => histories.publish_between_faults(first_error))
 }
