@@ -1,4 +1,4 @@
-// Generated histories of a server with three tablets, which main.tests plays on the real main.
+// Generated histories of a server with three tablets, which the tests in runs/ play on main.
 import server/scenarios {
   CommandResult, main_host, move_clock, power_loss, read_file, remove_file, run_command, write_file,
 }

@@ -1,15 +1,15 @@
-// These tests run the real main on a simulated machine.
+// These tests run the real main on a simulated machine. They try a plain run, the command line and
+// the input that stops a run. Those in runs/ try the rest, with a file for each subject.
 import server/scenarios {
-  CommandResult, day, main_host, move_clock, read_file, remove_file, run_command, write_file,
+  CommandResult, main_host, read_file, remove_file, run_command, write_file,
 }
-import ./histories { Faults, History }
-import ./index { File }
 import ./samples { catalog, contents, four_editions, names, update }
 import ./runs/scene {
   command, lines, listed, preview_and_run, refusal, stored, waiting, with_files_due, with_folder,
   with_server, write_index, write_tablet,
 }
 
+// Only this file can name main, so the tests in runs/ reach it through here.
 pub fn on_new_machine(scene: fn()) { scenarios.run(main, autostart: false, scene) }
 
 test "files that no tablet needs are withdrawn" with scenarios {
@@ -129,98 +129,4 @@ test "an index that has a name twice stops the run" with scenarios {
   with_folder(2, [catalog(1, 10), catalog(2, 10), catalog(1, 10)], () => {
     expect run_command(command) == refusal(`"srv/index.json": "full-1" is listed twice`)
   })
-}
-
-type Which = Int where 0 <= it < 6  // a position in `four_editions`
-type Reported = Int where 0 <= it <= 4
-type Limit = tiny | modest | ample
-
-type Event =
-  | prune
-  | pass_days(Days)
-  | tablet_reports(Reported, Limit)
-  | damage(Which)
-  | repair(Which)
-
-type Days = Int where 1 <= it <= 31
-
-// The bytes in the cheapest route through these files, found by trying them all.
-fn model_cost(files: [File], edition: Int, is_first: Bool = true) -> Int? {
-  if edition == 4 { return 0 }
-  files
-    .filter(file => file.from == edition or (is_first and file.from is none))
-    .filter_map(file => model_cost(files, file.to, false).map(rest => rest + file.size))
-    .min()
-}
-
-fn intact(among: [Text]) -> List<File> {
-  four_editions()
-    .filter(file => among.has(file.name) and read_file("srv/{file.name}") == contents(file.size))
-}
-
-test "the rules hold through any history of reports, damage and repairs" (events: List<Event>)
-    with scenarios {
-  with_server(() => {
-    var edition = 1, limit = 20, today = 0
-    write_tablet(edition, limit)
-    var last_listed = Map<Text, Int>()
-    for event in events.first_items(20) {
-      for name in listed() { last_listed[name] = today }
-      match event {
-        :prune => {}
-        :pass_days(days) => {
-          move_clock(day * days)
-          today += days
-          for name in listed() { last_listed[name] = today }
-        }
-        :tablet_reports(reported, size) => {
-          edition = reported
-          limit = match size {
-            :tiny => 9
-            :modest => 19
-            :ample => 100
-          }
-
-          write_tablet(edition, limit)
-        }
-        :damage(at) =>
-          write_file("srv/{four_editions()[at].name}", "y".repeat(four_editions()[at].size))
-        :repair(at) =>
-          write_file("srv/{four_editions()[at].name}", contents(four_editions()[at].size))
-      }
-
-      if event is not :prune and event is not :pass_days(_) { continue }
-      (was_listed, was_stored) = (listed(), stored())
-      was_intact = intact(was_listed + waiting())
-      result = run_command(command)
-      if result.exit_code == 2 {
-        expect result.stderr.contains("no sound file")
-          and intact(was_listed).all(file => file.to != 4)
-        expect listed() == was_listed and stored() == was_stored
-        continue
-      }
-
-      expect names(intact(listed())) == listed()
-      for held in edition..=(if edition == 0 { 0 } else { 4 }) {
-        expect model_cost(intact(listed()), held) == model_cost(was_intact, held)
-      }
-
-      for name in was_stored {
-        if not stored().has(name) { expect today - last_listed[name] >= 30 }
-      }
-    }
-  })
-}
-
-test "every run does just what a plain model does, as editions and tablets move on" (
-  history: History,
-) with scenarios {
-  on_new_machine(() => histories.compare_with_model(history))
-}
-
-test "the rules hold through any history of runs that are cut off" (
-  history: History,
-  faults: Faults,
-) with scenarios {
-  on_new_machine(() => histories.survive_faults(history, faults))
 }
