@@ -1,24 +1,16 @@
 // The server's folder, locked for the length of a run.
 import error
 import file_changes { PendingFile, SaveOptions }
-import file_details
 import io
-import system { FileTime, OpenFile }
-import unix { Metadata }
+import system { OpenFile }
 import ./index { File, Index }
 import ./ledger { Ledger, Withdrawal }
 import ./survey { Survey }
+import ./watch { IndexWatch, leads_to }
 
 const quiet_wait = 10s  // how long a run waits for the lock before it says so
 
-// `index_details` and `index_seen` are the index as it was when the lock was taken.
-pub type Folder {
-  path: Path,
-  files: io.Folder,
-  lock: io.Lock,
-  index_details: Metadata,
-  index_seen: List<u8>,
-}
+pub type Folder { path: Path, files: io.Folder, lock: io.Lock, pub readonly watch: IndexWatch }
 
 // Waits for the publisher, or another run, to let go of the folder. Dry runs can share it.
 pub fn Folder.open(path: Path, is_dry_run: Bool) -> Folder {
@@ -33,7 +25,7 @@ pub fn Folder.open(path: Path, is_dry_run: Bool) -> Folder {
 
   claim if succeeds {
     any io.Folder.read(_, name, _) returned bytes {
-      name == index.file_name and bytes == result.index_seen
+      name == index.file_name and bytes == result.watch.bytes and result.watch.details is not none
     }
   }
 
@@ -44,10 +36,8 @@ pub fn Folder.open(path: Path, is_dry_run: Bool) -> Folder {
 
     // Whoever had the lock may have put a new folder in this one's place.
     if leads_to(path, files) {
-      index_details = file_details.metadata_in(files, index.file_name)
-        else fail files.error(index.file_name, :missing)
-      index_seen = files.read(index.file_name)
-      return Folder { path, files, lock, index_details, index_seen }
+      watch = IndexWatch.read(files)
+      return Folder { path, files, lock, watch }
     }
   }
 }
@@ -71,17 +61,13 @@ fn wait_for_lock(
   }
 }
 
-fn leads_to(path: Path, files: io.Folder) -> Bool {
-  io.stat(path) is some(named) and files.stat() is some(opened) and named.is_same_file(opened)
-}
-
 pub fn Folder.survey(self) -> Survey {
   claim if succeeds {
-    any index.parse(source) returned listed { source == @index_seen and listed == result.index }
+    any index.parse(source) returned listed { source == @watch.bytes and listed == result.index }
       and any Folder.read_ledger returned withdrawn { withdrawn == result.ledger }
   }
 
-  listed = index.parse(@index_seen) catch cause { fail @invalid(index.file_name, cause) }
+  listed = index.parse(@watch.bytes) catch cause { fail @invalid(index.file_name, cause) }
   Survey.of(@files, listed, @read_ledger())
 }
 
@@ -128,7 +114,7 @@ pub fn Folder.save_ledger(self, saved: Ledger) {
 }
 
 // Fails if a publisher that ignores the lock has changed the index, rather than lose its change.
-pub fn Folder.save_index(self, saved: Index) {
+pub fn Folder.save_index(edit self, saved: Index) {
   claim never uses files except [
     files.read,
     file_changes.with_uncommitted_file_in,
@@ -140,78 +126,50 @@ pub fn Folder.save_index(self, saved: Index) {
   claim before file_changes.with_uncommitted_file_in(_, name, _, _) { name == index.file_name }
   claim before OpenFile.write_at(_, at, bytes) { at == 0 and bytes == saved.encode().bytes }
   claim before PendingFile.commit(_) {
-    OpenFile.write_at returned _ and Folder.check_unchanged(_, none) returned _
+    OpenFile.write_at returned _ and IndexWatch.check(is_between_deletions: false) returned _
   }
 
-  claim if succeeds { PendingFile.commit returned _ }
+  claim if succeeds {
+    PendingFile.commit returned _ and @watch.bytes == saved.encode().bytes
+  }
 
+  bytes = saved.encode().into_bytes()
   file_changes.with_uncommitted_file_in(@files, index.file_name, SaveOptions {}, draft => {
     // The slow part comes first, so that little can happen between the check and the rename.
     {
-      OpenFile.write_at(draft.file, 0, saved.encode())
+      OpenFile.write_at(draft.file, 0, bytes)
       OpenFile.sync(draft.file)
     } catch reason {
       fail @files.error(index.file_name, reason)
     }
 
-    _ = @check_unchanged()
+    @watch.check(@path, @files, is_between_deletions: false)
     draft.commit()
   })
+
+  @watch = IndexWatch.of_saved(bytes)
 }
 
 // Makes sure that the index is still the one that was read, and that a power cut can't bring back
 // an older one.
-pub fn Folder.confirm_index(self) {
+pub fn Folder.confirm_index(edit self) {
   claim never uses files except [files.read, io.Folder.sync]
   claim if succeeds {
     io.Folder.sync(_, index.file_name) returned _
       and io.Folder.sync(_, "") returned _
-      and Folder.check_unchanged(_, none) returned _
+      and IndexWatch.check(is_between_deletions: false) returned _
   }
 
   @files.sync(index.file_name)
   @sync_names()
-  _ = @check_unchanged()
+  @check_index()
 }
 
-// Fails if the index has been rewritten or replaced without the lock, or the whole folder has.
-//
-// Returns the index's change time, which moves with any write, even if the writer puts the
-// modification time back. It also moves with a chmod or a new hard link, so then the bytes decide.
-// Pass the last result as `compared_at`, to save reading them again while it's the same.
-pub fn Folder.check_unchanged(self, compared_at: FileTime? = none) -> FileTime {
-  claim never uses files except [files.read]
-  claim if succeeds {
-    leads_to returned true and any file_details.metadata_in(_, name) returned some(found) {
-      name == index.file_name
-        and found.is_same_file(@index_details)
-        and (found.size, found.modified) == (@index_details.size, @index_details.modified)
-        and found.changed == result
-    }
-  }
+// Fails unless the index is still the one that this run read, or has saved since.
+pub fn Folder.check_index(edit self, is_between_deletions: Bool = false) {
+  claim if succeeds { IndexWatch.check returned _ }
 
-  claim if succeeds and compared_at != result {
-    any io.Folder.read(_, name, _) returned bytes {
-      name == index.file_name and bytes == @index_seen
-    }
-  }
-
-  if leads_to(@path, @files)
-      and file_details.metadata_in(@files, index.file_name) is some(found)
-      and found.is_same_file(@index_details)
-      and (found.size, found.modified) == (@index_details.size, @index_details.modified)
-      and (compared_at == found.changed or @files.read(index.file_name) == @index_seen) {
-    return found.changed
-  }
-
-  fail @files.error(index.file_name, :changed)
-}
-
-// Takes the place of `check_unchanged` once the run has saved an index of its own.
-pub fn Folder.check_still_saved(self, saved: Index) {
-  if not leads_to(@path, @files) or @files.read(index.file_name) != saved.encode().bytes {
-    fail @files.error(index.file_name, :changed)
-  }
+  @watch.check(@path, @files, is_between_deletions)
 }
 
 // The deletion isn't durable until `sync_names`.

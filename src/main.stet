@@ -218,7 +218,7 @@ fn run(options: Options) -> Outcome {
   // The reports are read after the wait for the lock, however long that was.
   claim before read_tablets(_) { Folder.open returned _ }
 
-  folder = Folder.open(options.folder.path(), options.dry_run)
+  var folder = Folder.open(options.folder.path(), options.dry_run)
   fleet = read_tablets(options.tablets.path())
   survey = folder.survey()
   named = options.keep.map(name => name.text())
@@ -235,7 +235,7 @@ fn run(options: Options) -> Outcome {
   if options.dry_run {
     prune.preview(survey, planned, edit report)
   } else {
-    prune.carry_out(folder, survey, planned, edit report)
+    prune.carry_out(edit folder, survey, planned, edit report)
   }
 
   report.finish()

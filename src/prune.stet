@@ -1,11 +1,11 @@
 // Carries out a plan, in an order that's safe to cut off at any point.
-import system { FileTime }
 import ./folder { Folder }
 import ./index { File }
 import ./ledger { Ledger, Withdrawal }
 import ./plan { Plan }
 import ./report { Report }
 import ./survey { Survey }
+import ./watch { IndexWatch }
 
 pub data NotAllDeleted { count: Int }
 
@@ -31,7 +31,7 @@ pub spec fn is_settled(settled: Ledger, plan: Plan) -> Bool {
   }
 }
 
-pub fn carry_out(folder: Folder, survey: Survey, plan: Plan, edit report: Report) {
+pub fn carry_out(edit folder: Folder, survey: Survey, plan: Plan, edit report: Report) {
   claim never uses files except [
     files.read,
     Folder.confirm_index,
@@ -58,16 +58,20 @@ pub fn carry_out(folder: Folder, survey: Survey, plan: Plan, edit report: Report
 
   // Rule 10: the index is checked anew before each deletion, and a failed check ends the run.
   claim before Folder.delete(_, _) {
-    Folder.check_unchanged returned _
-      and Folder.check_unchanged never failed
-      and (after Folder.delete(_, _) returned _ { Folder.check_unchanged returned _ })
-      and after Folder.delete(_, _) failed _ { Folder.check_unchanged returned _ }
+    IndexWatch.check returned _
+      and IndexWatch.check never failed
+      and (after Folder.delete(_, _) returned _ { IndexWatch.check returned _ })
+      and after Folder.delete(_, _) failed _ { IndexWatch.check returned _ }
   }
 
-  claim before Folder.save_index(_, _) { Folder.check_unchanged never failed }
+  claim before IndexWatch.check(watch, _, _, _) {
+    watch.expects_same_as(old folder.watch) or Folder.save_index returned _
+  }
+
+  claim before Folder.save_index(_, _) { IndexWatch.check never failed }
   claim if succeeds {
-    Folder.check_unchanged never failed
-      and after Folder.delete(_, _) returned _ { Folder.check_unchanged returned _ }
+    IndexWatch.check never failed
+      and after Folder.delete(_, _) returned _ { IndexWatch.check returned _ }
   }
 
   // The ledger drops a file that's listed, so the index mustn't be one that a failed run never
@@ -138,7 +142,7 @@ pub fn carry_out(folder: Folder, survey: Survey, plan: Plan, edit report: Report
   }
 
   // This comes before the other saves, since a full disk has no room for them until it's done.
-  deleted = delete_all(folder, plan.to_delete, edit report)
+  deleted = delete_all(edit folder, plan.to_delete, edit report)
   remaining = plan.ledger.without(deleted)
 
   if must_save_index {
@@ -152,7 +156,7 @@ pub fn carry_out(folder: Folder, survey: Survey, plan: Plan, edit report: Report
   settled = remaining.outside(plan.index).dated(Clock.now(), held)
   prove is_settled(settled, plan)
   if has_work { folder.save_ledger(settled) }
-  if must_save_index { folder.check_still_saved(plan.index) } else { _ = folder.check_unchanged() }
+  folder.check_index()
   report.summary(survey, plan, settled.files(), deleted)
   if deleted.size < plan.to_delete.size {
     fail NotAllDeleted { count: plan.to_delete.size - deleted.size }
@@ -161,7 +165,7 @@ pub fn carry_out(folder: Folder, survey: Survey, plan: Plan, edit report: Report
 
 // Returns the files that are gone. One that can't be deleted doesn't hold up the rest, but a change
 // to the index does, since it may list any of them again.
-fn delete_all(folder: Folder, due: [Withdrawal], edit report: Report) -> List<File> {
+fn delete_all(edit folder: Folder, due: [Withdrawal], edit report: Report) -> List<File> {
   claim if succeeds {
     every file in result {
       any entry in due { entry.file == file }
@@ -176,14 +180,16 @@ fn delete_all(folder: Folder, due: [Withdrawal], edit report: Report) -> List<Fi
     every entry in due { Folder.delete(_, entry) returned _ }
   }
 
+  claim if succeeds { IndexWatch.check never failed }
+
   if due.is_empty() { return [] }
 
-  var deleted = List<File>(), compared_at: FileTime? = none
+  var deleted = List<File>()
   for done, entry in due {
     invariant deleted.size <= done
     invariant deleted.size < done or every i in 0..done { Folder.delete(_, due[i]) returned _ }
 
-    compared_at = folder.check_unchanged(compared_at)
+    folder.check_index(is_between_deletions: done > 0)
     folder.delete(entry) catch e {
       Log.line("prune-updates: {e}")
       continue

@@ -15,12 +15,12 @@ StoppedClock is Clock {
 
 fn list_and_prune(files: [File]) {
   io.save("srv/index.json", Index { newest: 2, files }.encode())
-  opened = Folder.open("srv", false)
+  var opened = Folder.open("srv", false)
   found = opened.survey()
   fleet = [Tablet { id: "recife", edition: 2, limit: 0 }]
   planned = plan.make(found, fleet, Set(), 24h, Clock.now())
   var printed = Report.new()
-  carry_out(opened, found, planned, edit printed)
+  carry_out(edit opened, found, planned, edit printed)
 }
 
 test "a file that's withdrawn again is dated, even if the clock shows its old date"
