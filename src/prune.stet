@@ -1,4 +1,10 @@
-// Carries out a plan, in an order that's safe to cut off at any point.
+// Carries out a plan, in an order that's safe to cut off at any point:
+//
+// 1. Sync the index, so that a power cut can't bring back an older one.
+// 2. Save the ledger, if a held file has a date to lose.
+// 3. Delete the files that are due.
+// 4. Save the ledger and then the index, if the index needs saving.
+// 5. Read the clock, and save the ledger with the new dates.
 import ./folder { Folder }
 import ./index { File }
 import ./ledger { Ledger, Withdrawal }
@@ -31,6 +37,16 @@ pub spec fn is_settled(settled: Ledger, plan: Plan) -> Bool {
   }
 }
 
+type Work = nothing | without_index | with_index
+
+// An undated file calls for a save of the index even if that hasn't changed, because a grace period
+// only starts once this run has saved an index without the file (rule 4). The entry may be left
+// from a run that failed while it saved the index, and the ledger doesn't say how far that got.
+fn work_for(survey: Survey, plan: Plan, held: Set<File>) -> Work {
+  if plan.index != survey.index or plan.ledger.has_undated(held) { return :with_index }
+  if plan.to_delete.is_empty() and plan.ledger == survey.ledger { :nothing } else { :without_index }
+}
+
 pub fn carry_out(edit folder: Folder, survey: Survey, plan: Plan, edit report: Report) {
   claim never uses files except [
     files.read,
@@ -54,6 +70,10 @@ pub fn carry_out(edit folder: Folder, survey: Survey, plan: Plan, edit report: R
 
   claim before Folder.delete(_, entry) {
     plan.to_delete.has(entry) and Folder.confirm_index returned _
+  }
+
+  claim before Folder.save_index(_, _) {
+    every Folder.delete(_, entry) returned _ { plan.to_delete.has(entry) }
   }
 
   // Rule 10: the index is checked anew before each deletion, and a failed check ends the run.
@@ -129,38 +149,48 @@ pub fn carry_out(edit folder: Folder, survey: Survey, plan: Plan, edit report: R
   }
 
   held = Set.of(plan.held)
-  must_save_index = plan.index != survey.index or plan.ledger.has_undated(held)
-  has_work = must_save_index or not plan.to_delete.is_empty() or plan.ledger != survey.ledger
-  if has_work {
-    folder.confirm_index()
-
-    // A held file loses its date first, in case the run is cut off while it's deleting. If that
-    // fails, as on a full disk, the saves below try again and report it.
-    if survey.ledger.dates_any(held) {
-      folder.save_ledger(plan.ledger) catch _ {}
-    }
+  work = work_for(survey, plan, held)
+  if work is :nothing {
+    prove is_settled(survey.ledger, plan)
+    folder.check_index()
+    return report.summary(survey, plan, plan.ledger.outside(plan.index).files(), [])
   }
+
+  folder.confirm_index()
+  clear_held_dates(folder, survey, plan, held)
 
   // This comes before the other saves, since a full disk has no room for them until it's done.
   deleted = delete_all(edit folder, plan.to_delete, edit report)
   remaining = plan.ledger.without(deleted)
-
-  if must_save_index {
-    folder.sync_contents(plan.to_restore)  // One may just have been copied from a backup.
-    folder.save_ledger(remaining)
-    folder.save_index(plan.index)
-    report.index_changes(plan)
-  }
+  if work is :with_index { replace_index(edit folder, plan, remaining, edit report) }
 
   // The clock is read only now, when no tablet can get the old index.
   settled = remaining.outside(plan.index).dated(Clock.now(), held)
   prove is_settled(settled, plan)
-  if has_work { folder.save_ledger(settled) }
+  folder.save_ledger(settled)
+
   folder.check_index()
   report.summary(survey, plan, settled.files(), deleted)
   if deleted.size < plan.to_delete.size {
     fail NotAllDeleted { count: plan.to_delete.size - deleted.size }
   }
+}
+
+// Deleting can take a while, and a run that's cut off then mustn't leave a held file its date. If
+// this fails, as on a full disk, the later saves try again and report it.
+fn clear_held_dates(folder: Folder, survey: Survey, plan: Plan, held: Set<File>) {
+  if survey.ledger.dates_any(held) {
+    folder.save_ledger(plan.ledger) catch _ {}
+  }
+}
+
+// The ledger is saved first, so that each file is on record before it leaves the index, and has
+// lost its date before it goes back in.
+fn replace_index(edit folder: Folder, plan: Plan, remaining: Ledger, edit report: Report) {
+  folder.sync_contents(plan.to_restore)  // One may just have been copied from a backup.
+  folder.save_ledger(remaining)
+  folder.save_index(plan.index)
+  report.index_changes(plan)
 }
 
 // Returns the files that are gone. One that can't be deleted doesn't hold up the rest, but a change
