@@ -1,7 +1,7 @@
 // Works out which editions the tablets may hold. One that has caught up and lost its signal before
 // it could report is at a later edition than the tablets' file says.
 import ./index { File, no_edition }
-import ./tablets { Tablet }
+import ./tablets { NonNegative, Tablet }
 
 // `files` are the listed and waiting files, sound or not.
 pub spec fn may_hold(tablet: Tablet, edition: Int, files: [File], newest: Int) -> Bool {
@@ -108,12 +108,17 @@ fn unreported(tablets: [Tablet], known: [Int]) -> List<Tablet> {
 }
 
 // The bytes in the cheapest route from an edition, or none if there's no route.
-pub data Price { edition: Int, cost: i128? }
+pub data Price { edition: NonNegative, cost: i128? }
 
 pub fn Price.fits(self, limit: Int) -> Bool { @cost is some(cost) and cost <= limit }
 
+// The claims say this in place of `fits`, so that one slip can't change both them and the code.
+pub spec fn Price.has_route_within(self, budget: Int) -> Bool {
+  @cost is some(cost) and cost <= budget
+}
+
 spec fn is_unaffordable(price: Price, tablet: Tablet) -> Bool {
-  may_reach(tablet, price.edition) and not price.fits(tablet.limit)
+  may_reach(tablet, price.edition) and not price.has_route_within(tablet.limit)
 }
 
 // Whether `first` is the earliest of these that the tablet may reach and can't afford, if any is.

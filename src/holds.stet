@@ -115,9 +115,9 @@ pub fn choose(
   }
 
   prove every one in stuck {
-    not has_route(kept.files, one.tablet.edition, newest, one.tablet.limit)
+    not has_route(kept.files, one.price.edition, newest, one.tablet.limit)
   } by {
-    needs.more_files_keep_route(kept.files, sound, one.tablet.edition, newest, one.tablet.limit)
+    needs.more_files_keep_route(kept.files, sound, one.price.edition, newest, one.tablet.limit)
   }
 
   held

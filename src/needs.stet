@@ -7,15 +7,11 @@ import ./index { File, no_edition }
 import ./routes { Routes, has_chain }
 import ./tablets { NonNegative, Tablet }
 
-// A tablet that can't afford any route, with the cost of its cheapest if it has one.
-pub data Stranded { tablet: Tablet, cost: i128? }
+// A tablet that can't afford any route from the price's edition.
+pub data Shortfall { tablet: Tablet, price: Price }
 
 pub spec fn has_route(files: [File], edition: Int, newest: Int, budget: Int) -> Bool {
   has_chain(files, edition, newest, budget) or has_chain(files, no_edition, newest, budget)
-}
-
-pub spec fn Stranded.has_route_within(self, budget: Int) -> Bool {
-  @cost is some(cost) and cost <= budget
 }
 
 // Each tablet's cheapest route through `files` costs no more through `kept`.
@@ -35,8 +31,8 @@ fn cheapest_start(found: Routes, edition: Int) -> Int {
   if found.cost(no_edition) is some(fresh) and fresh <= own { no_edition } else { edition }
 }
 
-fn is_affordable(found: Routes, start: Int, tablet: Tablet) -> Bool {
-  found.cost(start) is some(cost) and cost <= tablet.limit
+fn price_from(found: Routes, edition: NonNegative) -> Price {
+  Price { edition, cost: found.cost(cheapest_start(found, edition)) }
 }
 
 // The files to keep, in the order that they were given.
@@ -97,36 +93,31 @@ pub fn needed(files: [File], newest: Int, tablets: [Tablet]) -> List<File> {
   kept
 }
 
-pub fn stranded(files: [File], newest: Int, tablets: [Tablet]) -> List<Stranded> {
+// The tablets that can't afford a route from their reported editions.
+pub fn stranded(files: [File], newest: Int, tablets: [Tablet]) -> List<Shortfall> {
   claim every tablet in tablets {
     has_route(files, tablet.edition, newest, tablet.limit)
       or any one in result { one.tablet == tablet }
   }
 
   claim every one in result {
-    tablets.has(one.tablet) and not one.has_route_within(one.tablet.limit)
+    tablets.has(one.tablet)
+      and one.price.edition == one.tablet.edition
+      and not one.price.has_route_within(one.tablet.limit)
   }
 
   claim every one in result {
     every budget: i128 {
-      one.has_route_within(budget) == has_route(files, one.tablet.edition, newest, budget)
+      one.price.has_route_within(budget) == has_route(files, one.price.edition, newest, budget)
     }
   }
 
   found = routes.cheapest(files, newest)
-  prove every tablet in tablets {
-    every budget: i128 {
-      has_route(files, tablet.edition, newest, budget)
-        == (found.cost(cheapest_start(found, tablet.edition)) is some(cost) and cost <= budget)
-    }
-  } by {
-    cheapest_start_is_exact(found, files, tablet.edition, budget)
-  }
+  proof prices_are_exact(found, files)
 
   tablets.filter_map(tablet => {
-    start = cheapest_start(found, tablet.edition)
-    if is_affordable(found, start, tablet) { return none }
-    Stranded { tablet, cost: found.cost(start) }
+    price = price_from(found, tablet.edition)
+    if price.fits(tablet.limit) { none } else { Shortfall { tablet, price } }
   })
 }
 
@@ -137,61 +128,51 @@ pub spec fn is_at_risk(tablet: Tablet, edition: Int, files: [File], newest: Int)
     and not has_route(files, edition, newest, tablet.limit)
 }
 
-pub spec fn Stranded.is_about(self, tablet: Tablet) -> Bool {
-  @tablet.id == tablet.id and @tablet.limit == tablet.limit and @tablet.at_most == tablet.at_most
-}
-
 // The tablets that aren't stranded, but would be at one of the `known` editions that they may have
-// moved on to. Each is given as if it had reported the earliest of those.
-pub fn at_risk(files: [File], newest: Int, tablets: [Tablet], known: [Int]) -> List<Stranded> {
+// moved on to. Each has the price from the earliest of those.
+pub fn at_risk(files: [File], newest: Int, tablets: [Tablet], known: [Int]) -> List<Shortfall> {
   proved require known.is_sorted() and every edition in known { edition > no_edition }
 
   claim every one in result {
-    known.has(one.tablet.edition) and any tablet in tablets {
-      one.is_about(tablet) and is_at_risk(tablet, one.tablet.edition, files, newest)
+    known.has(one.price.edition) and any tablet in tablets {
+      one.tablet == tablet and is_at_risk(tablet, one.price.edition, files, newest)
     }
   }
 
   claim every tablet in tablets {
     every edition in known {
       if is_at_risk(tablet, edition, files, newest) {
-        any one in result { one.is_about(tablet) and one.tablet.edition <= edition }
+        any one in result { one.tablet == tablet and one.price.edition <= edition }
       }
     }
   }
 
   found = routes.cheapest(files, newest)
-  prove every edition: NonNegative {
-    every budget: i128 {
-      has_route(files, edition, newest, budget)
-        == (found.cost(cheapest_start(found, edition)) is some(cost) and cost <= budget)
-    }
-  } by {
-    cheapest_start_is_exact(found, files, edition, budget)
-  }
+  proof prices_are_exact(found, files)
 
-  prices = known.map(edition => Price { edition, cost: found.cost(cheapest_start(found, edition)) })
+  prices = known.map(edition => price_from(found, edition))
   firsts = holdings.first_unaffordable(tablets, prices)
 
-  var risks = List<Stranded>()
+  var risks = List<Shortfall>()
   for position, tablet in tablets {
     invariant every one in risks {
-      known.has(one.tablet.edition) and any other in tablets {
-        one.is_about(other) and is_at_risk(other, one.tablet.edition, files, newest)
+      known.has(one.price.edition) and any other in tablets {
+        one.tablet == other and is_at_risk(other, one.price.edition, files, newest)
       }
     }
 
     invariant every i in 0..position {
       every edition in known {
         if is_at_risk(tablets[i], edition, files, newest) {
-          any one in risks { one.is_about(tablets[i]) and one.tablet.edition <= edition }
+          any one in risks { one.tablet == tablets[i] and one.price.edition <= edition }
         }
       }
     }
 
     first = firsts[position] else continue
-    if not is_affordable(found, cheapest_start(found, tablet.edition), tablet) { continue }
-    risks.push(Stranded { tablet: Tablet { ..tablet, edition: first.edition }, cost: first.cost })
+    if price_from(found, tablet.edition).fits(tablet.limit) {
+      risks.push(Shortfall { tablet, price: first })
+    }
   }
 
   risks
@@ -202,14 +183,15 @@ pub fn at_risk(files: [File], newest: Int, tablets: [Tablet], known: [Int]) -> L
 pub fn awaiting_repair(
   files: [File],
   newest: Int,
-  stuck: [Stranded],
+  stuck: [Shortfall],
   has_fresh_start: Bool,
 ) -> Set<File> {
   claim every file in result { files.has(file) }
   claim every one in stuck {
     every budget: i128 {
-      if has_route(files, one.tablet.edition, newest, budget) and not one.has_route_within(budget) {
-        has_route(files.filter(file => result.has(file)), one.tablet.edition, newest, budget)
+      if has_route(files, one.price.edition, newest, budget)
+          and not one.price.has_route_within(budget) {
+        has_route(files.filter(file => result.has(file)), one.price.edition, newest, budget)
       }
     }
   }
@@ -224,7 +206,8 @@ pub fn awaiting_repair(
   claim if not result.is_empty() {
     any budget: i128 {
       (not has_fresh_start and has_chain(files, no_edition, newest, budget)) or any one in stuck {
-        has_route(files, one.tablet.edition, newest, budget) and not one.has_route_within(budget)
+        has_route(files, one.price.edition, newest, budget)
+          and not one.price.has_route_within(budget)
       }
     }
   }
@@ -237,18 +220,19 @@ pub fn awaiting_repair(
   spec kept = files.filter(file => held.has(file))
   prove every one in stuck {
     every budget: i128 {
-      if has_route(files, one.tablet.edition, newest, budget) and not one.has_route_within(budget) {
-        has_route(kept, one.tablet.edition, newest, budget)
+      if has_route(files, one.price.edition, newest, budget)
+          and not one.price.has_route_within(budget) {
+        has_route(kept, one.price.edition, newest, budget)
       }
     }
   } by {
-    cheapest_start_fits(repaired, files, one.tablet.edition, budget)
+    cheapest_start_fits(repaired, files, one.price.edition, budget)
     routes.chain_is_kept(
       repaired,
       files,
       held,
       kept,
-      cheapest_start(repaired, one.tablet.edition),
+      cheapest_start(repaired, one.price.edition),
       budget,
     )
   }
@@ -272,10 +256,22 @@ pub fn awaiting_repair(
 }
 
 // Where a stranded tablet's cheapest route would begin after the repairs, if it would gain by them.
-fn better_start(repaired: Routes, one: Stranded) -> Int? {
-  start = cheapest_start(repaired, one.tablet.edition)
+fn better_start(repaired: Routes, one: Shortfall) -> Int? {
+  start = cheapest_start(repaired, one.price.edition)
   repaired_cost = try repaired.cost(start)
-  if one.cost is some(cost) and cost <= repaired_cost { none } else { start }
+  if one.price.cost is some(cost) and cost <= repaired_cost { none } else { start }
+}
+
+proof fn prices_are_exact(found: Routes, files: [File]) {
+  require found.is_made_of(files), every file in files { found.is_no_worse_than(file) }
+  claim every edition: NonNegative {
+    every budget: i128 {
+      has_route(files, edition, found.newest, budget)
+        == (found.cost(cheapest_start(found, edition)) is some(cost) and cost <= budget)
+    }
+  } by {
+    cheapest_start_is_exact(found, files, edition, budget)
+  }
 }
 
 proof fn cheapest_start_is_exact(found: Routes, files: [File], edition: NonNegative, budget: Int) {

@@ -13,7 +13,7 @@ test "a catalog stays for new tablets when every tablet is up to date" {
 test "a tablet that can't afford its route keeps it, and is reported" {
   expect names(needed(four_editions(), 4, [tablet(3, 8)])) == ["3-4", "full-4"]
   expect stranded(four_editions(), 4, [tablet(3, 8), tablet(3, 9)])
-    == [Stranded { tablet: tablet(3, 8), cost: 9 }]
+    == [Shortfall { tablet: tablet(3, 8), price: Price { edition: 3, cost: 9 } }]
 }
 
 test "an update that saves nothing over the catalog isn't kept" {
@@ -22,7 +22,7 @@ test "an update that saves nothing over the catalog isn't kept" {
 }
 
 test "a tablet that claims an edition from the future can only start afresh" {
-  expect stranded(four_editions(), 4, [tablet(9999, 99)]).map(each_one => each_one.cost)
+  expect stranded(four_editions(), 4, [tablet(9999, 99)]).map(each_one => each_one.price.cost)
     == [some(100)]
 }
 
@@ -82,6 +82,6 @@ test "just the tablets that can't afford a route are stranded" (links: List<Link
   if cost is some(bytes) and bytes <= report.limit {
     expect found.is_empty()
   } else {
-    expect found.size == 1 and found[0].cost == cost.map(bytes => i128(bytes))
+    expect found.size == 1 and found[0].price.cost == cost.map(bytes => i128(bytes))
   }
 }

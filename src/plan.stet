@@ -6,7 +6,7 @@ import ./index { File, Index, no_edition }
 import ./inspection { Inspected }
 import ./ledger { Ledger, Withdrawal }
 import ./listing { Listing }
-import ./needs { Stranded, has_route }
+import ./needs { Shortfall, has_route }
 import ./promises
 import ./routes { has_chain }
 import ./survey { Survey }
@@ -23,8 +23,8 @@ pub data Plan {
   held: List<File>,
   damaged: List<Inspected>,
   ahead: List<Tablet>,  // the reports from past the newest edition, as with the wrong tablets' file
-  stranded: List<Stranded>,
-  at_risk: List<Stranded>,  // each at the earliest later edition where it would be stranded
+  stranded: List<Shortfall>,  // each at its reported edition
+  at_risk: List<Shortfall>,  // each at the earliest later edition where it would be stranded
   has_fresh_start: Bool,
 }
 
@@ -136,7 +136,7 @@ pub fn make(
   plan
 }
 
-fn at_risk(survey: Survey, tablets: [Tablet]) -> List<Stranded> {
+fn at_risk(survey: Survey, tablets: [Tablet]) -> List<Shortfall> {
   claim promises.are_all_risks(result, survey, tablets)
   claim if holdings.are_all_exact(tablets) { result.is_empty() }
 

@@ -3,7 +3,7 @@ import ./dates
 import ./holds
 import ./index { File, no_edition }
 import ./listing
-import ./needs { Stranded, has_route }
+import ./needs { Shortfall, has_route }
 import ./plan { Plan }
 import ./routes { has_chain }
 import ./survey { Survey }
@@ -167,29 +167,30 @@ pub spec fn holds_only_with_cause(
 // A tablet is called stranded just if the new index has no route that it can afford, and ahead just
 // if it reports an edition after the newest.
 pub spec fn finds_stranded_and_ahead(plan: Plan, survey: Survey, tablets: [Tablet]) -> Bool {
-  every tablet in tablets {
-    plan.ahead.has(tablet) == (tablet.edition > survey.index.newest)
-      and has_route(plan.index.files, tablet.edition, survey.index.newest, tablet.limit)
-        != any one in plan.stranded { one.tablet == tablet }
-  }
+  (every one in plan.stranded { one.price.edition == one.tablet.edition })
+    and every tablet in tablets {
+      plan.ahead.has(tablet) == (tablet.edition > survey.index.newest)
+        and has_route(plan.index.files, tablet.edition, survey.index.newest, tablet.limit)
+          != any one in plan.stranded { one.tablet == tablet }
+    }
 }
 
 // Whether `risks` has just the tablets that are at risk, each at the earliest such edition.
-pub spec fn are_all_risks(risks: [Stranded], survey: Survey, tablets: [Tablet]) -> Bool {
+pub spec fn are_all_risks(risks: [Shortfall], survey: Survey, tablets: [Tablet]) -> Bool {
   opaque
 
   (sound, newest) = (survey.sound_files(), survey.index.newest)
   (every one in risks {
     any tablet in tablets {
-      one.is_about(tablet)
-        and survey.may_hold(tablet, one.tablet.edition)
-        and needs.is_at_risk(tablet, one.tablet.edition, sound, newest)
+      one.tablet == tablet
+        and survey.may_hold(tablet, one.price.edition)
+        and needs.is_at_risk(tablet, one.price.edition, sound, newest)
     }
   })
     and every tablet in tablets {
       every edition: Int {
         if survey.may_hold(tablet, edition) and needs.is_at_risk(tablet, edition, sound, newest) {
-          any one in risks { one.is_about(tablet) and one.tablet.edition <= edition }
+          any one in risks { one.tablet == tablet and one.price.edition <= edition }
         }
       }
     }

@@ -4,7 +4,7 @@ import io
 import printf
 import ./index { File }
 import ./inspection { Inspected }
-import ./needs { Stranded }
+import ./needs { Shortfall }
 import ./plan { Plan }
 import ./survey { Survey }
 import ./tablets { Tablet }
@@ -39,28 +39,31 @@ pub fn Report.damage(edit self, damaged: [Inspected]) {
 
 pub fn Report.findings(edit self, plan: Plan) {
   @damage(plan.damaged)
-  @print(plan.ahead.map(tablet => "ahead {position(tablet)}: the newest is {plan.index.newest}"))
-  @print(plan.stranded.map(stranded => "stranded {shortfall(stranded)}"))
-  @print(plan.at_risk.map(stranded => "risk {shortfall(stranded)}"))
+  @print(plan.ahead.map(tablet => {
+    "ahead {position(tablet, tablet.edition)}: the newest is {plan.index.newest}"
+  }))
+
+  @print(plan.stranded.map(shortfall => "stranded {describe(shortfall)}"))
+  @print(plan.at_risk.map(shortfall => "risk {describe(shortfall)}"))
   @actions(:hold, plan.held)
   if not plan.has_fresh_start {
     @print(["warning: no full catalog leads to edition {plan.index.newest}"])
   }
 }
 
-fn shortfall(stranded: Stranded) -> Text {
-  tablet = stranded.tablet
-  reason = if stranded.cost is some(cost) {
+fn describe(shortfall: Shortfall) -> Text {
+  Shortfall { tablet, price } = shortfall
+  reason = if price.cost is some(cost) {
     "its cheapest route is {cost} bytes, and its limit is {tablet.limit}"
   } else {
     "it has no route"
   }
 
-  "{position(tablet)}: {reason}"
+  "{position(tablet, price.edition)}: {reason}"
 }
 
-fn position(tablet: Tablet) -> Text {
-  "{printf.replace_control_chars(tablet.id)} at edition {tablet.edition}"
+fn position(tablet: Tablet, edition: Int) -> Text {
+  "{printf.replace_control_chars(tablet.id)} at edition {edition}"
 }
 
 pub fn Report.actions(edit self, action: Action, files: [File]) {
