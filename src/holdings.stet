@@ -3,6 +3,9 @@
 import ./index { File, no_edition }
 import ./tablets { NonNegative, Tablet }
 
+// An edition that some tablet may hold, with that tablet's download limit.
+pub data Holding { edition: NonNegative, limit: NonNegative }
+
 // `files` are the listed and waiting files, sound or not.
 pub spec fn may_hold(tablet: Tablet, edition: Int, files: [File], newest: Int) -> Bool {
   edition == tablet.edition
@@ -33,11 +36,11 @@ pub fn editions(files: [File], newest: Int) -> List<Int> {
   Set.of(ends).keys().filter(edition => no_edition < edition <= newest).sorted()
 }
 
-// Whether `reports` has just the editions that the tablets may hold, each with its lowest limit.
-pub spec fn stand_for(reports: [Tablet], tablets: [Tablet], files: [File], newest: Int) -> Bool {
+// Whether `possible` has just the editions that the tablets may hold, each with its lowest limit.
+pub spec fn stand_for(possible: [Holding], tablets: [Tablet], files: [File], newest: Int) -> Bool {
   opaque
 
-  (every one in reports {
+  (every one in possible {
     any tablet in tablets {
       may_hold(tablet, one.edition, files, newest) and tablet.limit == one.limit
     }
@@ -45,24 +48,33 @@ pub spec fn stand_for(reports: [Tablet], tablets: [Tablet], files: [File], newes
     and every tablet in tablets {
       every edition: Int {
         if may_hold(tablet, edition, files, newest) {
-          any one in reports { one.edition == edition and one.limit <= tablet.limit }
+          any one in possible { one.edition == edition and one.limit <= tablet.limit }
         }
       }
     }
 }
 
-// The tablets' own reports, and others that stand for every later edition that they may hold.
-pub fn possible_reports(tablets: [Tablet], files: [File], newest: Int) -> List<Tablet> {
-  claim every tablet in tablets { result.has(tablet) }
-  claim stand_for(result, tablets, files, newest)
-  claim if are_all_exact(tablets) { result == tablets }
+// What each tablet held when it reported.
+pub fn reported(tablets: [Tablet]) -> List<Holding> {
+  claim result.size == tablets.size and every i, tablet in tablets {
+    result[i].edition == tablet.edition and result[i].limit == tablet.limit
+  }
 
-  tablets + unreported(tablets, editions(files, newest))
+  tablets.map(tablet => Holding { edition: tablet.edition, limit: tablet.limit })
 }
 
-// A report for each of these editions that some tablet may have moved on to. It's from the tablet
-// with the lowest limit, so if that one can afford a route from there, they all can.
-fn unreported(tablets: [Tablet], known: [Int]) -> List<Tablet> {
+// What the tablets reported, and every later edition that they may hold.
+pub fn all_possible(tablets: [Tablet], files: [File], newest: Int) -> List<Holding> {
+  claim every one in reported(tablets) { result.has(one) }
+  claim stand_for(result, tablets, files, newest)
+  claim if are_all_exact(tablets) { result == reported(tablets) }
+
+  reported(tablets) + unreported(tablets, editions(files, newest))
+}
+
+// A holding for each of these editions that some tablet may have moved on to. It has the lowest of
+// their limits, so if a route from there fits that, they can all afford it.
+fn unreported(tablets: [Tablet], known: [Int]) -> List<Holding> {
   proved require known.is_sorted()
 
   claim every one in result {
@@ -78,7 +90,7 @@ fn unreported(tablets: [Tablet], known: [Int]) -> List<Tablet> {
     }
   }
 
-  var sweep = Sweep.new(tablets), moved = List<Tablet>()
+  var sweep = Sweep.new(tablets), moved = List<Holding>()
   for done, edition in known {
     invariant sweep.is_made_of(tablets)
     invariant every i in done..known.size { sweep.at <= known[i] }
@@ -100,7 +112,7 @@ fn unreported(tablets: [Tablet], known: [Int]) -> List<Tablet> {
     }
 
     if sweep.tightest_at(edition) is some(span) {
-      moved.push(Tablet { ..tablets[span.position], edition })
+      moved.push(Holding { edition, limit: tablets[span.position].limit })
     }
   }
 

@@ -1,5 +1,5 @@
 // Chooses the files to hold. They're out of the index, but mustn't be deleted.
-import ./holdings
+import ./holdings { Holding }
 import ./index { File, Index, no_edition }
 import ./needs { has_route }
 import ./routes { has_chain }
@@ -46,7 +46,7 @@ pub spec fn may_strand(kept: Index, survey: Survey, tablets: [Tablet]) -> Bool {
 pub fn choose(
   survey: Survey,
   tablets: [Tablet],
-  possible: [Tablet],
+  possible: [Holding],
   kept: Index,
   named: Set<Text>,
   has_fresh_start: Bool,
@@ -84,7 +84,7 @@ pub fn choose(
   all_files = survey.inspected.map(found => found.file)
   repairable = survey.repairable_files()
   prove if survey.inspected.all(found => found.damage is none) { sound == repairable }
-  stuck = needs.stranded(sound, newest, possible)
+  stuck = needs.unaffordable(sound, newest, possible)
   on_route = needs.awaiting_repair(repairable, newest, stuck, has_fresh_start)
   listed = Set.of(kept.files)
   held =
@@ -114,10 +114,12 @@ pub fn choose(
     routes.more_files_keep_chain(repaired, safe, no_edition, newest, budget)
   }
 
-  prove every one in stuck {
-    not has_route(kept.files, one.price.edition, newest, one.tablet.limit)
+  prove every one in possible {
+    if has_route(kept.files, one.edition, newest, one.limit) {
+      has_route(sound, one.edition, newest, one.limit)
+    }
   } by {
-    needs.more_files_keep_route(kept.files, sound, one.price.edition, newest, one.tablet.limit)
+    needs.more_files_keep_route(kept.files, sound, one.edition, newest, one.limit)
   }
 
   held

@@ -1,4 +1,5 @@
 // Chooses the files that the new index lists.
+import ./holdings { Holding }
 import ./index { File, Index, no_edition }
 import ./needs
 import ./routes { has_chain }
@@ -42,8 +43,8 @@ pub spec fn adds_just_named(
   }
 }
 
-// The index that new tablets and these reports call for, if no file is named.
-pub fn choose(survey: Survey, possible: [Tablet]) -> Listing {
+// The index that new tablets and these holdings call for, if no file is named.
+pub fn choose(survey: Survey, possible: [Holding]) -> Listing {
   spec sound = survey.sound_files()
   claim result.index.newest == survey.index.newest and index.names_differ(result.index.files)
   claim every file in result.index.files { sound.has(file) }
@@ -136,9 +137,9 @@ pub fn reserve(
   for_tablets: Index,
   named: Set<Text>,
 ) -> List<File> {
-  claim if for_tablets == choose(survey, tablets).index { result.is_empty() }
+  claim if for_tablets == choose(survey, holdings.reported(tablets)).index { result.is_empty() }
   claim every file in result { not named.has(file.name) }
 
-  anyway = choose(survey, tablets).index.names()
+  anyway = choose(survey, holdings.reported(tablets)).index.names()
   for_tablets.files.filter(file => not anyway.has(file.name) and not named.has(file.name))
 }

@@ -2,7 +2,7 @@
 //
 // A tablet's route is a chain of updates from its own edition, or a full catalog and the updates
 // after it. The second kind is called a fresh start.
-import ./holdings { Price }
+import ./holdings { Holding, Price }
 import ./index { File, no_edition }
 import ./routes { Routes, has_chain }
 import ./tablets { NonNegative, Tablet }
@@ -14,12 +14,12 @@ pub spec fn has_route(files: [File], edition: Int, newest: Int, budget: Int) -> 
   has_chain(files, edition, newest, budget) or has_chain(files, no_edition, newest, budget)
 }
 
-// Each tablet's cheapest route through `files` costs no more through `kept`.
-pub spec fn keeps_cheapest(files: [File], kept: [File], newest: Int, tablets: [Tablet]) -> Bool {
-  every tablet in tablets {
+// From each of these editions, the cheapest route through `files` costs no more through `kept`.
+pub spec fn keeps_cheapest(files: [File], kept: [File], newest: Int, possible: [Holding]) -> Bool {
+  every holding in possible {
     every budget: i128 {
-      if has_route(files, tablet.edition, newest, budget) {
-        has_route(kept, tablet.edition, newest, budget)
+      if has_route(files, holding.edition, newest, budget) {
+        has_route(kept, holding.edition, newest, budget)
       }
     }
   }
@@ -36,10 +36,10 @@ fn price_from(found: Routes, edition: NonNegative) -> Price {
 }
 
 // The files to keep, in the order that they were given.
-pub fn needed(files: [File], newest: Int, tablets: [Tablet]) -> List<File> {
+pub fn needed(files: [File], newest: Int, possible: [Holding]) -> List<File> {
   claim every file in result { files.has(file) }
   claim if index.names_differ(files) { index.names_differ(result) }
-  claim keeps_cheapest(files, result, newest, tablets)
+  claim keeps_cheapest(files, result, newest, possible)
 
   // A new or wiped tablet can start as cheaply as before.
   claim every budget: i128 {
@@ -57,11 +57,11 @@ pub fn needed(files: [File], newest: Int, tablets: [Tablet]) -> List<File> {
   claim every file in result {
     file.start() == no_edition
       or result.any(earlier => earlier.to == file.start())
-      or tablets.any(tablet => tablet.edition == file.start())
+      or possible.any(holding => holding.edition == file.start())
   }
 
   found = routes.cheapest(files, newest)
-  starts = tablets.map(tablet => cheapest_start(found, tablet.edition)) + [no_edition]
+  starts = possible.map(holding => cheapest_start(found, holding.edition)) + [no_edition]
   on_route = found.files_from(starts)
   kept = files.filter(file => on_route.has(file))
 
@@ -72,14 +72,14 @@ pub fn needed(files: [File], newest: Int, tablets: [Tablet]) -> List<File> {
     routes.chain_is_kept(found, files, on_route, kept, no_edition, budget)
   }
 
-  prove every i, tablet in tablets {
+  prove every i, holding in possible {
     every budget: i128 {
-      if has_route(files, tablet.edition, newest, budget) {
-        has_route(kept, tablet.edition, newest, budget)
+      if has_route(files, holding.edition, newest, budget) {
+        has_route(kept, holding.edition, newest, budget)
       }
     }
   } by {
-    cheapest_start_fits(found, files, tablet.edition, budget)
+    cheapest_start_fits(found, files, holding.edition, budget)
     routes.chain_is_kept(found, files, on_route, kept, starts[i], budget)
   }
 
@@ -178,20 +178,47 @@ pub fn at_risk(files: [File], newest: Int, tablets: [Tablet], known: [Int]) -> L
   risks
 }
 
-// The files on the routes that stranded tablets would have if every one of `files` were sound,
-// where that's better than what they have. New tablets count too, if they have no fresh start.
+// The price from each of these editions where it's more than the limit.
+pub fn unaffordable(files: [File], newest: Int, possible: [Holding]) -> List<Price> {
+  claim every holding in possible {
+    has_route(files, holding.edition, newest, holding.limit)
+      or any price in result { price.edition == holding.edition }
+  }
+
+  claim every price in result {
+    any holding in possible {
+      holding.edition == price.edition and not price.has_route_within(holding.limit)
+    }
+  }
+
+  claim every price in result {
+    every budget: i128 {
+      price.has_route_within(budget) == has_route(files, price.edition, newest, budget)
+    }
+  }
+
+  found = routes.cheapest(files, newest)
+  proof prices_are_exact(found, files)
+
+  possible.filter_map(holding => {
+    price = price_from(found, holding.edition)
+    if price.fits(holding.limit) { none } else { price }
+  })
+}
+
+// The files on the routes from these editions if every one of `files` were sound, where that would
+// lower the price. New tablets count too, if they have no fresh start.
 pub fn awaiting_repair(
   files: [File],
   newest: Int,
-  stuck: [Shortfall],
+  stuck: [Price],
   has_fresh_start: Bool,
 ) -> Set<File> {
   claim every file in result { files.has(file) }
-  claim every one in stuck {
+  claim every price in stuck {
     every budget: i128 {
-      if has_route(files, one.price.edition, newest, budget)
-          and not one.price.has_route_within(budget) {
-        has_route(files.filter(file => result.has(file)), one.price.edition, newest, budget)
+      if has_route(files, price.edition, newest, budget) and not price.has_route_within(budget) {
+        has_route(files.filter(file => result.has(file)), price.edition, newest, budget)
       }
     }
   }
@@ -205,34 +232,32 @@ pub fn awaiting_repair(
   // Nothing is held unless a repair would help.
   claim if not result.is_empty() {
     any budget: i128 {
-      (not has_fresh_start and has_chain(files, no_edition, newest, budget)) or any one in stuck {
-        has_route(files, one.price.edition, newest, budget)
-          and not one.price.has_route_within(budget)
+      (not has_fresh_start and has_chain(files, no_edition, newest, budget)) or any price in stuck {
+        has_route(files, price.edition, newest, budget) and not price.has_route_within(budget)
       }
     }
   }
 
   repaired = routes.cheapest(files, newest)
-  var starts = stuck.filter_map(one => better_start(repaired, one))
+  var starts = stuck.filter_map(price => better_start(repaired, price))
   if not has_fresh_start { starts.push(no_edition) }
   held = repaired.files_from(starts)
 
   spec kept = files.filter(file => held.has(file))
-  prove every one in stuck {
+  prove every price in stuck {
     every budget: i128 {
-      if has_route(files, one.price.edition, newest, budget)
-          and not one.price.has_route_within(budget) {
-        has_route(kept, one.price.edition, newest, budget)
+      if has_route(files, price.edition, newest, budget) and not price.has_route_within(budget) {
+        has_route(kept, price.edition, newest, budget)
       }
     }
   } by {
-    cheapest_start_fits(repaired, files, one.price.edition, budget)
+    cheapest_start_fits(repaired, files, price.edition, budget)
     routes.chain_is_kept(
       repaired,
       files,
       held,
       kept,
-      cheapest_start(repaired, one.price.edition),
+      cheapest_start(repaired, price.edition),
       budget,
     )
   }
@@ -255,11 +280,11 @@ pub fn awaiting_repair(
   held
 }
 
-// Where a stranded tablet's cheapest route would begin after the repairs, if it would gain by them.
-fn better_start(repaired: Routes, one: Shortfall) -> Int? {
-  start = cheapest_start(repaired, one.price.edition)
+// Where the cheapest route would begin after the repairs, if they would lower this price.
+fn better_start(repaired: Routes, price: Price) -> Int? {
+  start = cheapest_start(repaired, price.edition)
   repaired_cost = try repaired.cost(start)
-  if one.price.cost is some(cost) and cost <= repaired_cost { none } else { start }
+  if price.cost is some(cost) and cost <= repaired_cost { none } else { start }
 }
 
 proof fn prices_are_exact(found: Routes, files: [File]) {
@@ -319,19 +344,19 @@ pub proof fn more_files_keep_cheapest(
   few: [File],
   more: [File],
   newest: Int,
-  tablets: [Tablet],
+  possible: [Holding],
 ) {
-  require keeps_cheapest(files, few, newest, tablets), every file in few { more.has(file) }
-  claim keeps_cheapest(files, more, newest, tablets)
+  require keeps_cheapest(files, few, newest, possible), every file in few { more.has(file) }
+  claim keeps_cheapest(files, more, newest, possible)
 
-  prove every tablet in tablets {
+  prove every holding in possible {
     every budget: i128 {
-      if has_route(few, tablet.edition, newest, budget) {
-        has_route(more, tablet.edition, newest, budget)
+      if has_route(few, holding.edition, newest, budget) {
+        has_route(more, holding.edition, newest, budget)
       }
     }
   } by {
-    more_files_keep_route(few, more, tablet.edition, newest, budget)
+    more_files_keep_route(few, more, holding.edition, newest, budget)
   }
 }
 

@@ -1,24 +1,25 @@
 import ./samples { catalog, four_editions, names, update }
 
 fn tablet(edition: Size, limit: Size) -> Tablet { Tablet { id: "t", edition, limit } }
+fn holding(edition: Size, limit: Size) -> Holding { Holding { edition, limit } }
 
 test "a tablet keeps its cheapest route, whether or not it can afford the catalog" {
-  expect names(needed(four_editions(), 4, [tablet(1, each(99, 100))])) == ["1-2", "2-4", "full-4"]
+  expect names(needed(four_editions(), 4, [holding(1, each(99, 100))])) == ["1-2", "2-4", "full-4"]
 }
 
 test "a catalog stays for new tablets when every tablet is up to date" {
-  expect names(needed(four_editions(), 4, [tablet(4, 0)])) == ["full-4"]
+  expect names(needed(four_editions(), 4, [holding(4, 0)])) == ["full-4"]
 }
 
 test "a tablet that can't afford its route keeps it, and is reported" {
-  expect names(needed(four_editions(), 4, [tablet(3, 8)])) == ["3-4", "full-4"]
+  expect names(needed(four_editions(), 4, [holding(3, 8)])) == ["3-4", "full-4"]
   expect stranded(four_editions(), 4, [tablet(3, 8), tablet(3, 9)])
     == [Shortfall { tablet: tablet(3, 8), price: Price { edition: 3, cost: 9 } }]
 }
 
 test "an update that saves nothing over the catalog isn't kept" {
   files: List<File> = [catalog(5, 1), update(1, 5, 1)]
-  expect names(needed(files, 5, [tablet(1, 0)])) == ["full-5"]
+  expect names(needed(files, 5, [holding(1, 0)])) == ["full-5"]
 }
 
 test "a tablet that claims an edition from the future can only start afresh" {
@@ -64,8 +65,8 @@ test "every tablet keeps its cheapest route, and no file that's kept could be sp
   reports: List<Report>,
 ) {
   files = files_of(links)
-  fleet = reports.map(report => tablet(report.edition, report.limit))
-  with_new = fleet + [tablet(0, 0)]
+  fleet = reports.map(report => holding(report.edition, report.limit))
+  with_new = fleet + [holding(0, 0)]
   kept = needed(files, model_newest, fleet)
 
   expect with_new.all(t => is_served(files, kept, t.edition))

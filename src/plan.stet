@@ -1,6 +1,6 @@
 // Works out all that a run will do, before it does any of it.
 import ./dates
-import ./holdings
+import ./holdings { Holding }
 import ./holds
 import ./index { File, Index, no_edition }
 import ./inspection { Inspected }
@@ -45,12 +45,10 @@ pub fn make(
   grace: Duration,
   now: Moment,
 ) -> Plan {
-  spec reports = holdings.possible_reports(
-    tablets,
-    survey.inspected.map(found => found.file),
-    survey.index.newest,
-  )
-  spec if_none_named = listing.choose(survey, reports).index.files
+  spec if_none_named = listing.choose(
+    survey,
+    holdings.all_possible(tablets, survey.inspected.map(found => found.file), survey.index.newest),
+  ).index.files
 
   claim fails == not survey.sound_files().any(file => file.to == survey.index.newest)
 
@@ -89,7 +87,7 @@ pub fn make(
   }
 
   all_files = survey.inspected.map(found => found.file)
-  possible = holdings.possible_reports(tablets, all_files, newest)
+  possible = holdings.all_possible(tablets, all_files, newest)
   Listing { index: for_tablets, has_fresh_start } = listing.choose(survey, possible)
   kept = listing.with_named(survey, for_tablets, named)
 
@@ -100,7 +98,11 @@ pub fn make(
   held = holds.choose(survey, tablets, possible, kept, named, has_fresh_start)
   is_held = Set.of(held)
   next = dates.next_ledger(survey, kept, is_held)
-  prove every file in survey.index.files { kept.files.has(file) or next.has(file) }
+
+  // No two files have one name, so a file whose name is kept is itself kept.
+  prove every found in survey.inspected {
+    if kept.lists(found.file.name) { kept.files.has(found.file) }
+  }
 
   plan = Plan {
     index: kept,
@@ -152,12 +154,12 @@ pub fn Plan.needs_attention(self) -> Bool {
     or not @has_fresh_start
 }
 
-// Files that keep the cheapest route for each possible report keep it from every edition that a
+// Files that keep the cheapest route for each possible holding keep it from every edition that a
 // tablet may hold, and so does any list that has them all.
 proof fn keeps_every_edition(
   survey: Survey,
   tablets: [Tablet],
-  possible: [Tablet],
+  possible: [Holding],
   needed: [File],
   kept: [File],
 ) {
