@@ -18,13 +18,13 @@ type Who = Int where 0 <= it < 3
 type Which = Int where 0 <= it < 12  // counts back from the latest file
 
 data Release { catalog: CatalogSize?, step: UpdateSize, skip: UpdateSize? }
-data Report { behind: Behind, limit: Limit, leeway: Leeway? }
+data TabletReport { behind: Behind, limit: Limit, leeway: Leeway? }
 
 type Change =
   | nothing
   | publish(Release)
   | publish_after_gap(Release)  // The edition before it is never listed.
-  | report(Who, Report)
+  | report(Who, TabletReport)
   | damage(Which, Mishap)
   | repair(Which)
   | list_again(Which)
@@ -45,7 +45,7 @@ table Pause | days: Int {
 type Keep = no_names | two_names(Which, Which)  // They may be the same.
 
 pub data Step { change: Change, pause: Pause, grace: Grace, says_cheapest: Bool, keep: Keep }
-pub data History { releases: [Release; 4], reports: [Report; 3], steps: [Step; 12] }
+pub data History { releases: [Release; 4], reports: [TabletReport; 3], steps: [Step; 12] }
 
 // - `withdrawn_on`: the day on which each waiting file's grace period should have started.
 // - `written`: the files that the publisher has written since the last run that changed anything.
@@ -378,6 +378,6 @@ pub fn publish_between_faults(first_error: Changes) {
   var steps = [quiet; 12], faults: Faults = [:no_fault; 12]
   (steps[5].change, steps[6].change) = (:publish(release), :publish(release))
   (faults[5], faults[6], faults[7]) = (:disk_error(first_error), :disk_error(0), :power_cut(0))
-  reports = [Report { behind: 0, limit: 0, leeway: none }; 3]
+  reports = [TabletReport { behind: 0, limit: 0, leeway: none }; 3]
   survive_faults(History { releases: [release; 4], reports, steps }, faults)
 }

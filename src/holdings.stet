@@ -204,17 +204,17 @@ fn is_tighter(one: Span, other: Span) -> Bool { one.limit < other.limit }
 // Passes through the editions, earliest first. Each span begins once and ends once, so the work
 // doesn't grow with how far behind the tablets are.
 // - `at`: the edition that it has come to.
-// - `ahead`: the spans that haven't begun, with the next one last.
+// - `upcoming`: the spans that haven't begun, with the next one last.
 // - `begun`: the others. One that has ended stays until it's the tightest.
-type Sweep { at: Int, ahead: List<Span>, begun: Heap<Span> }
-  claim every i in 0..@ahead.size {
-    every j in 0..i { @ahead[j].reported >= @ahead[i].reported }
+type Sweep { at: Int, upcoming: List<Span>, begun: Heap<Span> }
+  claim every i in 0..@upcoming.size {
+    every j in 0..i { @upcoming[j].reported >= @upcoming[i].reported }
   }
 
   claim is_heap(@begun.items(), is_tighter)
   claim every span in @begun.items() { span.reported < @at }
 
-spec fn Sweep.has(self, span: Span) -> Bool { @ahead.has(span) or @begun.items().has(span) }
+spec fn Sweep.has(self, span: Span) -> Bool { @upcoming.has(span) or @begun.items().has(span) }
 
 spec fn Sweep.has_unless_ended(self, span: Span) -> Bool { @has(span) or span.latest < @at }
 
@@ -231,7 +231,7 @@ fn Sweep.new(tablets: [Tablet]) -> Sweep {
   claim every position in 0..tablets.size { result.has(span_of(tablets, position)) }
 
   spans = List.filled_by(tablets.size, position => span_of(tablets, position))
-  Sweep { at: Int.min_value(), ahead: spans.sorted_by(span => -span.reported), begun: Heap() }
+  Sweep { at: Int.min_value(), upcoming: spans.sorted_by(span => -span.reported), begun: Heap() }
 }
 
 // Moves on to this edition, and returns the span with the lowest limit that covers it.
@@ -256,9 +256,9 @@ fn Sweep.tightest_at(edit self, edition: Int) -> Span? {
   }
 
   @at = edition
-  while @ahead.last() is some(span) and span.reported < edition {
+  while @upcoming.last() is some(span) and span.reported < edition {
     @begun.push(span, is_tighter)
-    _ = @ahead.pop()
+    _ = @upcoming.pop()
   }
 
   while @begun.peek() is some(span) and span.latest < edition { @drop_tightest() }
@@ -267,7 +267,7 @@ fn Sweep.tightest_at(edit self, edition: Int) -> Span? {
 }
 
 fn Sweep.drop_tightest(edit self) {
-  claim @at == old @at and @ahead == old @ahead
+  claim @at == old @at and @upcoming == old @upcoming
   claim every span: Span {
     if @has(span) {
       (old self).has(span)

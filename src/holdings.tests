@@ -25,9 +25,9 @@ test "a tablet that's new, up to date, from the future or bound to its edition h
 }
 
 type Small = Int where 0 <= it <= 9
-data Report { edition: Small, limit: Small, leeway: Small? }
+data TabletReport { edition: Small, limit: Small, leeway: Small? }
 
-fn fleet_of(reports: [Report]) -> List<Tablet> {
+fn fleet_of(reports: [TabletReport]) -> List<Tablet> {
   reports.map(one => tablet(one.edition, one.limit, one.leeway.map(more => one.edition + more)))
 }
 
@@ -36,7 +36,7 @@ fn may_reach(one: Tablet, edition: Int) -> Bool {
 }
 
 test "each edition gets the lowest limit of the tablets that may have moved on to it" (
-  reports: List<Report>,
+  reports: List<TabletReport>,
   numbers: Set<Small>,
 ) {
   (fleet, known) = (fleet_of(reports), numbers.map(number => number + 1).sorted())
@@ -47,7 +47,7 @@ test "each edition gets the lowest limit of the tablets that may have moved on t
 }
 
 test "each tablet gets the first edition that it may have moved on to and can't afford" (
-  reports: List<Report>,
+  reports: List<TabletReport>,
   costs: List<Small?>,
 ) {
   fleet = fleet_of(reports)

@@ -30,7 +30,7 @@ test "a tablet that claims an edition from the future can only start afresh" {
 type SmallEdition = Int where 0 <= it <= 6
 type SmallSize = Int where 0 <= it <= 12
 data Link { one: SmallEdition, other: SmallEdition, size: SmallSize }
-data Report { edition: SmallEdition, limit: SmallSize }
+data TabletReport { edition: SmallEdition, limit: SmallSize }
 
 const model_newest = 5
 
@@ -62,7 +62,7 @@ fn is_served(all: [File], kept: [File], edition: Int) -> Bool {
 
 test "every tablet keeps its cheapest route, and no file that's kept could be spared" (
   links: List<Link>,
-  reports: List<Report>,
+  reports: List<TabletReport>,
 ) {
   files = files_of(links)
   fleet = reports.map(report => holding(report.edition, report.limit))
@@ -76,7 +76,10 @@ test "every tablet keeps its cheapest route, and no file that's kept could be sp
   }
 }
 
-test "just the tablets that can't afford a route are stranded" (links: List<Link>, report: Report) {
+test "just the tablets that can't afford a route are stranded" (
+  links: List<Link>,
+  report: TabletReport,
+) {
   files = files_of(links)
   cost = model_cost(files, report.edition)
   found = stranded(files, model_newest, [tablet(report.edition, report.limit)])

@@ -10,11 +10,11 @@ pub data Tablet { id: Text, edition: NonNegative, limit: NonNegative, at_most: I
 pub type NonNegative = Int where it >= 0, "can't be negative"
 
 // An empty list is more likely a failed export than a company with no tablets.
-data Reports { tablets: List<Tablet> } where not tablets.is_empty(), "no tablets are listed"
+data TabletsFile { tablets: List<Tablet> } where not tablets.is_empty(), "no tablets are listed"
 
-Reports is Json
+TabletsFile is Json
 
 // Skips fields that it doesn't know, since reports say more than this program needs.
 pub fn parse(source: [u8]) -> List<Tablet> {
-  json.decode_strict<Reports>(source, ignores_unknown_names: true).tablets
+  json.decode_strict<TabletsFile>(source, ignores_unknown_names: true).tablets
 }
