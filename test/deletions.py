@@ -1,21 +1,15 @@
 #!/usr/bin/env python3
 # Deletes 130,000 files beside a large index, while a publisher that skips the lock lists one again.
-import hashlib
 import json
 import os
 import subprocess
 import time
 
+from server import publish, write_index, write_tablets
+
 COMMAND = [os.environ["PROGRAM"], "srv", "tablets.json", "--grace-days", "0"]
 DUE = 130_000
 NEWEST = 146_000
-
-
-def publish(name, size, **fields):
-    with open(f"srv/{name}", "wb") as file:
-        file.truncate(size)
-    checksum = hashlib.sha256(bytes(size)).hexdigest()
-    return dict(name=name, to=NEWEST, size=size, sha256=checksum, **fields)
 
 
 def read_index():
@@ -39,10 +33,7 @@ def interrupt(change):
 
 
 def list_last_again():
-    index = json.loads(read_index())
-    index["files"].append(updates[DUE - 1])
-    with open("srv/new", "w") as file:
-        json.dump(index, file)
+    write_index(NEWEST, json.loads(read_index())["files"] + [updates[DUE - 1]], "srv/new")
     os.rename("srv/new", "srv/index.json")
 
 
@@ -55,12 +46,9 @@ def rewrite_in_disguise():
 
 
 os.mkdir("srv")
-updates = [publish(f"from-{at}", 1, kind="update", **{"from": at}) for at in range(1, NEWEST)]
-catalog = publish("full", 2, kind="catalog")
-with open("srv/index.json", "w") as file:
-    json.dump(dict(newest=NEWEST, files=[catalog] + updates), file)
-with open("tablets.json", "w") as file:
-    json.dump(dict(tablets=[dict(id="recife", edition=DUE + 1, limit=1)]), file)
+updates = [publish(f"from-{at}", bytes(1), NEWEST, start=at) for at in range(1, NEWEST)]
+write_index(NEWEST, [publish("full", bytes(2), NEWEST)] + updates)
+write_tablets([dict(id="recife", edition=DUE + 1, limit=1)])
 subprocess.run(COMMAND, check=True, stdout=subprocess.DEVNULL)
 
 print("A run stops once the index has been replaced, or rewritten with its old size and time.")

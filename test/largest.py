@@ -2,12 +2,12 @@
 # Prunes 146,000 files for 100,000 tablets that are far behind, each with its own limit. Every file
 # starts from a different edition, and only the last few editions are too dear, so a search of each
 # tablet's editions would take billions of steps.
-import hashlib
-import json
 import os
 import random
 import resource
 import subprocess
+
+from server import publish, write_index, write_tablets
 
 NEWEST = 146_000
 DAMAGED = range(NEWEST - 100, NEWEST)
@@ -15,17 +15,9 @@ CATALOG_SIZE = 1_000_000
 rng = random.Random(1)
 
 
-def publish(name, size, **fields):
-    with open(f"srv/{name}", "wb") as file:
-        file.truncate(size)
-    checksum = hashlib.sha256(bytes(size)).hexdigest()
-    return dict(name=name, to=NEWEST, size=size, sha256=checksum, **fields)
-
-
 def prune(tablets, *options):
     """Returns the run's lines, and the seconds that it spent computing."""
-    with open("tablets.json", "w") as file:
-        json.dump(dict(tablets=tablets), file)
+    write_tablets(tablets)
     before = resource.getrusage(resource.RUSAGE_CHILDREN).ru_utime
     command = [os.environ["PROGRAM"], "srv", "tablets.json", *options]
     result = subprocess.run(command, capture_output=True, text=True)
@@ -41,12 +33,11 @@ def starting(word, lines):
 
 
 os.mkdir("srv")
-files = [publish("full", CATALOG_SIZE, kind="catalog")]
-files += [publish(f"from-{at}", 2, kind="update", **{"from": at}) for at in range(1, NEWEST)]
+files = [publish("full", bytes(CATALOG_SIZE), NEWEST)]
+files += [publish(f"from-{at}", bytes(2), NEWEST, start=at) for at in range(1, NEWEST)]
 for at in DAMAGED:
     os.remove(f"srv/from-{at}")
-with open("srv/index.json", "w") as file:
-    json.dump(dict(newest=NEWEST, files=files), file)
+write_index(NEWEST, files)
 
 tablets = [
     dict(

@@ -1,26 +1,19 @@
 #!/usr/bin/env python3
 # Cuts a run's output off at each of its lines. The run has to finish its work, and exit with 2.
-import hashlib
 import json
 import os
 import resource
 import shutil
 import subprocess
 
+from server import publish, write_index, write_tablets
+
 COMMAND = [os.environ["PROGRAM"], "srv", "tablets.json", "--grace-days", "0"]
 LOG_LIMIT = 1 << 20  # far more than the index and the ledger need
 
 
-def publish(name, size, **fields):
-    with open(f"srv/{name}", "wb") as file:
-        file.write(bytes(size))
-    return dict(name=name, size=size, sha256=hashlib.sha256(bytes(size)).hexdigest(), **fields)
-
-
-def write_tablets(*reports):
-    tablets = [dict(zip(("edition", "limit", "at_most"), report), id="recife") for report in reports]
-    with open("tablets.json", "w") as file:
-        json.dump(dict(tablets=tablets), file)
+def tablet(edition, limit, **fields):
+    return dict(id="recife", edition=edition, limit=limit, **fields)
 
 
 def folder_state():
@@ -48,15 +41,14 @@ def limit_file_size():
 
 
 os.mkdir("srv")
-files = [publish(f"full-{to}", 100, kind="catalog", to=to) for to in (1, 2, 5)]
+files = [publish(f"full-{to}", bytes(100), to) for to in (1, 2, 5)]
 for start, to in [(1, 2), (2, 5), (3, 5), (4, 5)]:
-    files.append(publish(f"{start}-{to}", start + 2, kind="update", to=to, **{"from": start}))
-with open("srv/index.json", "w") as file:
-    json.dump(dict(newest=5, files=files), file)
+    files.append(publish(f"{start}-{to}", bytes(start + 2), to, start))
+write_index(5, files)
 
-write_tablets((1, 20, 1), (3, 20, 3))
+write_tablets([tablet(1, 20, at_most=1), tablet(3, 20, at_most=3)])
 subprocess.run(COMMAND, check=True, stdout=subprocess.DEVNULL)
-write_tablets((1, 20, 1), (3, 5), (9, 100))
+write_tablets([tablet(1, 20, at_most=1), tablet(3, 5), tablet(9, 100)])
 os.remove("srv/2-5")
 shutil.copytree("srv", "prepared")
 untouched = folder_state()

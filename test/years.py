@@ -1,6 +1,5 @@
 #!/usr/bin/env python3
 # Prunes ten years of daily editions for 5,000 tablets, and checks the routes that are left.
-import hashlib
 import json
 import math
 import os
@@ -8,16 +7,10 @@ import random
 import subprocess
 import time
 
+from server import publish, write_index, write_tablets
+
 NEWEST = 3650
 rng = random.Random(1)
-files = []
-
-
-def publish(name, size, **fields):
-    contents = rng.randbytes(size)
-    with open(f"srv/{name}", "wb") as file:
-        file.write(contents)
-    files.append(dict(name=name, size=size, sha256=hashlib.sha256(contents).hexdigest(), **fields))
 
 
 def cheapest_costs(usable):
@@ -45,12 +38,13 @@ def prune():
 
 
 os.mkdir("srv")
+files = []
 for to in range(1, NEWEST + 1):
-    publish(f"full-{to}", 20_000 + to, kind="catalog", to=to)
+    files.append(publish(f"full-{to}", rng.randbytes(20_000 + to), to))
     for skip in (1, 7, 30):
         if to > skip:
             size = rng.randint(20, 60) * math.isqrt(skip)
-            publish(f"{to - skip}-{to}", size, kind="update", to=to, **{"from": to - skip})
+            files.append(publish(f"{to - skip}-{to}", rng.randbytes(size), to, start=to - skip))
 
 damaged = {file["name"] for file in rng.sample(files, 300)}
 for name in damaged:
@@ -68,10 +62,8 @@ tablets = [
 for tablet in rng.sample(tablets, 2500):
     tablet["at_most"] = tablet["edition"] + rng.choice([0, 5, 500])
 
-with open("srv/index.json", "w") as file:
-    json.dump(dict(newest=NEWEST, files=files), file)
-with open("tablets.json", "w") as file:
-    json.dump(dict(tablets=tablets), file)
+write_index(NEWEST, files)
+write_tablets(tablets)
 
 before = cheapest_costs([file for file in files if file["name"] not in damaged])
 prune()

@@ -1,5 +1,6 @@
 #!/bin/sh
-# Tries the built program, $PROGRAM, on a real folder.
+# Tries the built program, $PROGRAM, with the system's own locks, links, pipes, permissions and open
+# files.
 set -eu
 
 entry() {
