@@ -79,9 +79,6 @@ pub fn choose(survey: Survey, possible: [Holding]) -> Listing {
 
   files = with_listed(survey, needed)
   proof needs.more_files_keep_cheapest(sound, needed, files, newest, possible)
-  prove every file in needed {
-    file.to == newest or files.any(later => later.start() == file.to)
-  }
 
   Listing { index: Index { newest, files }, has_fresh_start }
 }

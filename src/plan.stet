@@ -172,6 +172,8 @@ proof fn keeps_every_edition(
   claim survey.keeps_cheapest(survey.usable_files(), kept, tablets)
 
   (sound, usable, newest) = (survey.sound_files(), survey.usable_files(), survey.index.newest)
+
+  // The cheapest routes are among the needed files, and those are all kept.
   needs.more_files_keep_cheapest(sound, needed, kept, newest, possible)
   prove every one in possible {
     every budget: i128 {
